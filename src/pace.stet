@@ -1,0 +1,65 @@
+// Follows the reader through the file, and learns the safety gap from its fastest bursts.
+
+// The gap is this many of the largest advance, since a sample can be late and a burst can be faster
+// than any before it. A wide margin is cheap: it leaves a few samples' worth of reading to the end.
+const margin = 4
+
+// One process's descriptor for the file.
+pub data Descriptor { pid: Int, number: Int }
+
+// Where a descriptor will next read.
+pub data Cursor { descriptor: Descriptor, position: Size }
+
+pub type Pace {
+  pub readonly min_gap: Size,
+  pub readonly cursors: List<Cursor> = [],
+  // The furthest cursor, at the last sample that had any.
+  pub readonly position: Size = 0,
+  pub readonly largest_advance: Size = 0,
+}
+
+pub fn Pace.new(min_gap: Size) -> Pace { Pace { min_gap } }
+
+pub fn Pace.gap(self) -> Int {
+  claim result >= @largest_advance and result >= @min_gap
+
+  max(@min_gap, margin * @largest_advance)
+}
+
+// Takes a sample of the reader's cursors, and returns the largest advance since the previous one.
+pub fn Pace.observe(edit self, cursors: [Cursor]) -> Size {
+  // No advance is missed, whether by one descriptor or by the reader as a whole.
+  claim every now in cursors {
+    every before in old @cursors {
+      if before.descriptor == now.descriptor { result >= now.position - before.position }
+    }
+  }
+
+  claim result >= @position - old @position
+
+  // No advance is forgotten.
+  claim @largest_advance == max(old @largest_advance, result)
+  claim @cursors == cursors and @min_gap == old @min_gap
+  claim every cursor in cursors { cursor.position <= @position }
+  claim if cursors.is_empty() {
+    @position == old @position
+  } else {
+    any cursor in cursors { cursor.position == @position }
+  }
+
+  // A new descriptor may be a copy of an old one, so only what it adds to the position counts.
+  position = cursors.map(cursor => cursor.position).max() else @position
+  var advance: Size = max(position - @position, 0)
+  for now in cursors {
+    for before in @cursors {
+      if before.descriptor == now.descriptor {
+        advance = max(advance, now.position - before.position)
+      }
+    }
+  }
+
+  @cursors = cursors
+  @position = position
+  @largest_advance = max(@largest_advance, advance)
+  advance
+}

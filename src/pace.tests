@@ -1,0 +1,37 @@
+fn cursor(number: Int, position: Size) -> Cursor {
+  Cursor { descriptor: Descriptor { pid: 100, number }, position }
+}
+
+fn gap_after(samples: [List<Cursor>]) -> Int {
+  var pace = Pace(min_gap: 10)
+  for cursors in samples { _ = pace.observe(cursors) }
+  pace.gap()
+}
+
+test "the gap starts at its minimum" {
+  expect gap_after([]) == 10
+  expect gap_after([[cursor(3, 2)]]) == 10
+}
+
+test "the gap is four times the fastest burst, however long ago that was" {
+  expect gap_after([[cursor(3, 5)], [cursor(3, 105)], [cursor(3, 106)], [cursor(3, 106)]]) == 400
+}
+
+test "what was read before the first sample is an advance" {
+  expect gap_after([[], [cursor(3, 50)]]) == 200
+}
+
+test "going back isn't an advance, but going forward again is" {
+  expect gap_after([[cursor(3, 5)], [cursor(3, 10)], [cursor(3, 0)]]) == 20
+  expect gap_after([[cursor(3, 5)], [cursor(3, 10)], [cursor(3, 0)], [cursor(3, 9)]]) == 36
+}
+
+test "a burst counts even behind another descriptor" {
+  ahead = [cursor(3, 10), cursor(4, 0)]
+  expect gap_after([[cursor(3, 5)], ahead, [cursor(3, 10), cursor(4, 8)]]) == 32
+}
+
+test "copying a descriptor, or reopening the file where it left off, isn't a burst" {
+  expect gap_after([[cursor(3, 5)], [cursor(3, 10)], [cursor(3, 10), cursor(4, 10)]]) == 20
+  expect gap_after([[cursor(3, 5)], [cursor(3, 10)], [], [cursor(4, 12)]]) == 20
+}
