@@ -1,4 +1,5 @@
-// Decides from each sample whether the reader may run. It uses no ports.
+// Decides from each sample whether the reader may run, and in the end whether its result can be
+// trusted. It uses no ports.
 import ./pace { Cursor, Pace }
 
 pub data FileState {
@@ -8,14 +9,25 @@ pub data FileState {
   is_active: Bool,
 }
 
+// The file has to be looked at before the reader. A reader that's short of the sample's data has
+// then been short of it all along, and one that hasn't exited has outlived the file's state.
 pub data Sample {
   elapsed: Duration,  // since the governor started
   file: FileState,
   cursors: List<Cursor>,
+  has_exited: Bool = false,
 }
 
+// A reason to think that the reader may have reached the end before the recording was finished.
+pub type Risk =
+  | caught_up(end: Size)  // It's at or past where the data ended at the previous sample.
+  | closed_file           // Nothing shows how far it got before it closed the file.
+  | never_moved           // It ran early, and has exited without being seen to read.
+
+pub type Verdict = complete | doubtful | incomplete
+
 // What a sample showed that's worth a line in the log.
-pub type Event = gap_grew | finished | reopened
+pub type Event = gap_grew | finished | reopened | risk(Risk)
 
 pub type Governor {
   // How long the file has to be inactive for the recording to be finished.
@@ -26,6 +38,17 @@ pub type Governor {
   pub readonly inactive_since: Duration? = none,
   // How long the reader has run while the recording wasn't finished.
   pub readonly time_gained: Duration = 0s,
+  // The furthest that the data has reached. Unlike what's available, this doesn't fall while a
+  // writer goes back to update a header.
+  pub readonly known_end: Size = 0,
+  pub readonly has_started: Bool = false,
+  pub readonly has_run_early: Bool = false,
+  pub readonly has_opened_file: Bool = false,
+  // What the latest sample showed, so that a risk that lasts is only reported once.
+  pub readonly risk: Risk? = none,
+  pub readonly has_had_risk: Bool = false,
+  // This is none until the reader has exited.
+  pub readonly verdict: Verdict? = none,
 }
 
 pub fn Governor.new(min_gap: Size, settle: Duration) -> Governor {
@@ -65,20 +88,88 @@ pub fn Governor.observe(edit self, sample: Sample) -> List<Event> {
   claim @inactive_since == if sample.file.is_active { none } else { some(since) }
   claim @is_finished() == (not sample.file.is_active and sample.elapsed - since >= old @settle)
 
+  // An exit is only in time if the recording was finished at the samples on both sides of it.
+  spec had_finished = (old self).is_finished()
+  claim @verdict
+    == if not sample.has_exited {
+      none
+    } else if not (had_finished and @is_finished()) {
+      some(Verdict.incomplete)
+    } else if @has_had_risk {
+      some(Verdict.doubtful)
+    } else {
+      some(Verdict.complete)
+    }
+
+  // A reader that's seen where the data may have ended is at risk, and that's never forgotten.
+  spec has_started = (old @has_started) or (old self).may_run()
+  spec end = min(old @known_end, sample.file.size)
+  claim @has_started == has_started and @known_end == max(end, sample.file.available)
+  claim if has_started and not (had_finished and @is_finished()) {
+    every cursor in sample.cursors {
+      if cursor.position >= end { @risk is some(:caught_up(_)) }
+    }
+  }
+
+  claim if @risk is some(risk) and @risk != old @risk { result.has(:risk(risk)) }
+  claim @has_had_risk == ((old @has_had_risk) or @risk is not none)
+
   was_finished = @is_finished()
   old_gap = @pace.gap()
-  if @may_run() and not was_finished { @time_gained += sample.elapsed - @elapsed }
-
-  @elapsed = sample.elapsed
+  @pass_time(sample.elapsed)
   @file = sample.file
   @inactive_since = if sample.file.is_active { none } else { @inactive_since else sample.elapsed }
-  _ = @pace.observe(sample.cursors)
+  advance = @pace.observe(sample.cursors)
+  if not sample.cursors.is_empty() { @has_opened_file = true }
 
   var events = List<Event>()
+  is_released = was_finished and @is_finished()
+  risk = @find_risk(is_released, sample.has_exited)
+  if risk is some(found) {
+    if risk != @risk or advance > 0 { events.push(:risk(found)) }
+    @has_had_risk = true
+  }
+
+  @risk = risk
+  @known_end = max(@previous_end(), @file.available)
+  @verdict = if sample.has_exited { judge(is_released, @has_had_risk) } else { none }
+
   if @is_finished() != was_finished {
     events.push(if was_finished { :reopened } else { :finished })
   }
 
   if @pace.gap() > old_gap and not @is_finished() { events.push(:gap_grew) }
   events
+}
+
+// Accounts for what the reader was allowed to do since the previous sample.
+fn Governor.pass_time(edit self, elapsed: Duration) {
+  if @may_run() {
+    @has_started = true
+    if not @is_finished() {
+      @has_run_early = true
+      @time_gained += elapsed - @elapsed
+    }
+  }
+
+  @elapsed = elapsed
+}
+
+// The recorder may have written all that's new only just now, so the reader is compared with where
+// the data ended before, or with the file's size if it has been cut short.
+fn Governor.previous_end(self) -> Size { min(@known_end, @file.size) }
+
+fn Governor.find_risk(self, is_released: Bool, has_exited: Bool) -> Risk? {
+  if @has_started and not is_released {
+    if @pace.position >= @previous_end() { return :caught_up(@previous_end()) }
+    if @has_opened_file and @pace.cursors.is_empty() { return :closed_file }
+  }
+
+  if has_exited and @has_run_early and @pace.largest_advance == 0 { :never_moved } else { none }
+}
+
+table judge(is_released: Bool, has_had_risk: Bool) -> Verdict {
+  false | _     => :incomplete
+  true  | true  => :doubtful
+  true  | false => :complete
 }

@@ -14,6 +14,18 @@ fn Governor.next(edit self, file: FileState, cursors: List<Cursor>) -> List<Even
   @observe(Sample { elapsed: @elapsed + 1s, file, cursors })
 }
 
+fn Governor.exit(edit self, file: FileState) -> List<Event> {
+  @observe(Sample { elapsed: @elapsed + 1s, file, cursors: [], has_exited: true })
+}
+
+// Returns a governor whose reader is running at byte 1 of 100, and which needs no time to settle.
+fn under_way() -> Governor {
+  var governor = Governor(min_gap: 10, settle: 0s)
+  _ = governor.next(recording(100), [])
+  _ = governor.next(recording(100), at(1))
+  governor
+}
+
 test "the reader doesn't start until there's more than a gap of data" {
   var governor = new_governor()
   expect not governor.may_run()
@@ -63,6 +75,72 @@ test "the time gained leaves out waiting, pauses and what follows the release" {
   expect governor.time_gained == 2s
 }
 
+test "a reader that stays behind and outlives the recording is complete" {
+  var governor = under_way()
+  _ = governor.next(closed(100), at(2))
+  expect governor.next(closed(100), at(100)) == []
+  expect governor.verdict is none
+  expect governor.exit(closed(100)) == []
+  expect governor.verdict == :complete
+}
+
+test "an exit is incomplete unless it surely came after the recording was finished" {
+  var governor = under_way()
+  expect governor.exit(each(recording(100), closed(100))).has(:risk(:closed_file))
+  expect governor.verdict == :incomplete
+}
+
+test "an exit is incomplete if the recording has been reopened" {
+  var governor = under_way()
+  _ = governor.next(closed(100), at(2))
+  _ = governor.exit(recording(100))
+  expect governor.verdict == :incomplete
+}
+
+test "a reader may have reached the end even if the recorder has moved on since" {
+  var governor = under_way()
+  expect governor.next(recording(900), at(100)) == [:risk(:caught_up(100)), :gap_grew]
+  expect governor.next(recording(950), at(900)) == [:risk(:caught_up(900)), :gap_grew]
+  expect governor.next(closed(950), at(900)) == [:finished]
+  _ = governor.exit(closed(950))
+  expect governor.verdict == :doubtful
+}
+
+test "a risk that lasts is reported once" {
+  var governor = under_way()
+  expect governor.next(recording(100), []) == [:risk(:closed_file)]
+  expect governor.next(recording(200), []) == []
+}
+
+test "a writer that goes back to its header pauses the reader, but casts no doubt" {
+  var governor = under_way()
+  expect governor.next(recording(0), at(2)) == []
+  expect not governor.may_run()
+  expect governor.next(recording(100), at(2)) == []
+}
+
+test "cutting the file short behind the reader is a risk" {
+  var governor = under_way()
+  emptied = FileState { size: 0, available: 0, is_active: true }
+  expect governor.next(emptied, at(1)) == [:risk(:caught_up(0))]
+}
+
+test "a reader that got to the end while released is at risk if the recording is reopened" {
+  var governor = under_way()
+  _ = governor.next(closed(100), at(2))
+  _ = governor.next(closed(100), at(100))
+  expect governor.next(recording(200), at(100)) == [:risk(:caught_up(100)), :reopened]
+}
+
+test "a reader that's never seen to move is doubtful, unless it started after the finish" {
+  is_early = each(true, false)
+  var governor = Governor(min_gap: 10, settle: 0s)
+  _ = governor.next(recording(if is_early { 100 } else { 5 }), [])
+  _ = governor.next(closed(100), [])
+  expect governor.exit(closed(100)).has(:risk(:never_moved)) == is_early
+  expect governor.verdict == if is_early { Verdict.doubtful } else { Verdict.complete }
+}
+
 type Amount = Int where 0 <= it <= 40
 data Interval { written: Amount, burst: Amount }
 
@@ -80,5 +158,35 @@ test "a reader whose bursts stay within the gap never reaches the end" (interval
     written += interval.written
     _ = governor.next(recording(written), at(position))
     expect governor.may_run() == (written - position > max(10, 4 * largest))
+  }
+}
+
+// This reader stops reading at the first end that it meets, and exits a while later.
+test "a result that lacks some of the recording is never complete" (
+  intervals: List<Interval>,
+  exit_delay: Amount,
+) {
+  var governor = Governor(min_gap: 10, settle: 0s), written = 0, position = 0, delay: Int? = none
+  var cursors = List<Cursor>(), was_warned = false
+  for step in 0..intervals.size + 50 {
+    interval = intervals.get(step)
+    if governor.may_run() and delay is none {
+      burst = interval?.burst else written + 1
+      if position + burst > written { delay = exit_delay }
+      position = min(position + burst, written)
+      cursors = if delay is none or exit_delay % 2 == 0 { at(position) } else { [] }
+    }
+
+    written += interval?.written else 0
+    file = FileState { size: written, available: written, is_active: interval is not none }
+    events = if delay == 0 { governor.exit(file) } else { governor.next(file, cursors) }
+    if events.any(event => event is :risk(_)) { was_warned = true }
+    if delay == 0 { break }
+    delay = delay.map(left => left - 1)
+  }
+
+  expect governor.verdict is not none
+  if position < intervals.sum(interval => interval.written) {
+    expect governor.verdict != :complete and was_warned
   }
 }
