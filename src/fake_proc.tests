@@ -1,0 +1,35 @@
+// Builds a /proc on a fake disk, and processes on a fake machine.
+import file_details
+import io
+import system { Stat }
+import unix { ProcessInfo }
+
+pub const reading = "0100000"
+pub const writing = "0100001"
+pub const updating = "0100002"
+pub const appending = "0102001"
+
+// Gives a process a descriptor for the file /here/NAME, or moves the one that it has.
+pub fn open(pid: Int, number: Int, name: Str, flags: Str, position: Int) {
+  io.make_folders("/proc/{pid}/fd")
+  io.make_folders("/proc/{pid}/fdinfo")
+  close(pid, number)
+  file_details.make_symlink(system.any_path("/here/{name}"), "/proc/{pid}/fd/{number}")
+  io.save("/proc/{pid}/fdinfo/{number}", "pos:\t{position}\nflags:\t{flags}\nmnt_id:\t28\n")
+}
+
+pub fn close(pid: Int, number: Int) {
+  io.remove("/proc/{pid}/fd/{number}")
+  io.remove("/proc/{pid}/fdinfo/{number}")
+}
+
+// Lists a process in /proc, and returns what the machine should say of it.
+pub fn process(pid: Int, parent: Int) -> ProcessInfo {
+  io.make_folders("/proc/{pid}/fd")
+  ProcessInfo { name: "process", parent, memory: none, start_time: 1000 + pid }
+}
+
+pub fn new_file(name: Str, contents: [u8]) -> Stat {
+  io.save("/here/{name}", contents)
+  io.stat("/here/{name}") else panic("it was just saved")
+}

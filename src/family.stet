@@ -1,0 +1,72 @@
+// Finds the reader's processes: the command, and all that it has started.
+import system { Stat }
+import unix { Machine }
+import ./proc { Opening }
+
+// The start time tells a process from a later one that has its pid.
+pub data Member { pid: Int, start_time: Int } where pid > 1
+
+pub type Family {
+  // The runtime's process that starts the command and adopts its orphans. The members are its
+  // descendants. It's none until the reader has started.
+  keeper: Int? = none,
+  // The processes seen so far, with none for those that aren't members.
+  seen: Map<Int, Member?> = Map(),
+}
+
+pub fn Family.new(keeper: Int?) -> Family { Family { keeper } }
+
+pub fn Family.has(edit self, pid: Int) -> Bool { @look_up(pid) is not none }
+
+pub fn Family.members(edit self) -> List<Member> {
+  if @keeper is none { return [] }
+  pids = proc.pids()
+  alive = Set.of(pids)
+  @seen.retain((pid, _) => alive.has(pid))
+
+  var members = List<Member>()
+  for pid in pids {
+    if @look_up(pid) is some(member) { members.push(member) }
+  }
+
+  members
+}
+
+pub fn Family.openings(edit self, file: Stat) -> List<Opening> {
+  var openings = List<Opening>()
+  for member in @members() {
+    for descriptor in proc.descriptors(member.pid) {
+      if proc.inspect(descriptor, file) is some(opening) { openings.push(opening) }
+    }
+  }
+
+  openings
+}
+
+fn Family.look_up(edit self, pid: Int) -> Member? {
+  keeper = try @keeper
+  if pid <= 1 { return none }
+  if @seen.get(pid) is some(known) { return known }
+  :ok(process) = Machine.process(pid) else return none
+
+  is_member = process.parent == keeper or @has(process.parent)
+
+  // If the parent has just exited, the process has a new one, which the next sample will find.
+  if not is_member and process.parent > 1 and not @seen.has(process.parent) {
+    if parent_of(pid) != process.parent { return none }
+  }
+
+  member: Member? = if is_member {
+    Member { pid, start_time: try process.start_time }
+  } else {
+    none
+  }
+
+  @seen[pid] = member
+  member
+}
+
+// Returns none if the process has gone or is hidden from this user.
+pub fn parent_of(pid: Int) -> Int? {
+  if pid > 0 and Machine.process(pid) is :ok(process) { process.parent } else { none }
+}

@@ -1,0 +1,37 @@
+import io
+import system { FakeDisk }
+import unix { FakeMachine }
+import ./fake_proc { new_file, open, process, reading }
+
+with Fs, Disk, FileInfo, FileControl = FakeDisk.new(), Machine = FakeMachine.new()
+
+fn start(processes: [(Int, Int)]) {
+  for (pid, parent) in processes { Machine.processes[pid] = process(pid, parent) }
+}
+
+fn Family.pids(edit self) -> List<Int> { @members().map(member => member.pid) }
+
+test "the family is the keeper's descendants, and not the governor's other children" {
+  start([(1, 0), (10, 1), (11, 10), (12, 11), (20, 10), (21, 20), (15, 21), (22, 20)])
+  var family = Family(20), not_started = Family(none)
+  expect family.pids() == [15, 21, 22]
+  expect not_started.pids() == []
+}
+
+test "a pid that's reused by a stranger leaves the family" {
+  start([(20, 1), (21, 20)])
+  var family = Family(20)
+  expect family.pids() == [21]
+  io.remove_tree("/proc/21")
+  expect family.pids() == []
+  start([(21, 1)])
+  expect family.pids() == []
+}
+
+test "only the members' descriptors are the family's" {
+  start([(20, 1), (21, 20), (30, 1)])
+  file = new_file("day", "fish")
+  for pid in [20, 21, 30] { open(pid, 3, "day", reading, pid) }
+  var family = Family(20)
+  expect family.openings(file).map(opening => opening.position) == [21]
+}

@@ -1,0 +1,85 @@
+// Reads from /proc which processes have a file open, and where they are in it. Any process can exit
+// or close a descriptor at any moment, so that's never a failure.
+import io
+import system { Stat }
+import ./pace { Descriptor }
+
+// The flags of open(2), which are the same on x86-64, arm64 and RISC-V.
+const access_mode_mask = 0o3
+const read_only = 0o0
+const write_only = 0o1
+const append_flag = 0o2000
+const path_only_flag = 0o10000000
+
+// A descriptor that's open on the file.
+pub data Opening {
+  descriptor: Descriptor,
+  position: Size,
+  reads: Bool,
+  writes: Bool,
+  appends: Bool,
+}
+
+pub fn pids() -> List<Int> { numbers_in("/proc") }
+
+// There are none if the process has gone, or if this user may not look at it.
+pub fn descriptors(pid: Int) -> List<Descriptor> {
+  numbers = numbers_in("/proc/{pid}/fd") catch e {
+    if not is_out_of_sight(e) { fail e }
+    return []
+  }
+
+  numbers.map(number => Descriptor { pid, number })
+}
+
+// Returns none unless the descriptor is open on this file, under whatever name.
+pub fn inspect(descriptor: Descriptor, file: Stat) -> Opening? {
+  if not leads_to(descriptor, file) { return none }
+  path: Path = "/proc/{descriptor.pid}/fdinfo/{descriptor.number}"
+  info = io.read_text(path) catch e {
+    if not is_out_of_sight(e) { fail e }
+    return none
+  }
+
+  // The number may have been reused meanwhile, and the position would then be another file's.
+  if not leads_to(descriptor, file) { return none }
+  parse_info(descriptor, info) else fail io.error(path, :invalid)
+}
+
+fn numbers_in(folder: Path) -> List<Int> { io.list_names(folder).filter_map(name => name.to_int()) }
+
+// A process that exits during a call gives ESRCH, which is reported as :other.
+fn is_out_of_sight(error: io.Error) -> Bool { error.reason is :missing | :denied | :other }
+
+fn leads_to(descriptor: Descriptor, file: Stat) -> Bool {
+  link: Path = "/proc/{descriptor.pid}/fd/{descriptor.number}"
+
+  // Other programs' files can fail in any way, as on a mount that has lost its server.
+  found = io.stat(link.any_links()) catch _ { return false }
+  found is some(target) and target.is_same_file(file)
+}
+
+fn parse_info(descriptor: Descriptor, info: Str) -> Opening? {
+  position = try Size.of(try number_after("pos:", info, 10))
+  flags = try number_after("flags:", info, 8)
+  mode = flags & access_mode_mask
+  Opening {
+    descriptor,
+    position,
+    reads: mode != write_only and (flags & path_only_flag) == 0,
+    writes: mode != read_only,
+    appends: (flags & append_flag) != 0,
+  }
+}
+
+fn number_after(label: Str, info: Str, radix: Int) -> Int? {
+  require 2 <= radix <= 36
+
+  for line in info.lines() {
+    if line.strip_prefix(label) is some(value) {
+      return Int.of(try value.trim().parse_digits(radix))
+    }
+  }
+
+  none
+}

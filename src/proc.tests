@@ -1,0 +1,41 @@
+import system { FakeDisk }
+import ./fake_proc { appending, new_file, open, reading, updating, writing }
+
+with Fs, Disk, FileInfo, FileControl = FakeDisk.new()
+
+const third = Descriptor { pid: 70, number: 3 }
+
+fn access(flags: Str) -> (Bool, Bool, Bool) {
+  opening = parse_info(third, "pos:\t0\nflags:\t{flags}\n") else panic("it's well formed")
+  (opening.reads, opening.writes, opening.appends)
+}
+
+test access {
+  reading     => (true, false, false)
+  writing     => (false, true, false)
+  updating    => (true, true, false)
+  appending   => (false, true, true)
+  "012000000" => (false, false, false)
+}
+
+test "a descriptor is only reported if it's open on the file" {
+  file = new_file("day", "fish")
+  _ = new_file("other", "eel")
+  open(70, 3, "day", reading, 5_000_000_000)
+  open(70, 4, "other", reading, 2)
+  expect pids() == [70]
+  expect descriptors(70).map(each => each.number) == [3, 4]
+  expect inspect(third, file)?.position == 5_000_000_000
+  expect inspect(Descriptor { pid: 70, number: 4 }, file) is none
+}
+
+test "a process that has gone has nothing open" {
+  expect descriptors(70) == []
+  expect inspect(third, new_file("day", "fish")) is none
+}
+
+test "a position that makes no sense is a failure" {
+  file = new_file("day", "fish")
+  open(70, 3, "day", reading, each(-1, Int.max_value()))
+  expect inspect(third, file) fails io.Error { reason: :invalid, .. }
+}
