@@ -1,0 +1,129 @@
+// Samples the file that's being recorded. It's followed by its identity, so it may be renamed.
+import error
+import file_details
+import io
+import system { Stat }
+import unix { FileInfo }
+import ./family { Family }
+import ./frontier { Frontier, Positions, Writers }
+import ./governor { FileState }
+import ./writers { Search }
+
+// Data seldom ends in this many zeros, and space is seldom reserved in smaller amounts.
+const suspicious_zeros = 4096
+
+pub type Recording {
+  file: io.File,
+  pub readonly stat: Stat,
+  search: Search,
+  frontier: Frontier = Frontier(),
+  // Where the kernel can't say, the file is closed once the search has made this many passes.
+  closed_at_pass: Int = 0,
+  // Whether the reader has had the file open for writing, which the kernel would count too.
+  is_shared_with_reader: Bool = false,
+}
+
+pub fn Recording.open(path: Path) -> Recording {
+  file = file_details.open_regular_file(path)
+  stat = file.stat()
+  var recording = Recording { file, stat, search: Search(stat) }
+
+  // Another user's recorder can't be seen in /proc, and would be taken to have finished.
+  if recording.ask_kernel() is none {
+    fail error.other(
+      "can't tell whether {path.display()} is being written. It has to be on a local disk, and belong to this user unless that's root"
+    )
+  }
+
+  var nobody = Family(none)
+  if recording.search.writers(stat, edit nobody).any(w => w.descriptor.pid == Process.pid()) {
+    fail error.other(
+      "{path.display()} would never be closed, since this program has inherited it open for writing"
+    )
+  }
+
+  recording
+}
+
+pub fn Recording.sample(edit self, edit reader: Family) -> FileState {
+  var stat = @file.stat()
+  found = @find_writers(size_of(@file, stat), edit reader)
+
+  // The last writer may have added more just before it closed the file.
+  if found is :closed { stat = @file.stat() }
+  is_active = found is not :closed or stat != @stat
+  @stat = stat
+
+  size = size_of(@file, stat)
+  @frontier.observe(size, found)
+  @frontier.confirm(@read(@frontier.window_start(), @frontier.window_end))
+  FileState { size, available: @frontier.available, is_active }
+}
+
+// Whether the file looks as if its recorder left reserved space behind.
+pub fn Recording.ends_in_zeros(self) -> Bool {
+  size = size_of(@file, @stat)
+  size >= suspicious_zeros and @read(size - suspicious_zeros, size).all(byte => byte == 0)
+}
+
+pub fn Recording.is_at(self, path: Path) -> Bool {
+  io.stat(path) is some(named) and named.is_same_file(@stat)
+}
+
+fn size_of(file: io.File, stat: Stat) -> Size {
+  Size.of(stat.size) else fail file.error(:too_large)
+}
+
+fn Recording.find_writers(edit self, size: Size, edit reader: Family) -> Writers {
+  openings = @search.writers(@stat, edit reader)
+  positions = openings.map(writer => if writer.appends { size } else { writer.position })
+  if Positions.of(positions) is some(known) {
+    @note_open()
+    return :at(known)
+  }
+
+  match @has_unseen_writer(edit reader) {
+    some(true) => @note_open()
+    some(false) => @closed_at_pass = 0
+    none => {}
+  }
+
+  if @search.passes >= @closed_at_pass { :closed } else { :hidden }
+}
+
+// The pass that's under way may have missed a writer, so it takes the whole of the next one too.
+fn Recording.note_open(edit self) { @closed_at_pass = @search.passes + 2 }
+
+// The kernel knows of writers that the search has yet to find, or never will, such as one that has
+// only a mapping of the file. Returns none if it can't tell.
+fn Recording.has_unseen_writer(edit self, edit reader: Family) -> Bool? {
+  if not (try @ask_kernel()) { return false }
+  if reader.openings(@stat).any(opening => opening.writes) { @is_shared_with_reader = true }
+  if @is_shared_with_reader { none } else { true }
+}
+
+// Returns whether anyone has the file open for writing, or none if the kernel can't tell, as when
+// the file no longer has a name.
+fn Recording.ask_kernel(self) -> Bool? {
+  name = match FileInfo.real_path_of(@file.handle) {
+    :ok(name) => name
+    :failed(:missing) => return none
+    :failed(reason) => fail @file.error(reason)
+  }
+
+  path = system.any_path(name)
+  answer = io.is_open_for_writing(path)
+
+  // The answer was about another file, or none, if this one has just been renamed.
+  if @is_at(path) { answer } else { none }
+}
+
+// Returns fewer bytes if the file has been cut short.
+fn Recording.read(self, start: Size, end: Size) -> List<u8> {
+  require start <= end
+
+  var bytes = List.filled(end - start, u8(0))
+  count = @file.read_at(start, edit bytes)
+  bytes.truncate(count)
+  bytes
+}
