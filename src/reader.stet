@@ -1,0 +1,93 @@
+// Starts, pauses and resumes the reader.
+import error
+import exec
+import system { Stat }
+import unix { ProcessControl, SignalKind, Terminal }
+import ./family { Family }
+import ./pace { Cursor }
+import ./proc
+
+pub type Ending = exited(Int) | killed(Int)
+
+// Dropping a Reader kills all of its processes, and so does the governor's death.
+pub type Reader {
+  child: exec.Child? = none,
+  pub family: Family = Family(none),
+  pub readonly is_paused: Bool = false,
+  pub readonly pauses: Int = 0,
+}
+
+pub fn Reader.new() -> Reader { Reader {} }
+
+pub fn Reader.has_started(self) -> Bool { @child is not none }
+
+pub fn Reader.has_exited(self) -> Bool { @child is some(child) and Exec.has_ended(child) }
+
+pub fn Reader.start(edit self, command: Command) {
+  options = exec.Start {
+    // Outside the terminal's process group, reading from it would stop the reader for good.
+    input: if Terminal.is_terminal(:input) { :discard } else { :inherit },
+    output: :inherit,
+    error: :inherit,
+    // The reader hasn't exited until all that it started has.
+    group: :tree(forever),
+  }
+
+  // The governor may have other children, if a shell started them and then turned into it.
+  others = own_children()
+  @child = match exec.start(command, options) {
+    :started(child) => child
+    :not_runnable => fail error.other("the reader isn't a program, or lacks a #! line")
+    :failed(reason) => fail error.other("the reader didn't start: {reason}")
+  }
+
+  @family = Family(own_children().first_where(pid => not others.has(pid)))
+}
+
+fn own_children() -> List<Int> {
+  proc.pids().filter(pid => family.parent_of(pid) == Process.pid())
+}
+
+pub fn Reader.cursors(edit self, file: Stat) -> List<Cursor> {
+  readable = @family.openings(file).filter(opening => opening.reads)
+  readable.map(opening => Cursor { descriptor: opening.descriptor, position: opening.position })
+}
+
+// Call this at each sample, even if the reader is paused already, since someone else may have
+// resumed it, or it may have started a process just as it was paused.
+pub fn Reader.pause(edit self) {
+  if not @has_started() { return }
+  if not @is_paused { @pauses += 1 }
+  @is_paused = true
+  @signal(:stop)
+}
+
+pub fn Reader.resume(edit self) {
+  if @is_paused { @signal(:cont) }
+  @is_paused = false
+}
+
+// Signaling the group is quick and can't miss a new process. But some members leave the group, as
+// `timeout` does.
+fn Reader.signal(edit self, kind: SignalKind) {
+  child = @child else return
+  if Exec.signal(child, kind, true) is :failed(reason) { check_has_gone(reason) }
+  for member in @family.members() {
+    if ProcessControl.signal_exact(member.pid, member.start_time, kind) is :failed(reason) {
+      check_has_gone(reason)
+    }
+  }
+}
+
+fn check_has_gone(reason: system.FsError) {
+  if reason is not :missing | :closed { fail error.other("the reader can't be signaled: {reason}") }
+}
+
+pub fn Reader.wait(self) -> Ending {
+  child = @child else panic("only a reader that has exited is waited for")
+  match exec.wait_for_end(child) {
+    :exited(code) => :exited(code)
+    :killed(signal) => :killed(signal)
+    :gone | :timed_out => panic("the reader is waited for once, and nothing cancels that")
+  }
+}

@@ -1,0 +1,72 @@
+// Words the log, and chooses the exit code.
+import printf
+import ./governor { Event, Governor, Verdict }
+import ./reader { Ending }
+
+pub table Outcome | exit_code: u8 | summary: Str {
+  complete        | 0             | "COMPLETE: the reader stayed behind until the recording was finished"
+  reader_failed   | 1             | "FAILED: the reader stayed behind, but didn't succeed"
+  incomplete      | 3             | "INCOMPLETE: the reader exited before the recording was finished"
+  doubtful        | 4             | "DOUBTFUL: the reader may have reached the end before the recording was finished"
+}
+
+// A reader that meets the end often fails, so the verdict comes before its own exit code.
+pub fn outcome(verdict: Verdict, ending: Ending) -> Outcome {
+  claim (result.exit_code == 0) == (verdict == :complete and ending == :exited(0))
+  claim (result.exit_code == 3) == (verdict == :incomplete)
+  claim (result.exit_code == 4) == (verdict == :doubtful)
+
+  match verdict {
+    :incomplete => :incomplete
+    :doubtful => :doubtful
+    :complete => if ending is :exited(0) { :complete } else { :reader_failed }
+  }
+}
+
+pub fn event(happened: Event, state: Governor) -> Text {
+  position = state.pace.position.with_commas()
+  match happened {
+    :gap_grew => "the gap is now {size(state.pace.gap())}, after an advance of {size(state.pace.largest_advance)}"
+    :finished => "the recording is finished at {size(state.file.size)}, so the reader is released"
+    :reopened => "the recording is being written again, so the reader is held back again"
+    :risk(:caught_up(end)) => "the reader may have reached the end: it's at byte {position}, and the data was known to reach byte {end.with_commas()}"
+    :risk(:closed_file) => "the reader may have reached the end: it has closed the file, and was last seen at byte {position}"
+    :risk(:never_moved) => "the reader may have reached the end: it was never seen to move, so it's too quick or reads by mmap or pread"
+  }
+}
+
+pub fn status(state: Governor) -> Text {
+  "{size(state.pace.position)} read, {size(state.file.available)} available in a file of {size(state.file.size)}, gap {size(state.pace.gap())}"
+}
+
+pub fn ending(how: Ending, pauses: Int) -> Text {
+  after = "after {pauses.with_noun("pause", "pauses")}"
+  match how {
+    :exited(code) => "the reader exited with code {code}, {after}"
+    :killed(signal) => "the reader was killed by signal {signal}, {after}"
+  }
+}
+
+pub fn time_gained(time: Duration, result: Outcome) -> Text {
+  match result {
+    :complete => "time gained: {duration(time)}"
+    :doubtful => "time gained: {duration(time)}, if the result is whole"
+    :incomplete | :reader_failed => "time gained: none, since the reader has to run again"
+  }
+}
+
+fn size(bytes: Int) -> Text { printf.format_size(bytes, :binary) }
+
+fn duration(time: Duration) -> Text {
+  seconds = time.seconds()
+  if seconds < 60 { return "{time.round_down(1ms)}" }
+  minutes = "{seconds / 60 % 60}m {seconds % 60}s"
+  if seconds < 3600 { minutes } else { "{seconds / 3600}h {minutes}" }
+}
+
+test duration {
+  0s       => "0s"
+  1.23456s => "1.234s"
+  60s      => "1m 0s"
+  26h + 7s => "26h 0m 7s"
+}

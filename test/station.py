@@ -1,0 +1,111 @@
+"""What the scripts share. Each script plays the recorder, and runs $PROGRAM on a real reader."""
+import hashlib
+import os
+import subprocess
+import sys
+import tempfile
+import time
+
+MIB = 1 << 20
+GAP = 4 * MIB
+
+# A reader that quits at the first end it meets. Until the file `hurry` exists it reads at most
+# 2 MB a second, so the governor would have to stall for two seconds to let it through the gap.
+READER = [sys.executable, "-c", """
+import hashlib, os, sys, time
+file = os.open("day", os.O_RDWR if "read-write" in sys.argv else os.O_RDONLY)
+os.symlink(f"/proc/{os.getpid()}", "reader")
+os.symlink(f"reader/fdinfo/{file}", "cursor")
+digest = hashlib.sha256()
+while block := os.read(file, 4096):
+    digest.update(block)
+    if not os.path.exists("hurry"):
+        time.sleep(0.002)
+print(digest.hexdigest())
+"""]
+
+governors = []
+
+
+def case(function):
+    """Runs the function at once, in a folder of its own."""
+    print(function.__name__, flush=True)
+    top = os.getcwd()
+    os.chdir(tempfile.mkdtemp(dir=top))
+    try:
+        function()
+    except BaseException:
+        print(log(), file=sys.stderr)
+        raise
+    finally:
+        while governors:
+            governor = governors.pop()
+            governor.kill()
+            governor.wait()
+        os.chdir(top)
+
+
+def govern(reader=READER, options=(), launcher=()):
+    command = [os.environ["PROGRAM"], "--file", "day", f"--min-gap={GAP}", "--settle=200ms"]
+    with open("log", "w") as errors, open("result", "w") as output:
+        governor = subprocess.Popen(
+            [*launcher, *command, *options, *reader], stdout=output, stderr=errors
+        )
+    governors.append(governor)
+    return governor
+
+
+def create(mode="wb"):
+    return open("day", mode, buffering=0)
+
+
+def sound(size):
+    return os.urandom(size).replace(b"\0", b"\1")
+
+
+def log():
+    return open("log").read()
+
+
+def wait_for(condition):
+    deadline = time.monotonic() + 60
+    while not condition():
+        assert time.monotonic() < deadline, "gave up waiting"
+        time.sleep(0.01)
+
+
+def state(process="reader"):
+    """Returns the letter for the process's state, or None if there's no such process."""
+    try:
+        return open(f"{process}/stat").read().rsplit(") ", 1)[1][0]
+    except (FileNotFoundError, ProcessLookupError):
+        return None
+
+
+def position():
+    return int(open("cursor").readline().split()[1]) if os.path.exists("cursor") else -1
+
+
+def expect_held_behind(end):
+    """Expects the reader to come up to the gap, and to stay there."""
+    wait_for(lambda: position() >= end - GAP and state() == "T")
+    held_at = position()
+    time.sleep(0.3)
+    assert position() == held_at < end and state() == "T"
+
+
+def expect_exit(governor, code, last_line):
+    assert governor.wait(60) == code
+    assert f"keep-behind: {last_line}" in log().splitlines()[-1]
+
+
+def hurry_after_release():
+    wait_for(lambda: "the reader is released" in log())
+    open("hurry", "w").close()
+
+
+def expect_complete(governor, name="day"):
+    hurry_after_release()
+    expect_exit(governor, 0, "COMPLETE")
+    assert "may have reached the end" not in log()
+    assert open("result").read().strip() == hashlib.sha256(open(name, "rb").read()).hexdigest()
