@@ -56,6 +56,19 @@ test "the reader is released once the file has stayed closed for the settling ti
   expect governor.may_run()
 }
 
+test "a file that's closed from the start settles before the reader starts" {
+  var governor = new_governor()
+  for _ in 0..2 {
+    _ = governor.next(closed(500), [])
+    expect not governor.may_run()
+  }
+
+  _ = governor.next(closed(500), [])
+  expect governor.may_run()
+  _ = governor.exit(closed(500))
+  expect governor.verdict == :complete
+}
+
 test "the reader is held back again if the recording is reopened" {
   var governor = Governor(min_gap: 10, settle: 0s)
   expect governor.next(closed(5), []) == [:finished]

@@ -54,7 +54,10 @@ fn main() -> u8 {
   }
 
   // The reader may not start for hours, which would be late to hear of a mistyped name.
-  exec.check_exists(command) catch e { return io.report(2, "keep-behind: {e}") }
+  exec.check_exists(command) catch e {
+    return io.report(2, "keep-behind: can't run {options.reader.text()}: {e}")
+  }
+
   outcome = supervisor.run(options.file.path(), command, chosen) catch e {
     return io.report(2, "keep-behind: {e}")
   }

@@ -1,0 +1,135 @@
+#!/usr/bin/env python3
+"""Each kind of reader is held back, or else its result is flagged."""
+from station import *
+
+FIRST = GAP + MIB // 4
+
+
+def recording():
+    day = create()
+    day.write(sound(FIRST))
+    return day
+
+
+def shell(script):
+    """Returns a command that runs the script, in which "$@" is the usual reader."""
+    return ["sh", "-c", script, "sh", *READER]
+
+
+def hold_and_release(reader):
+    with recording():
+        governor = govern(reader)
+        expect_held_behind(FIRST)
+    expect_complete(governor)
+
+
+@case
+def a_reader_in_a_pipeline():
+    hold_and_release(shell('"$@" | cat'))
+
+
+@case
+def a_reader_that_leaves_its_group_and_outlives_its_parent():
+    hold_and_release(shell('setsid "$@" &'))
+
+
+@case
+def a_reader_that_opens_the_file_for_writing_too():
+    hold_and_release([*READER, "read-write"])
+
+
+@case
+def a_recorder_that_is_the_governors_own_child():
+    recording().close()
+    recorder = "(: > opened; until [ -e stop ]; do sleep 0.05; done) >> day"
+    launcher = f'{recorder} & until [ -e opened ]; do sleep 0.05; done; exec "$@"'
+    governor = govern(launcher=["sh", "-c", launcher, "sh"])
+    try:
+        expect_held_behind(FIRST)
+    finally:
+        open("stop", "w").close()
+    expect_complete(governor)
+
+
+@case
+def a_reader_that_someone_else_resumes_is_paused_again():
+    with recording():
+        governor = govern()
+        expect_held_behind(FIRST)
+        subprocess.run(["sh", "-c", f"kill -CONT {os.path.basename(os.readlink('reader'))}"])
+        expect_held_behind(FIRST)
+    expect_complete(governor)
+
+
+@case
+def a_finished_recording_is_just_read_and_may_then_be_removed():
+    recording().close()
+    expect_exit(govern(shell("wc -c < day; rm day; sleep 0.3")), 0, "COMPLETE")
+    assert open("result").read() == f"{FIRST}\n" and "time gained: 0s" in log()
+
+
+@case
+def a_reader_that_fails():
+    recording().close()
+    expect_exit(govern(shell("exit 7")), 1, "FAILED")
+    assert "exited with code 7" in log()
+    expect_exit(govern(shell("kill -KILL $$")), 1, "FAILED")
+    assert "killed by signal 9" in log()
+
+
+@case
+def an_early_exit_is_incomplete_even_if_it_succeeds():
+    with recording():
+        expect_exit(govern(["head", "-c", "10", "day"]), 3, "INCOMPLETE")
+    assert "time gained: none" in log()
+
+
+@case
+def a_reader_that_is_killed_while_paused_is_incomplete():
+    with recording():
+        governor = govern()
+        expect_held_behind(FIRST)
+        os.kill(int(os.path.basename(os.readlink("reader"))), 9)
+        expect_exit(governor, 3, "INCOMPLETE")
+
+
+@case
+def a_reader_that_jumps_to_the_end_and_exits_late_is_doubtful():
+    jump = "import os, time\nos.lseek(os.open('day', 0), 0, 2)\n"
+    linger = "while not os.path.exists('hurry'): time.sleep(0.01)"
+    with recording():
+        governor = govern([sys.executable, "-c", jump + linger])
+        wait_for(lambda: f"may have reached the end: it's at byte {FIRST:,}" in log())
+    hurry_after_release()
+    expect_exit(governor, 4, "DOUBTFUL")
+
+
+@case
+def a_reader_with_no_position_is_doubtful():
+    script = "import os, time\nos.pread(os.open('day', 0), 1 << 30, 0)\nopen('read', 'w')\n"
+    linger = "while not os.path.exists('hurry'): time.sleep(0.01)"
+    with recording():
+        governor = govern([sys.executable, "-c", script + linger])
+        wait_for(lambda: os.path.exists("read"))
+    hurry_after_release()
+    expect_exit(governor, 4, "DOUBTFUL")
+    assert "never seen to move" in log()
+
+
+@case
+def a_mistyped_reader_is_reported_before_there_is_any_data():
+    with create():
+        assert govern(["no-such-reader"]).wait(60) == 2
+    assert "no-such-reader" in log()
+
+
+@case
+def a_file_that_is_replaced_before_the_reader_starts_is_refused():
+    with create() as day:
+        governor = govern()
+        wait_for(lambda: "available" in log())
+        os.rename("day", "yesterday")
+        create().close()
+        day.write(sound(FIRST))
+        assert governor.wait(60) == 2
+    assert "moved or replaced" in log()
