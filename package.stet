@@ -5,5 +5,5 @@ limits src/main.stet
   // It follows the recording under any name, and every link in /proc/PID/fd.
   may read anything
   may run $1 *
-  only src/reader may use ProcessControl
+  only src/reader, src/supervisor may use ProcessControl
   only src/main may use exec.any_program

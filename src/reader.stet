@@ -7,6 +7,9 @@ import ./family { Family }
 import ./pace { Cursor }
 import ./proc
 
+// How long the reader has to clean up, between SIGTERM and SIGKILL.
+const grace = 5s
+
 pub type Ending = exited(Int) | killed(Int)
 
 // Dropping a Reader kills all of its processes, and so does the governor's death.
@@ -90,4 +93,10 @@ pub fn Reader.wait(self) -> Ending {
     :killed(signal) => :killed(signal)
     :gone | :timed_out => panic("the reader is waited for once, and nothing cancels that")
   }
+}
+
+// Ends the reader before its time. It can only handle SIGTERM once it's resumed.
+pub fn Reader.stop(edit self) {
+  @resume() catch _ {}  // It's killed in the end, even if it stays paused.
+  if @child is some(child) { _ = exec.stop(child, :term, grace) }
 }

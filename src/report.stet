@@ -7,6 +7,7 @@ pub table Outcome | exit_code: u8 | summary: Str {
   complete        | 0             | "COMPLETE: the reader stayed behind until the recording was finished"
   reader_failed   | 1             | "FAILED: the reader stayed behind, but didn't succeed"
   incomplete      | 3             | "INCOMPLETE: the reader exited before the recording was finished"
+  cut_short       | 3             | "INCOMPLETE: the reader was stopped before it had finished"
   doubtful        | 4             | "DOUBTFUL: the reader may have reached the end before the recording was finished"
 }
 
@@ -51,7 +52,8 @@ pub fn time_gained(time: Duration, result: Outcome) -> Text {
   match result {
     :complete => "time gained: {duration(time)}"
     :doubtful => "time gained: {duration(time)}, if the result is whole"
-    :incomplete | :reader_failed => "time gained: none, since the reader has to run again"
+    :incomplete | :cut_short | :reader_failed =>
+      "time gained: none, since the reader has to run again"
   }
 }
 

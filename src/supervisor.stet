@@ -1,8 +1,9 @@
 // The loop that takes samples, and does what the governor decides.
 import error
 import io
-import tasks
+import sockets { SignalQueue }
 import time
+import unix { ProcessControl, SignalKind }
 import ./governor { Event, Governor, Sample, Verdict }
 import ./reader { Reader }
 import ./recording { Recording }
@@ -10,7 +11,15 @@ import ./report { Outcome }
 
 const status_interval = 1m
 
+const caught_signals: List<SignalKind> = [:term, :int, :hup, :quit, :tstp]
+
 pub data Settings { min_gap: Size, interval: Duration, settle: Duration }
+
+data Interrupted { signal: SignalKind }
+
+Interrupted is Shown {
+  fn text(self) -> Text { "interrupted by SIG{@signal.name.upper_ascii()}" }
+}
 
 type Supervisor {
   recording: Recording,
@@ -20,7 +29,8 @@ type Supervisor {
   next_status: Duration = 0s,
 }
 
-// Runs `command` behind the writers of the file at `path`, until it exits.
+// Runs `command` behind the writers of the file at `path`, until it exits. It only fails if the
+// reader never started.
 pub fn run(path: Path, command: Command, settings: Settings) -> Outcome {
   var supervisor = Supervisor {
     recording: Recording.open(path),
@@ -28,10 +38,32 @@ pub fn run(path: Path, command: Command, settings: Settings) -> Outcome {
     started_at: Clock.monotonic(),
   }
 
+  sockets.receive_signals(caught_signals, signals => {
+    verdict = supervisor.watch(path, command, settings.interval, signals) catch e {
+      if e is Interrupted(stop) { Signals.exit_with_signal(stop.signal) }
+      if not supervisor.reader.has_started() { fail e }
+      return supervisor.give_up("{e}")
+    }
+
+    supervisor.conclude(verdict)
+  })
+}
+
+fn Supervisor.watch(
+  edit self,
+  path: Path,
+  command: Command,
+  interval: Duration,
+  signals: SignalQueue,
+) -> Verdict {
   loop {
-    supervisor.step(path, command)
-    if supervisor.governor.verdict is some(verdict) { return supervisor.conclude(verdict) }
-    _ = tasks.sleep(settings.interval)
+    @step(path, command)
+    if @governor.verdict is some(verdict) { return verdict }
+    match signals.next(wait: interval) {
+      none => {}
+      some(:tstp) => @suspend()
+      some(signal) => fail Interrupted { signal }
+    }
   }
 }
 
@@ -75,6 +107,29 @@ fn Supervisor.log_event(self, event: Event) {
   if event is :finished and @recording.ends_in_zeros() {
     log("the file ends in zeros, which may be reserved space that was never written")
   }
+}
+
+// Ctrl-Z doesn't reach the reader's process group, which would run on with nothing to hold it back.
+fn Supervisor.suspend(edit self) {
+  @reader.pause()
+  suspended_at = Clock.monotonic()
+  pid = Process.pid()
+
+  // The first process of a container can't stop itself.
+  if pid > 1 and ProcessControl.signal(pid, :stop) is :failed(reason) {
+    log("can't suspend: {reason}")
+  }
+
+  // The reader didn't run meanwhile, so this time mustn't count as gained.
+  @started_at += Clock.monotonic() - suspended_at
+}
+
+fn Supervisor.give_up(edit self, reason: Str) -> Outcome {
+  @reader.stop()
+  log(reason)
+  log(report.time_gained(@governor.time_gained, :cut_short))
+  log(Outcome.cut_short.summary)
+  :cut_short
 }
 
 fn Supervisor.conclude(self, verdict: Verdict) -> Outcome {

@@ -1,0 +1,55 @@
+#!/usr/bin/env python3
+"""However the governor is stopped, the reader is neither left paused nor left to run free."""
+import signal
+from station import *
+
+FIRST = GAP + MIB // 4
+
+
+def interrupt(number):
+    with create() as day:
+        day.write(sound(FIRST))
+        cleans_up = ["sh", "-c", 'trap ": > cleaned; exit 0" TERM; "$@" & wait', "sh", *READER]
+        governor = govern(cleans_up)
+        expect_held_behind(FIRST)
+        governor.send_signal(number)
+        assert governor.wait(60) == -number
+        wait_for(lambda: state() is None)
+
+
+@case
+def a_signal_stops_the_reader_and_flags_its_result():
+    for number in [signal.SIGTERM, signal.SIGINT]:
+        interrupt(number)
+        assert f"interrupted by {number.name}" in log() and "INCOMPLETE" in log().splitlines()[-1]
+        for name in ["cleaned", "reader", "cursor"]:
+            os.remove(name)
+
+
+@case
+def a_paused_reader_dies_with_the_governor():
+    interrupt(signal.SIGKILL)
+
+
+@case
+def a_signal_before_the_reader_has_started():
+    with create():
+        governor = govern()
+        wait_for(lambda: "available" in log())
+        governor.terminate()
+        assert governor.wait(60) == -signal.SIGTERM
+    assert "starting the reader" not in log()
+
+
+@case
+def suspending_the_governor_pauses_the_reader():
+    with create() as day:
+        day.write(sound(8 * GAP))
+        governor = govern()
+        wait_for(lambda: position() > 0)
+        governor.send_signal(signal.SIGTSTP)
+        wait_for(lambda: state(f"/proc/{governor.pid}") == "T" and state() == "T")
+        paused_at = position()
+        governor.send_signal(signal.SIGCONT)
+        wait_for(lambda: position() > paused_at)
+    expect_complete(governor)
