@@ -75,6 +75,16 @@ pub fn Governor.may_run(self) -> Bool {
   @is_finished() or (@has_been_active and @pace.position + @pace.gap() < @file.available)
 }
 
+// Returns the time until the next sample. A quick reader would cross the first gap in one whole
+// interval, so the wait starts at a millisecond. It grows slowly enough for the gap to keep up: as
+// the reader is seen to advance, or failing that, as time passes.
+pub fn Governor.wait(self, interval: Duration) -> Duration {
+  claim result <= interval
+
+  if @is_finished() or not @may_run() { return interval }
+  min(interval, 1ms * (1 + max(@pace.advances / 3, @time_gained.seconds())))
+}
+
 pub fn Governor.observe(edit self, sample: Sample) -> List<Event> {
   claim @file == sample.file and @pace.cursors == sample.cursors
   claim @has_been_active == ((old @has_been_active) or sample.file.is_active)

@@ -88,6 +88,23 @@ test "the time gained leaves out waiting, pauses and what follows the release" {
   expect governor.time_gained == 2s
 }
 
+test "samples are close together at first, and spread out as the reader advances" {
+  var governor = new_governor(), waits = List<Duration>()
+  expect governor.wait(3ms) == 3ms
+  for position in 0..10 {
+    _ = governor.observe(Sample { elapsed: 0s, file: recording(100), cursors: at(position) })
+    waits.push(governor.wait(3ms))
+  }
+
+  expect waits == [1ms, 1ms, 1ms, 2ms, 2ms, 2ms, 3ms, 3ms, 3ms, 3ms]
+}
+
+test "samples spread out even if the reader never moves" {
+  var governor = new_governor()
+  for _ in 0..10 { _ = governor.next(recording(100), []) }
+  expect governor.wait(10ms) == 10ms
+}
+
 test "a reader that stays behind and outlives the recording is complete" {
   var governor = under_way()
   _ = governor.next(closed(100), at(2))

@@ -16,6 +16,8 @@ pub type Pace {
   // The furthest cursor, at the last sample that had any.
   pub readonly position: Size = 0,
   pub readonly largest_advance: Size = 0,
+  // How many samples have shown an advance.
+  pub readonly advances: Int = 0,
 }
 
 pub fn Pace.new(min_gap: Size) -> Pace { Pace { min_gap } }
@@ -61,5 +63,6 @@ pub fn Pace.observe(edit self, cursors: [Cursor]) -> Size {
   @cursors = cursors
   @position = position
   @largest_advance = max(@largest_advance, advance)
+  if advance > 0 { @advances += 1 }
   advance
 }

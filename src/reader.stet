@@ -44,7 +44,11 @@ pub fn Reader.start(edit self, command: Command) {
     :failed(reason) => fail error.other("the reader didn't start: {reason}")
   }
 
+  // Going through every process for the first time is slow, so the reader waits meanwhile.
+  @signal(:stop)
   @family = Family(own_children().first_where(pid => not others.has(pid)))
+  _ = @family.members()
+  @signal(:cont)
 }
 
 fn own_children() -> List<Int> {

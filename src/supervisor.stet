@@ -59,7 +59,7 @@ fn Supervisor.watch(
   loop {
     @step(path, command)
     if @governor.verdict is some(verdict) { return verdict }
-    match signals.next(wait: interval) {
+    match signals.next(wait: @governor.wait(interval)) {
       none => {}
       some(:tstp) => @suspend()
       some(signal) => fail Interrupted { signal }
