@@ -2,6 +2,9 @@
 // trusted. It uses no ports.
 import ./pace { Cursor, Pace }
 
+// Nothing is urgent while the reader is held, which for a quick one is most of the day.
+const paused_interval = 100ms
+
 pub data FileState {
   size: Size,
   available: Size,
@@ -79,9 +82,10 @@ pub fn Governor.may_run(self) -> Bool {
 // interval, so the wait starts at a millisecond. It grows slowly enough for the gap to keep up: as
 // the reader is seen to advance, or failing that, as time passes.
 pub fn Governor.wait(self, interval: Duration) -> Duration {
-  claim result <= interval
+  claim if @may_run() { result <= interval }
 
-  if @is_finished() or not @may_run() { return interval }
+  if not @may_run() { return max(interval, paused_interval) }
+  if @is_finished() { return interval }
   min(interval, 1ms * (1 + max(@pace.advances / 3, @time_gained.seconds())))
 }
 

@@ -90,13 +90,17 @@ test "the time gained leaves out waiting, pauses and what follows the release" {
 
 test "samples are close together at first, and spread out as the reader advances" {
   var governor = new_governor(), waits = List<Duration>()
-  expect governor.wait(3ms) == 3ms
   for position in 0..10 {
     _ = governor.observe(Sample { elapsed: 0s, file: recording(100), cursors: at(position) })
     waits.push(governor.wait(3ms))
   }
 
   expect waits == [1ms, 1ms, 1ms, 2ms, 2ms, 2ms, 3ms, 3ms, 3ms, 3ms]
+}
+
+test "samples are far apart while the reader is held" {
+  expect new_governor().wait(10ms) == 100ms
+  expect new_governor().wait(1s) == 1s
 }
 
 test "samples spread out even if the reader never moves" {

@@ -13,7 +13,7 @@ data Options {
   reader: cli.Setting,  // the program that reads it
   arguments: cli.Rest,  // the program's own arguments
   min_gap: ByteCount = ByteCount { bytes: 16 << 20 },  // the gap until a burst calls for more
-  interval: Interval = 10ms,  // the time between samples
+  interval: Interval = 10ms,  // the time between samples while the reader runs
   settle: Settle = 1s,  // how long the file has to stay closed to be finished
 }
 

@@ -1,5 +1,6 @@
 import io
 import system { FakeDisk }
+import tasks
 import unix { FakeMachine, FakeProcess }
 import ./fake_proc { appending, close, new_file, open, process, reading, updating, writing }
 
@@ -16,8 +17,10 @@ fn open_day(contents: Str, descriptors: [(Int, Str, Int)]) -> Recording {
   Recording.open("day")
 }
 
-// Returns what's available, and whether the file is active. The reader's keeper has pid 20.
+// Returns what's available a second later, and whether the file is active. The reader's keeper has
+// pid 20.
 fn Recording.look(edit self) -> (Int, Bool) {
+  _ = tasks.sleep(1s)
   var reader = Family(20)
   state = @sample(edit reader)
   (state.available, state.is_active)
