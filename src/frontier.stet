@@ -43,6 +43,8 @@ pub fn Frontier.observe(edit self, size: Size, writers: Writers) {
   claim if writers is :at(positions) { @limit == size or positions.has(@limit) }
 
   // Reserved space doesn't turn into data because its writer is out of sight.
+  claim if writers is :at(_) and @limit < size { @reserved_to == some(size) }
+  claim if writers is not :at(_) { @reserved_to == old @reserved_to }
   claim if writers is :hidden { @limit <= old @limit }
   claim if writers is :closed and (old @reserved_to) is some(end) and size >= end {
     @limit <= old @limit

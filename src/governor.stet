@@ -105,6 +105,7 @@ pub fn Governor.observe(edit self, sample: Sample) -> List<Event> {
   // The recording is finished just when it has been inactive for the whole settling time.
   spec since = (old @inactive_since) else sample.elapsed
   claim @inactive_since == if sample.file.is_active { none } else { some(since) }
+  claim @settle == old @settle and @elapsed == sample.elapsed
   claim @is_finished() == (not sample.file.is_active and sample.elapsed - since >= old @settle)
 
   // An exit is only in time if the recording was finished at the samples on both sides of it.
