@@ -1,0 +1,90 @@
+#!/usr/bin/env python3
+"""A reader that starts early has to be seen near the end of the data. One that starts late needn't."""
+import re
+from station import *
+
+FIRST, REST = sound(40 * MIB), sound(60 * MIB)
+DEFAULTS = ["--min-gap=16M", "--settle=1s"]
+
+
+def python(script):
+    opens = "import mmap, os, sys, time\nfile = os.open('day', 0)\nsize = os.fstat(file).st_size\n"
+    return [sys.executable, "-c", opens + "open('opened', 'w')\n" + script]
+
+
+def reads(count, pause, code=0):
+    return python(f"""
+total = 0
+while total < {count}:
+    total += len(os.read(file, 65536))
+    time.sleep({pause})
+print(total)
+sys.exit({code})
+""")
+
+
+def record(day, reader):
+    """Starts the reader between the recording's two parts, and leaves the file open."""
+    day.write(FIRST)
+    governor = govern(reader, DEFAULTS)
+    wait_for(lambda: os.path.exists("opened"))
+    time.sleep(1)
+    day.write(REST)
+    return governor
+
+
+def expect_stopped_short(governor):
+    """Returns the furthest byte at which the reader was seen."""
+    expect_exit(governor, 4, "DOUBTFUL")
+    [(furthest, end)] = re.findall(r"stopped short.* byte ([\d,]+\d).* byte ([\d,]+\d)", log())
+    assert end == "104,857,600"
+    return int(furthest.replace(",", ""))
+
+
+@case
+def a_reader_that_reads_the_size_it_first_saw_is_doubtful():
+    with create() as day:
+        governor = record(day, reads("size", 0.01))
+    assert 24 * MIB <= expect_stopped_short(governor) <= 40 * MIB
+    assert open("result").read() == "41943040\n"
+
+
+@case
+def a_reader_that_stops_short_and_fails_has_just_failed():
+    with create() as day:
+        governor = record(day, reads("size", 0.01, code=7))
+    expect_exit(governor, 1, "FAILED")
+    assert "stopped short" not in log()
+
+
+@case
+def a_reader_that_goes_on_by_a_mapping_is_doubtful():
+    maps = "os.read(file, 4096)\nmapping = mmap.mmap(file, 0, prot=mmap.PROT_READ)\n"
+    with create() as day:
+        governor = record(day, python(maps + "mapping[:].count(1)\ntime.sleep(6)"))
+    assert expect_stopped_short(governor) == 4096
+
+
+@case
+def reserved_space_that_is_left_behind_need_not_be_read():
+    with create() as day:
+        os.posix_fallocate(day.fileno(), 0, 200 * MIB)
+        governor = record(day, reads(100 * MIB, 0.002))
+        time.sleep(0.5)
+    expect_exit(governor, 0, "COMPLETE")
+    assert "the file ends in zeros" in log()
+
+
+@case
+def a_reader_that_starts_after_the_finish_may_read_as_little_as_it_likes():
+    fish = "fish 1\nfish 2\nfish 3\nfish 4\n"
+    with create() as day:
+        day.write(fish.encode())
+    for reader, code, outcome, output in [
+        (["cat", "day"], 0, "COMPLETE", fish),
+        (["sh", "-c", "exec < day; read line; sleep 0.2; echo $line"], 0, "COMPLETE", "fish 1\n"),
+        (["echo", "no count"], 0, "COMPLETE", "no count\n"),
+        (["sh", "-c", "head -n 1 day; exit 7"], 1, "FAILED", "fish 1\n"),
+    ]:
+        expect_exit(govern(reader, ["--min-gap=4", "--settle=50ms"]), code, outcome)
+        assert open("result").read() == output
