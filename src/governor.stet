@@ -48,7 +48,10 @@ pub type Governor {
   // writer goes back to update a header.
   pub readonly known_end: Size = 0,
   pub readonly has_started: Bool = false,
+  // Whether it was let run while the recording was known not to be finished.
   pub readonly has_run_early: Bool = false,
+  // That, or it was started on a recording that seemed finished and was then reopened.
+  pub readonly has_started_early: Bool = false,
   pub readonly has_opened_file: Bool = false,
   // What the latest sample showed, so that a risk that lasts is only reported once.
   pub readonly risk: Risk? = none,
@@ -134,6 +137,14 @@ pub fn Governor.observe(edit self, sample: Sample) -> List<Event> {
   claim if @risk is some(risk) and @risk != old @risk { result.has(:risk(risk)) }
   claim @has_had_risk == ((old @has_had_risk) or @risk is not none)
 
+  // An early start is never forgotten, and the reader's reach is just what has been seen of it.
+  claim @has_started_early
+    == ((old @has_started_early) or (has_started and not (had_finished and @is_finished())))
+  claim @pace.furthest >= old @pace.furthest
+  claim every cursor in sample.cursors { cursor.position <= @pace.furthest }
+  claim @pace.furthest == old @pace.furthest
+    or any cursor in sample.cursors { cursor.position == @pace.furthest }
+
   was_finished = @is_finished()
   old_gap = @pace.gap()
   @pass_time(sample.elapsed)
@@ -145,6 +156,7 @@ pub fn Governor.observe(edit self, sample: Sample) -> List<Event> {
 
   var events = List<Event>()
   is_released = was_finished and @is_finished()
+  if @has_started and not is_released { @has_started_early = true }
   risk = @find_risk(is_released, sample.has_exited)
   if risk is some(found) {
     if risk != @risk or advance > 0 { events.push(:risk(found)) }

@@ -15,10 +15,13 @@ pub type Pace {
   pub readonly cursors: List<Cursor> = [],
   // The furthest cursor, at the last sample that had any.
   pub readonly position: Size = 0,
+  // The furthest cursor in any sample.
+  pub readonly furthest: Size = 0,
   pub readonly largest_advance: Size = 0,
   // How many samples have shown an advance.
   pub readonly advances: Int = 0,
 }
+  claim @position <= @furthest
 
 pub fn Pace.new(min_gap: Size) -> Pace { Pace { min_gap } }
 
@@ -49,6 +52,8 @@ pub fn Pace.observe(edit self, cursors: [Cursor]) -> Size {
     any cursor in cursors { cursor.position == @position }
   }
 
+  claim @furthest == max(old @furthest, @position)
+
   // A new descriptor may be a copy of an old one, so only what it adds to the position counts.
   position = cursors.map(cursor => cursor.position).max() else @position
   var advance: Size = max(position - @position, 0)
@@ -62,6 +67,7 @@ pub fn Pace.observe(edit self, cursors: [Cursor]) -> Size {
 
   @cursors = cursors
   @position = position
+  @furthest = max(@furthest, position)
   @largest_advance = max(@largest_advance, advance)
   if advance > 0 { @advances += 1 }
   advance

@@ -1,6 +1,6 @@
 // Words the log, and chooses the exit code.
 import printf
-import ./governor { Event, Governor, Verdict }
+import ./governor { Event, Governor }
 import ./reader { Ending }
 
 pub table Outcome | exit_code: u8 | summary: Str {
@@ -12,11 +12,16 @@ pub table Outcome | exit_code: u8 | summary: Str {
 }
 
 // A reader that meets the end often fails, so the verdict comes before its own exit code.
-pub fn outcome(verdict: Verdict, ending: Ending) -> Outcome {
-  claim (result.exit_code == 0) == (verdict == :complete and ending == :exited(0))
-  claim (result.exit_code == 3) == (verdict == :incomplete)
-  claim (result.exit_code == 4) == (verdict == :doubtful)
+pub fn outcome(state: Governor, ending: Ending, data_end: Size) -> Outcome {
+  // A result only passes if the reader started on the whole recording, or was seen near its end.
+  spec has_reached_end = data_end - state.pace.furthest <= state.pace.gap()
+  spec is_whole = has_reached_end or not state.has_started_early
+  spec has_succeeded = state.verdict == :complete and ending == :exited(0)
+  claim (result.exit_code == 0) == (has_succeeded and is_whole)
+  claim (result.exit_code == 3) == (state.verdict == :incomplete)
+  claim (result.exit_code == 4) == (state.verdict == :doubtful or (has_succeeded and not is_whole))
 
+  verdict = state.verdict else panic("there's only an outcome once the reader has exited")
   match verdict {
     :incomplete => :incomplete
     :doubtful => :doubtful

@@ -4,7 +4,7 @@ import io
 import sockets { SignalQueue }
 import time
 import unix { ProcessControl, SignalKind }
-import ./governor { Event, Governor, Sample, Verdict }
+import ./governor { Event, Governor, Sample }
 import ./reader { Reader }
 import ./recording { Recording }
 import ./report { Outcome }
@@ -39,13 +39,13 @@ pub fn run(path: Path, command: Command, settings: Settings) -> Outcome {
   }
 
   sockets.receive_signals(caught_signals, signals => {
-    verdict = supervisor.watch(path, command, settings.interval, signals) catch e {
+    supervisor.watch(path, command, settings.interval, signals) catch e {
       if e is Interrupted(stop) { Signals.exit_with_signal(stop.signal) }
       if not supervisor.reader.has_started() { fail e }
       return supervisor.give_up("{e}")
     }
 
-    supervisor.conclude(verdict)
+    supervisor.conclude()
   })
 }
 
@@ -55,10 +55,10 @@ fn Supervisor.watch(
   command: Command,
   interval: Duration,
   signals: SignalQueue,
-) -> Verdict {
+) {
   loop {
     @step(path, command)
-    if @governor.verdict is some(verdict) { return verdict }
+    if @governor.verdict is not none { return }
     match signals.next(wait: @governor.wait(interval)) {
       none => {}
       some(:tstp) => @suspend()
@@ -132,9 +132,9 @@ fn Supervisor.give_up(edit self, reason: Str) -> Outcome {
   :cut_short
 }
 
-fn Supervisor.conclude(self, verdict: Verdict) -> Outcome {
+fn Supervisor.conclude(self) -> Outcome {
   ending = @reader.wait()
-  outcome = report.outcome(verdict, ending)
+  outcome = report.outcome(@governor, ending, @governor.file.size)
   log(report.ending(ending, @reader.pauses))
   log(report.time_gained(@governor.time_gained, outcome))
   log(outcome.summary)

@@ -1,0 +1,64 @@
+import ./governor { FileState, Sample }
+import ./pace { Cursor, Descriptor }
+
+// Takes a sample of a file that has no reserved space, a second after the previous one.
+fn look(edit state: Governor, size: Size, is_active: Bool, position: Size?) {
+  var cursors = List<Cursor>()
+  if position is some(at) {
+    cursors.push(Cursor { descriptor: Descriptor { pid: 100, number: 3 }, position: at })
+  }
+
+  file = FileState { size, available: size, is_active }
+  _ = state.observe(Sample { elapsed: state.elapsed + 1s, file, cursors })
+}
+
+fn exit_code(take state: Governor, ending: Ending = :exited(0)) -> u8 {
+  _ = state.observe(Sample { elapsed: 1h, file: state.file, cursors: [], has_exited: true })
+  outcome(state, ending, state.file.size).exit_code
+}
+
+type Amount = Int where 0 <= it <= 12
+type Step = write(Amount) | close | read(Amount) | go_back(Amount)
+
+// This reader stops wherever its steps run out, for no reason that the governor can see.
+test "whatever a reader does, its result passes just if it started late or got near the end" (
+  first: Amount,
+  steps: List<Step>,
+  last_steps: List<Amount>,
+) {
+  var state = Governor(min_gap: 10, settle: 0s), size = 10 + first, is_active = true
+  var position: Size? = none, furthest = 0, gap = 10, is_early = false
+  for step in steps + [Step.close, Step.close] + last_steps.map(count => Step.read(count)) {
+    if state.may_run() {
+      if is_active { is_early = true }
+      from = position else 0
+      to = match step {
+        :read(count) => min(from + count, size)
+        :go_back(count) => max(from - count, 0)
+        :write(_) | :close => from
+      }
+
+      position = to
+      furthest = max(furthest, to)
+      gap = max(gap, 4 * (to - from))
+    }
+
+    if step is :write(count) {
+      size += count
+      is_active = true
+      if position is not none { is_early = true }
+    }
+
+    if step is :close { is_active = false }
+    look(edit state, size, is_active, position)
+  }
+
+  is_doubtful = state.has_had_risk or (is_early and furthest == 0)
+  is_short = is_early and size - furthest > gap
+  if not is_doubtful {
+    expect exit_code(state) == if is_short { 4 } else { 0 }
+    expect exit_code(state, :exited(7)) == 1
+  } else if is_short {
+    expect exit_code(state) == 4
+  }
+}
