@@ -81,6 +81,12 @@ pub fn Governor.may_run(self) -> Bool {
   @is_finished() or (@has_been_active and @pace.position + @pace.gap() < @file.available)
 }
 
+// Says whether the reader may have taken an earlier end for the real one, as a reader does that
+// only asks for the file's size when it opens it.
+pub fn Governor.is_short_of(self, data_end: Size) -> Bool {
+  @has_started_early and @pace.furthest + @pace.gap() < data_end
+}
+
 // Returns the time until the next sample. A quick reader would cross the first gap in one whole
 // interval, so the wait starts at a millisecond. It grows slowly enough for the gap to keep up: as
 // the reader is seen to advance, or failing that, as time passes.

@@ -12,6 +12,9 @@ import ./writers { Search }
 // Data seldom ends in this many zeros, and space is seldom reserved in smaller amounts.
 const suspicious_zeros = 4096
 
+// How much of the file is read at a time, in the search for the end of its data.
+const block_size = 1 << 20
+
 pub type Recording {
   file: io.File,
   pub readonly stat: Stat,
@@ -64,6 +67,22 @@ pub fn Recording.sample(edit self, edit reader: Family) -> FileState {
 pub fn Recording.ends_in_zeros(self) -> Bool {
   size = size_of(@file, @stat)
   size >= suspicious_zeros and @read(size - suspicious_zeros, size).all(byte => byte == 0)
+}
+
+// Returns where a finished recording's data ends. That can be well beyond what's available, since
+// the writers may have closed the file before they were seen there. It may have a lot of reserved
+// space to read through, so it calls `between_reads`, which can fail to stop it.
+pub fn Recording.find_data_end<E>(self, between_reads: fn() fails E) -> Size {
+  var end = size_of(@file, @stat)
+  while end > 0 {
+    start: Size = max(end - block_size, 0)
+    block = @file.read_exact(start, end - start) else fail @file.error(:changed)
+    if block.find_last_where(byte => byte != 0) is some(index) { return start + index + 1 }
+    end = start
+    between_reads()
+  }
+
+  0
 }
 
 pub fn Recording.is_at(self, path: Path) -> Bool {

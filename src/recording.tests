@@ -92,3 +92,64 @@ test "a block of zeros at the end is noticed, and a few aren't" {
   zeros = each(4095, 4096)
   expect open_day("fish" + "\0".repeat(zeros), []).ends_in_zeros() == (zeros == 4096)
 }
+
+fn Recording.data_end(self) -> Size {
+  @find_data_end(() => {})
+}
+
+// The recorder, which has pid 70, writes here and leaves its position just after.
+fn write(at: Size, bytes: Str) {
+  Disk.time += 1_000_000_000
+  io.open_to_write("day").write_at(at, bytes)
+  open(70, 3, "day", writing, at + bytes.size)
+}
+
+fn Recording.finish(edit self) {
+  close(70, 3)
+  while @look().1 {}
+}
+
+test "the data's end is found behind any amount of reserved space" {
+  zeros = each(0, 1, block_size - 1, block_size, 2 * block_size + 1)
+  contents = each("", "fish")
+  expect open_day(contents + "\0".repeat(zeros), []).data_end() == contents.size
+}
+
+test "the data's end counts a write that was under way at the last sample" {
+  var recording = open_day("fish", [(70, writing, 4)])
+  io.open_to_write("day").add("eel")
+  expect recording.look() == (4, true)
+  recording.finish()
+  expect recording.data_end() == 7
+}
+
+test "the data's end isn't guessed if the file has been cut short since the last sample" {
+  recording = open_day("fish", [])
+  io.open_to_write("day").resize(2)
+  expect recording.data_end() fails io.Error { reason: :changed, .. }
+}
+
+type Count = Int where 1 <= it <= 6
+type Step = sound(Count) | silence(Count) | reserve(Count) | update_header | sample
+
+test "whenever the samples fall, the data ends after the last sound" (steps: List<Step>) {
+  var recording = open_day("H", [(70, writing, 1)]), recorded: Size = 1, last_sound = 1
+  for step in steps {
+    match step {
+      :sound(count) | :silence(count) => {
+        write(recorded, (if step is :sound(_) { "7" } else { "\0" }).repeat(count))
+        recorded += count
+        if step is :sound(_) { last_sound = recorded }
+      }
+      :reserve(count) => {
+        file = io.open_to_write("day")
+        file.resize(file.size() + count)
+      }
+      :update_header => write(0, "H")
+      :sample => _ = recording.look()
+    }
+  }
+
+  recording.finish()
+  expect recording.data_end() == last_sound
+}

@@ -9,6 +9,7 @@ pub table Outcome | exit_code: u8 | summary: Str {
   incomplete      | 3             | "INCOMPLETE: the reader exited before the recording was finished"
   cut_short       | 3             | "INCOMPLETE: the reader was stopped before it had finished"
   doubtful        | 4             | "DOUBTFUL: the reader may have reached the end before the recording was finished"
+  stopped_short   | 4             | "DOUBTFUL: the reader may have read only a part of the recording"
 }
 
 // A reader that meets the end often fails, so the verdict comes before its own exit code.
@@ -25,7 +26,8 @@ pub fn outcome(state: Governor, ending: Ending, data_end: Size) -> Outcome {
   match verdict {
     :incomplete => :incomplete
     :doubtful => :doubtful
-    :complete => if ending is :exited(0) { :complete } else { :reader_failed }
+    :complete if ending is not :exited(0) => :reader_failed
+    :complete => if state.is_short_of(data_end) { :stopped_short } else { :complete }
   }
 }
 
@@ -53,10 +55,14 @@ pub fn ending(how: Ending, pauses: Int) -> Text {
   }
 }
 
+pub fn shortfall(state: Governor, data_end: Size) -> Text {
+  "the reader stopped short: it was seen no further than byte {state.pace.furthest.with_commas()}, and the data ends at byte {data_end.with_commas()}"
+}
+
 pub fn time_gained(time: Duration, result: Outcome) -> Text {
   match result {
     :complete => "time gained: {duration(time)}"
-    :doubtful => "time gained: {duration(time)}, if the result is whole"
+    :doubtful | :stopped_short => "time gained: {duration(time)}, if the result is whole"
     :incomplete | :cut_short | :reader_failed =>
       "time gained: none, since the reader has to run again"
   }

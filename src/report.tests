@@ -62,3 +62,34 @@ test "whatever a reader does, its result passes just if it started late or got n
     expect exit_code(state) == 4
   }
 }
+
+// Returns a governor whose reader started early, and was seen at these places after the finish.
+fn seen_at(size: Size, positions: [Size]) -> Governor {
+  var state = Governor(min_gap: 10, settle: 0s)
+  look(edit state, 11, true, none)
+  look(edit state, size, false, 1)
+  for position in positions { look(edit state, size, false, position) }
+  state
+}
+
+test "exactly a gap short is within it" {
+  expect exit_code(seen_at(13, [3])) == 0
+  expect exit_code(seen_at(14, [3])) == 4
+}
+
+test "the gap is the one at the exit" {
+  expect exit_code(seen_at(51, [11])) == 0
+  expect exit_code(seen_at(52, [11])) == 4
+}
+
+test "a reader that gets near the end may go back to the header" {
+  expect exit_code(seen_at(15, [3, 5, 0])) == 0
+}
+
+test "a reader started early if the recording is reopened, even if it's held until the finish" {
+  var state = Governor(min_gap: 10, settle: 0s)
+  look(edit state, 5, false, none)
+  look(edit state, 6, true, 1)
+  look(edit state, 100, false, 1)
+  expect exit_code(state) == 4
+}

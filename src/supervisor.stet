@@ -39,13 +39,14 @@ pub fn run(path: Path, command: Command, settings: Settings) -> Outcome {
   }
 
   sockets.receive_signals(caught_signals, signals => {
-    supervisor.watch(path, command, settings.interval, signals) catch e {
+    {
+      supervisor.watch(path, command, settings.interval, signals)
+      supervisor.conclude(signals)
+    } catch e {
       if e is Interrupted(stop) { Signals.exit_with_signal(stop.signal) }
       if not supervisor.reader.has_started() { fail e }
-      return supervisor.give_up("{e}")
+      supervisor.give_up("{e}")
     }
-
-    supervisor.conclude()
   })
 }
 
@@ -59,11 +60,16 @@ fn Supervisor.watch(
   loop {
     @step(path, command)
     if @governor.verdict is not none { return }
-    match signals.next(wait: @governor.wait(interval)) {
-      none => {}
-      some(:tstp) => @suspend()
-      some(signal) => fail Interrupted { signal }
-    }
+    if is_told_to_suspend(signals, @governor.wait(interval)) { @suspend() }
+  }
+}
+
+// Waits for Ctrl-Z, and fails on any other signal.
+fn is_told_to_suspend(signals: SignalQueue, wait: Duration) -> Bool {
+  match signals.next(wait) {
+    none => false
+    some(:tstp) => true
+    some(signal) => fail Interrupted { signal }
   }
 }
 
@@ -113,15 +119,19 @@ fn Supervisor.log_event(self, event: Event) {
 fn Supervisor.suspend(edit self) {
   @reader.pause()
   suspended_at = Clock.monotonic()
+  suspend_self()
+
+  // The reader didn't run meanwhile, so this time mustn't count as gained.
+  @started_at += Clock.monotonic() - suspended_at
+}
+
+fn suspend_self() {
   pid = Process.pid()
 
   // The first process of a container can't stop itself.
   if pid > 1 and ProcessControl.signal(pid, :stop) is :failed(reason) {
     log("can't suspend: {reason}")
   }
-
-  // The reader didn't run meanwhile, so this time mustn't count as gained.
-  @started_at += Clock.monotonic() - suspended_at
 }
 
 fn Supervisor.give_up(edit self, reason: Str) -> Outcome {
@@ -132,10 +142,20 @@ fn Supervisor.give_up(edit self, reason: Str) -> Outcome {
   :cut_short
 }
 
-fn Supervisor.conclude(self) -> Outcome {
+fn Supervisor.conclude(self, signals: SignalQueue) -> Outcome {
   ending = @reader.wait()
-  outcome = report.outcome(@governor, ending, @governor.file.size)
   log(report.ending(ending, @reader.pauses))
+
+  // The search can be slow, so it's only made if the outcome depends on it.
+  var data_end = @governor.file.size
+  if report.outcome(@governor, ending, data_end) is :stopped_short {
+    data_end = @recording.find_data_end(() => {
+      if is_told_to_suspend(signals, 0s) { suspend_self() }
+    })
+  }
+
+  outcome = report.outcome(@governor, ending, data_end)
+  if outcome is :stopped_short { log(report.shortfall(@governor, data_end)) }
   log(report.time_gained(@governor.time_gained, outcome))
   log(outcome.summary)
   outcome

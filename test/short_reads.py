@@ -76,6 +76,14 @@ def reserved_space_that_is_left_behind_need_not_be_read():
 
 
 @case
+def data_that_went_into_reserved_space_just_before_the_close_has_to_be_read():
+    with create() as day:
+        os.posix_fallocate(day.fileno(), 0, 200 * MIB)
+        governor = record(day, reads(40 * MIB, 0.01))
+    expect_stopped_short(governor)
+
+
+@case
 def a_reader_that_starts_after_the_finish_may_read_as_little_as_it_likes():
     fish = "fish 1\nfish 2\nfish 3\nfish 4\n"
     with create() as day:

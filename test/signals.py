@@ -42,6 +42,25 @@ def a_signal_before_the_reader_has_started():
 
 
 @case
+def signals_are_heeded_in_a_long_search_for_the_end_of_the_data():
+    lingers = "import os, time\nos.read(os.open('day', 0), 9)\nopen('read', 'w')\n"
+    lingers += "while not os.path.exists('hurry'): time.sleep(0.01)"
+    with create() as day:
+        day.truncate(1 << 40)
+        day.write(sound(FIRST))
+        governor = govern([sys.executable, "-c", lingers])
+        wait_for(lambda: os.path.exists("read"))
+        os.pwrite(day.fileno(), b"header", 0)
+    hurry_after_release()
+    wait_for(lambda: "the reader exited" in log())
+    governor.send_signal(signal.SIGTSTP)
+    wait_for(lambda: state(f"/proc/{governor.pid}") == "T")
+    governor.send_signal(signal.SIGCONT)
+    governor.terminate()
+    assert governor.wait(60) == -signal.SIGTERM and "INCOMPLETE" in log().splitlines()[-1]
+
+
+@case
 def suspending_the_governor_pauses_the_reader():
     with create() as day:
         day.write(sound(8 * GAP))
