@@ -15,6 +15,9 @@ const suspicious_zeros = 4096
 // How much of the file is read at a time, in the search for the end of its data.
 const block_size = 1 << 20
 
+// Where a writer was seen, and the file as it was then.
+data Sighting { position: Size, stat: Stat }
+
 pub type Recording {
   file: io.File,
   pub readonly stat: Stat,
@@ -24,6 +27,11 @@ pub type Recording {
   closed_at_pass: Int = 0,
   // Whether the reader has had the file open for writing, which the kernel would count too.
   is_shared_with_reader: Bool = false,
+  // The first sighting of a writer at the furthest that any has been.
+  furthest: Sighting? = none,
+  // The file's size at the start, unless it ended in zeros. Reserved space within it may hold
+  // anything, such as an old recording.
+  old_size: Size? = none,
 }
 
 pub fn Recording.open(path: Path) -> Recording {
@@ -45,6 +53,7 @@ pub fn Recording.open(path: Path) -> Recording {
     )
   }
 
+  if not recording.ends_in_zeros() { recording.old_size = size_of(recording.file, stat) }
   recording
 }
 
@@ -73,7 +82,7 @@ pub fn Recording.ends_in_zeros(self) -> Bool {
 // the writers may have closed the file before they were seen there. It may have a lot of reserved
 // space to read through, so it calls `between_reads`, which can fail to stop it.
 pub fn Recording.find_data_end<E>(self, between_reads: fn() fails E) -> Size {
-  var end = size_of(@file, @stat)
+  var end = @untouched_from() else size_of(@file, @stat)
   while end > 0 {
     start: Size = max(end - block_size, 0)
     block = @file.read_exact(start, end - start) else fail @file.error(:changed)
@@ -83,6 +92,18 @@ pub fn Recording.find_data_end<E>(self, between_reads: fn() fails E) -> Size {
   }
 
   0
+}
+
+// Returns where the writers left off, if the rest of the file is known to be reserved space.
+fn Recording.untouched_from(self) -> Size? {
+  Sighting { position, stat } = try @furthest
+  size = size_of(@file, @stat)
+  if stat != @stat or position > size { return none }
+
+  // A write changes the file's time as it starts, but the position only as it ends. So bytes that
+  // follow may be from a write that was under way, unless they can have been there from the start.
+  is_blank = @read(position, min(position + block_size, size)).all(byte => byte == 0)
+  if is_blank or @old_size == size { position } else { none }
 }
 
 pub fn Recording.is_at(self, path: Path) -> Bool {
@@ -98,6 +119,7 @@ fn Recording.find_writers(edit self, size: Size, edit reader: Family) -> Writers
   positions = openings.map(writer => if writer.appends { size } else { writer.position })
   if Positions.of(positions) is some(known) {
     @note_open()
+    for position in known { @note_writer_at(position) }
     return :at(known)
   }
 
@@ -108,6 +130,11 @@ fn Recording.find_writers(edit self, size: Size, edit reader: Family) -> Writers
   }
 
   if @search.passes >= @closed_at_pass { :closed } else { :hidden }
+}
+
+fn Recording.note_writer_at(edit self, position: Size) {
+  if @furthest is some(seen) and position <= seen.position { return }
+  @furthest = Sighting { position, stat: @file.stat() }
 }
 
 // The pass that's under way may have missed a writer, so it takes the whole of the next one too.

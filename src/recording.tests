@@ -123,6 +123,41 @@ test "the data's end counts a write that was under way at the last sample" {
   expect recording.data_end() == 7
 }
 
+test "an old recording in the reserved space isn't data, unless it may have been written over" {
+  var recording = open_day("fishSTALE", [(70, writing, 4)])
+  _ = recording.look()
+  write(4, "eel")
+  is_seen = each(true, false)
+  if is_seen { _ = recording.look() }
+  recording.finish()
+  expect recording.data_end() == if is_seen { 7 } else { 9 }
+}
+
+test "a write into an old recording counts if it starts after the writer was seen" {
+  var recording = open_day("fishSTALE", [(70, writing, 4)])
+  _ = recording.look()
+  write(4, "trout")
+  open(70, 3, "day", writing, 4)
+  _ = recording.look()
+  recording.finish()
+  expect recording.data_end() == 9
+}
+
+test "the data's end counts the furthest writer" {
+  var recording = open_day("fish..eelSTALE", [(70, writing, 4), (71, writing, 9)])
+  _ = recording.look()
+  close(71, 3)
+  recording.finish()
+  expect recording.data_end() == 9
+}
+
+test "reserved space isn't searched if nothing was written after the writer was seen" {
+  var recording = open_day("fish" + "\0".repeat(2 * block_size), [(70, writing, 4)])
+  _ = recording.look()
+  recording.finish()
+  expect recording.find_data_end(() => panic("one read is enough")) == 4
+}
+
 test "the data's end isn't guessed if the file has been cut short since the last sample" {
   recording = open_day("fish", [])
   io.open_to_write("day").resize(2)

@@ -75,6 +75,25 @@ def reserved_space_that_is_left_behind_need_not_be_read():
     assert "the file ends in zeros" in log()
 
 
+def leave_reserve(reserve):
+    with create() as day:
+        reserve(day)
+        day.seek(0)
+        governor = record(day, reads(100 * MIB, 0.001))
+        time.sleep(1)
+    expect_exit(governor, 0, "COMPLETE")
+
+
+@case
+def nor_need_reserved_space_that_holds_an_old_recording():
+    leave_reserve(lambda day: day.write(REST * 4))
+
+
+@case
+def a_terabyte_that_is_left_behind_does_not_delay_the_result():
+    leave_reserve(lambda day: day.truncate(1 << 40))
+
+
 @case
 def data_that_went_into_reserved_space_just_before_the_close_has_to_be_read():
     with create() as day:
