@@ -89,12 +89,13 @@ pub fn Governor.is_short_of(self, data_end: Size) -> Bool {
 
 // Returns the time until the next sample. A quick reader would cross the first gap in one whole
 // interval, so the wait starts at a millisecond. It grows slowly enough for the gap to keep up: as
-// the reader is seen to advance, or failing that, as time passes.
+// the reader is seen to advance, or failing that, as time passes. That goes on after the release,
+// or a reader that started early could finish unseen, and seem to have stopped short.
 pub fn Governor.wait(self, interval: Duration) -> Duration {
   claim if @may_run() { result <= interval }
 
   if not @may_run() { return max(interval, paused_interval) }
-  if @is_finished() { return interval }
+  if @is_finished() and not @has_started_early { return interval }
   min(interval, 1ms * (1 + max(@pace.advances / 3, @time_gained.seconds())))
 }
 

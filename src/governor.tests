@@ -103,6 +103,13 @@ test "samples are far apart while the reader is held" {
   expect new_governor().wait(1s) == 1s
 }
 
+test "samples stay close together after the release, if the reader started early" {
+  var early = under_way(), late = Governor(min_gap: 10, settle: 0s)
+  _ = early.next(closed(100), at(2))
+  _ = late.next(closed(100), [])
+  expect early.wait(10ms) == 3ms and late.wait(10ms) == 10ms
+}
+
 test "samples spread out even if the reader never moves" {
   var governor = new_governor()
   for _ in 0..10 { _ = governor.next(recording(100), []) }
