@@ -1,16 +1,11 @@
 # Notes
 
 ## Open questions
-- **When have the writers closed the file for good?** Some recorders close it between blocks. The
-  recording counts as finished once it has stayed closed and unchanged for `--settle`, which is 1s.
-- **Are zeros at the end data?** They can't be told from reserved space, so they only count once
-  something else follows them. A recording of nothing but zeros is safe, but gains no time.
-- **What if the recorder leaves reserved space behind?** The spec says both to release the reader
-  fully and never to count that space. The reader is released, and the log warns of the zeros.
-- **How is a result flagged?** By the exit code and the log's last line. The governor doesn't know
-  where the reader puts its result, and changes no file.
-- **What if the reader may have reached the end, but exits after the recording is finished?** It may
-  have stopped reading there, so its result is flagged as doubtful.
+- **Where does the data end, if the reserved space that's left behind isn't zeros?** Only the
+  recorder's position tells an old recording from the new one. That position is trusted if the old
+  bytes filled the file when the governor started, and the file hasn't changed since the recorder was
+  first seen there. A write that was under way just then is missed. Otherwise the old bytes count
+  toward the end, so a reader that leaves them unread is flagged, though its result may be whole.
 
 ## Rules that must always hold
 1. Unwritten space reserved at the file's end never counts as available data.
@@ -21,24 +16,40 @@
 6. Any moment when the reader may have reached the end is logged, and its result isn't passed as
    complete.
 7. The governor never changes the recording, and never leaves a paused reader behind.
+8. A reader that started early, and was never seen within the gap of the end of the finished
+   recording's data, never gets exit code 0.
+9. A reader that's seen to stay behind and read the whole recording, and succeeds, gets COMPLETE.
 
 ## Other rules
+- The recording is finished once it has stayed closed and unchanged for `--settle`.
+- Zeros at the end only count as data once something else follows them. A recording of nothing but
+  zeros is safe, but gains no time.
+- If the recorder leaves reserved space behind, the reader is released, and the log warns of the zeros.
+- The finished recording's data ends at its last byte that isn't zero. If a MiB of zeros follows the
+  furthest writer, and the file hasn't changed since it was first seen there, all the rest is taken
+  to be reserved.
+- A result is flagged by the exit code and the log's last line, and no file is changed.
+- A reader that may have reached the end, but exits after the recording is finished, is doubtful.
+- A reader that stops short and fails is FAILED. Only a run that would be COMPLETE is flagged as short.
 - The file has to exist when the governor starts. It's followed if it's renamed, but if its name no
   longer leads to it when the reader is due to start, the run is refused.
 - The reader starts once more than a gap of data is available. A file that's closed and unchanged
   from the start has to settle first.
 - A seek forward is an advance like any other, so a long one makes the gap wide for the whole run.
-- Samples start a millisecond apart, and spread out to `--interval`. While the reader is held they're
-  at least 100ms apart. The log has a line of progress each minute.
+- Samples start a millisecond apart, and spread out to `--interval`. For a reader that started early,
+  that goes on after the release. While the reader is held they're at least 100ms apart. The log has a
+  line of progress each minute.
 - The search for new writers rests for a second between passes. A writer counts once it's found, and
   until the first one is, no more data counts.
 - Bytes other than zeros count as data once every writer has passed them. So a recorder that's seen
   while it fills its space with another pattern, or that skips ahead, is taken at its word.
 - While no writer is in sight, the kernel is asked by taking a lease for an instant. A recorder that
   reopens the file with O_NONBLOCK just then is told to try again.
-- If the file is written again after the release, the reader is held back again.
+- If the file is written again after the release, the reader is held back again, and counts as having
+  started early.
 - The reader has exited when all of its processes have. None of them counts as a writer.
 - The reader gets the governor's standard input, unless that's a terminal.
 - SIGINT, SIGTERM, SIGHUP and SIGQUIT give the reader SIGTERM and five seconds, log its result as
   incomplete, and end the governor by the same signal. If the governor is killed, so is the reader.
   Ctrl-Z suspends both.
+- If the search for the data's end fails or is interrupted, the result is logged as incomplete.

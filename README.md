@@ -29,7 +29,7 @@ before the recording was finished.
 | 1 | FAILED: the reader stayed behind, but failed for a reason of its own |
 | 2 | missing, since the reader was never started |
 | 3 | INCOMPLETE: the reader exited before the recording was finished, or had to be stopped |
-| 4 | DOUBTFUL: it exited afterward, but may have reached the end before |
+| 4 | DOUBTFUL: it exited afterward, but may have reached the end before, or stopped short |
 
 ## How it works
 Each sample reads the writers' and the reader's positions from /proc. The available data ends at the
@@ -37,11 +37,24 @@ slowest writer, less any zeros just before it, so reserved space doesn't count. 
 times the reader's largest advance between two samples. A reader that's within the gap gets SIGSTOP,
 along with all that it started, and SIGCONT when the recorder has moved on.
 
+A reader that ran at all before the recording was finished also has to get to the end. The furthest
+that it was seen has to be within the gap of the end of the finished recording's data. That's the gap
+at its exit, and exactly a gap short is within it. Otherwise its result is DOUBTFUL, and the log says
+that it stopped short, with both byte positions. A reader that first starts after the recording is
+finished may read as little as it likes.
+
+- A reader that asks for the file's size when it opens it, and reads just that much, can't usefully
+  start early.
+- A reader that stops within the gap of the end isn't noticed.
+- A reader that starts early and means to read only a part is flagged too. So is one that suddenly
+  reads all the rest and exits between two samples.
+- If the recorder leaves reserved space behind and the reader doesn't read it, the governor may have
+  to, to find the data's end. That delays the exit by a second or two for each GiB.
 - Run it as the file's owner and the recorder's user, or as root. The file has to be on a local disk.
 - A burst far beyond any before it can still cross the gap. The result is then flagged.
 - A recorder that writes by mmap or pwrite has no position, so the reader waits until it's finished.
-- A reader that reads by mmap or pread has none either, and can't be held back. It's flagged if it
-  never moves, or closes the file or exits early, but not otherwise.
+- A reader that reads by mmap or pread has none either, and can't be held back. If it starts
+  early, it's flagged unless its position is seen near the end all the same.
 - Nor can samples see a reader that visits the end and comes back between two of them.
 
 ## What's proved
@@ -55,6 +68,9 @@ These hold for any samples:
 - An exit gets code 3, unless the recording was finished at the samples both before and after it.
 - If a reader that isn't released is seen at or past the end that was known at the previous sample,
   that's reported for the log, and its exit can't get code 0.
+- A reader that started before the recording was finished can't get code 0 unless it was seen within
+  the gap of the data's end. If it was, and it succeeds and isn't flagged for another reason, it does.
+  Finding the data's end is only tested.
 
 The limits in package.stet, which are checked at run time, keep it from changing any file.
 
