@@ -116,7 +116,8 @@ pub fn Governor.observe(edit self, sample: Sample) -> List<Event> {
   spec since = (old @inactive_since) else sample.elapsed
   claim @inactive_since == if sample.file.is_active { none } else { some(since) }
   claim @settle == old @settle and @elapsed == sample.elapsed
-  claim @is_finished() == (not sample.file.is_active and sample.elapsed - since >= old @settle)
+  spec is_finished = not sample.file.is_active and sample.elapsed - since >= old @settle
+  claim @is_finished() == is_finished
 
   // An exit is only in time if the recording was finished at the samples on both sides of it.
   spec had_finished = (old self).is_finished()
@@ -133,20 +134,43 @@ pub fn Governor.observe(edit self, sample: Sample) -> List<Event> {
 
   // A reader that's seen where the data may have ended is at risk, and that's never forgotten.
   spec has_started = (old @has_started) or (old self).may_run()
+  spec is_early = has_started and not (had_finished and is_finished)
   spec end = min(old @known_end, sample.file.size)
   claim @has_started == has_started and @known_end == max(end, sample.file.available)
-  claim if has_started and not (had_finished and @is_finished()) {
+  claim if is_early {
     every cursor in sample.cursors {
       if cursor.position >= end { @risk is some(:caught_up(_)) }
     }
   }
 
-  claim if @risk is some(risk) and @risk != old @risk { result.has(:risk(risk)) }
+  // Each risk is raised just when its own reason holds.
+  spec has_run_early = (old @has_run_early) or ((old self).may_run() and not had_finished)
+  claim @has_run_early == has_run_early
+  claim @has_opened_file == ((old @has_opened_file) or not sample.cursors.is_empty())
+  claim @risk
+    == if is_early and @pace.position >= end {
+      some(Risk.caught_up(end))
+    } else if is_early and (old @has_opened_file) and sample.cursors.is_empty() {
+      some(Risk.closed_file)
+    } else if sample.has_exited and has_run_early and @pace.furthest == 0 {
+      some(Risk.never_moved)
+    } else {
+      none
+    }
+
+  // A risk is reported when it's new, and again if the reader gets further. No other is.
+  claim if @risk is some(risk) and (@risk != old @risk or @pace.position > old @pace.position) {
+    result.has(:risk(risk))
+  }
+
+  claim every event in result {
+    if event is :risk(risk) { @risk == risk }
+  }
+
   claim @has_had_risk == ((old @has_had_risk) or @risk is not none)
 
   // An early start is never forgotten, and the reader's reach is just what has been seen of it.
-  claim @has_started_early
-    == ((old @has_started_early) or (has_started and not (had_finished and @is_finished())))
+  claim @has_started_early == ((old @has_started_early) or is_early)
   claim @pace.furthest >= old @pace.furthest
   claim every cursor in sample.cursors { cursor.position <= @pace.furthest }
   claim @pace.furthest == old @pace.furthest

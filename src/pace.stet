@@ -22,11 +22,15 @@ pub type Pace {
   pub readonly advances: Int = 0,
 }
   claim @position <= @furthest
+  claim (@largest_advance == 0) == (@furthest == 0)
 
 pub fn Pace.new(min_gap: Size) -> Pace { Pace { min_gap } }
 
 pub fn Pace.gap(self) -> Int {
   claim result >= @largest_advance and result >= @min_gap
+
+  // A gap that's too wide does harm too, since a reader may stop that far short of the end.
+  claim result == max(@min_gap, 4 * @largest_advance)
 
   max(@min_gap, margin * @largest_advance)
 }
@@ -41,6 +45,13 @@ pub fn Pace.observe(edit self, cursors: [Cursor]) -> Size {
   }
 
   claim result >= @position - old @position
+
+  // No advance is made up.
+  claim result == max(@position - old @position, 0) or any now in cursors {
+    any before in old @cursors {
+      before.descriptor == now.descriptor and result == now.position - before.position
+    }
+  }
 
   // No advance is forgotten.
   claim @largest_advance == max(old @largest_advance, result)
