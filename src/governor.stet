@@ -144,7 +144,8 @@ pub fn Governor.observe(edit self, sample: Sample) -> List<Event> {
   }
 
   // Each risk is raised just when its own reason holds.
-  spec has_run_early = (old @has_run_early) or ((old self).may_run() and not had_finished)
+  spec was_running_early = (old self).may_run() and not had_finished
+  spec has_run_early = (old @has_run_early) or was_running_early
   claim @has_run_early == has_run_early
   claim @has_opened_file == ((old @has_opened_file) or not sample.cursors.is_empty())
   claim @risk
@@ -175,6 +176,18 @@ pub fn Governor.observe(edit self, sample: Sample) -> List<Event> {
   claim every cursor in sample.cursors { cursor.position <= @pace.furthest }
   claim @pace.furthest == old @pace.furthest
     or any cursor in sample.cursors { cursor.position == @pace.furthest }
+
+  // Time is gained just while the reader is let run on an unfinished recording.
+  claim @time_gained
+    == if was_running_early {
+      (old @time_gained) + (sample.elapsed - old @elapsed)
+    } else {
+      old @time_gained
+    }
+
+  // The release is reported, and so is taking it back.
+  claim result.has(:finished) == (is_finished and not had_finished)
+  claim result.has(:reopened) == (had_finished and not is_finished)
 
   was_finished = @is_finished()
   old_gap = @pace.gap()

@@ -59,8 +59,16 @@ pub fn shortfall(state: Governor, data_end: Size) -> Text {
   "the reader stopped short: it was seen no further than byte {state.pace.furthest.with_commas()}, and the data ends at byte {data_end.with_commas()}"
 }
 
-pub fn time_gained(time: Duration, result: Outcome) -> Text {
-  match result {
+pub fn time_gained(time: Duration, how: Outcome) -> Text {
+  // Time is only shown as gained outright if the result is complete.
+  claim if how.exit_code == 0 { result == "time gained: {duration(time)}" }
+  claim if how.exit_code == 4 {
+    result == "time gained: {duration(time)}, if the result is whole"
+  }
+
+  claim if how.exit_code is 1 | 3 { result.starts_with("time gained: none") }
+
+  match how {
     :complete => "time gained: {duration(time)}"
     :doubtful | :stopped_short => "time gained: {duration(time)}, if the result is whole"
     :incomplete | :cut_short | :reader_failed =>
