@@ -58,6 +58,47 @@ pub fn Recording.open(path: Path) -> Recording {
 }
 
 pub fn Recording.sample(edit self, edit reader: Family) -> FileState {
+  // The size is read before the writers' positions. It's only read again if they've all gone, and
+  // then it has to be.
+  claim Recording.find_writers.calls.size <= 1
+  claim before Recording.find_writers(_, size, _) {
+    last io.File.stat returned stat and size == stat.size
+  }
+
+  claim before Frontier.observe(_, size, writers) {
+    any Recording.find_writers(_, earlier_size, _) returned found {
+      writers == found and (found is :closed or size == earlier_size)
+    }
+  }
+
+  claim before Frontier.observe(_, size, writers) {
+    if writers is :closed {
+      (after Recording.find_writers returned _ { io.File.stat returned _ })
+        and last io.File.stat returned stat
+        and size == stat.size
+    }
+  }
+
+  // The file is active just if it has a writer or has changed, and the frontier says what's data.
+  claim if succeeds {
+    any Frontier.observe(_, size, writers) returned _ {
+      result.size == size
+        and size == @stat.size
+        and result.is_active == (writers is not :closed or @stat != old @stat)
+    }
+  }
+
+  claim if succeeds {
+    any Frontier.confirm(frontier, _) returned _ { result.available == frontier.available }
+  }
+
+  claim before Frontier.confirm(frontier, window) {
+    Frontier.observe returned _
+      and any Recording.read(_, start, end) returned bytes {
+        start == frontier.window_start() and end == frontier.window_end and bytes == window
+      }
+  }
+
   var stat = @file.stat()
   found = @find_writers(size_of(@file, stat), edit reader)
 
@@ -115,6 +156,23 @@ fn size_of(file: io.File, stat: Stat) -> Size {
 }
 
 fn Recording.find_writers(edit self, size: Size, edit reader: Family) -> Writers {
+  // Every writer that the search knows of counts, and so does one that only the kernel knows of.
+  claim if succeeds {
+    last Search.writers returned openings
+      and if result is :at(positions) {
+        positions.size == openings.size and every index, writer in openings {
+          positions[index] == if writer.appends { size } else { writer.position }
+        }
+      } else {
+        openings.is_empty()
+      }
+  }
+
+  claim if succeeds and result is not :at(_) {
+    last Recording.has_unseen_writer returned answer
+      and (answer is none or answer == (result is :hidden))
+  }
+
   openings = @search.writers(@stat, edit reader)
   positions = openings.map(writer => if writer.appends { size } else { writer.position })
   if Positions.of(positions) is some(known) {

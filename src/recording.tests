@@ -1,7 +1,7 @@
 import io
 import system { FakeDisk }
 import tasks
-import unix { FakeMachine, FakeProcess }
+import unix { FakeMachine, FakeProcess, Machine }
 import ./fake_proc { appending, close, new_file, open, process, reading, updating, writing }
 
 with Fs, Disk, FileInfo, FileControl = FakeDisk.new(),
@@ -62,6 +62,29 @@ test "a file that was written between two samples is active" {
   io.open_to_write("day").add("eel")
   expect recording.look() == (7, true)
   expect recording.look() == (7, false)
+}
+
+// A sample asks the machine about a writer just after it has read that writer's position. This
+// machine has the recorder write at that moment.
+type WritingMachine { day: io.File }
+
+WritingMachine is Machine {
+  forward memory, system, stay_awake
+
+  fn process(self, _pid: Int) -> Machine.process {
+    @day.write_at(4, "eel") catch e { panic("{e}") }
+    :failed(:denied)
+  }
+}
+
+test "a file that grows during a sample isn't taken to have reserved space" {
+  var recording = open_day("fish", [(70, writing, 4)])
+  with Machine = WritingMachine { day: io.open_to_write("day") } {
+    expect recording.look() == (4, true)
+  }
+
+  close(70, 3)
+  expect recording.look() == (7, true)
 }
 
 test "a reader that has the file open for writing isn't a writer" {

@@ -90,8 +90,29 @@ fn Supervisor.step(edit self, path: Path, command: Command) {
   if @governor.may_run() and not @reader.has_started() { @start_reader(path, command) }
 }
 
-// The order matters, as Sample explains.
 fn Supervisor.sample(edit self) -> Sample {
+  // The file is looked at before the reader, as Sample requires.
+  claim Recording.sample.calls.size <= 1
+  claim before Reader.cursors(_, file) {
+    any Recording.sample(recording, _) returned _ { file == recording.stat }
+  }
+
+  claim before Reader.has_exited(_) { Reader.cursors returned _ }
+
+  // The sample has just what was seen.
+  claim if succeeds { last Recording.sample returned file and result.file == file }
+  claim if succeeds {
+    last Reader.cursors returned cursors and result.cursors == cursors
+  }
+
+  claim if succeeds {
+    last Reader.has_exited returned answer and result.has_exited == answer
+  }
+
+  claim if succeeds {
+    last Clock.monotonic returned now and result.elapsed == now - @started_at
+  }
+
   file = @recording.sample(edit @reader.family)
   cursors = @reader.cursors(@recording.stat)
   has_exited = @reader.has_exited()

@@ -17,7 +17,7 @@ pub type Search {
   found: List<Descriptor> = [],
   rests_until: MonotonicTime = MonotonicTime.distant_past(),
   // How many passes have been completed.
-  pub readonly passes: Int = 0,
+  pub readonly passes: Size = 0,
 }
 
 // Makes a whole pass, so that the first sample has every writer.
