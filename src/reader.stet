@@ -27,6 +27,9 @@ pub fn Reader.has_started(self) -> Bool { @child is not none }
 pub fn Reader.has_exited(self) -> Bool { @child is some(child) and Exec.has_ended(child) }
 
 pub fn Reader.start(edit self, command: Command) {
+  claim if succeeds { @has_started() }
+  claim if succeeds { last Reader.signal(_, kind) returned _ and kind == :cont }
+
   options = exec.Start {
     // Outside the terminal's process group, reading from it would stop the reader for good.
     input: if Terminal.is_terminal(:input) { :discard } else { :inherit },
@@ -63,6 +66,9 @@ pub fn Reader.cursors(edit self, file: Stat) -> List<Cursor> {
 // Call this at each sample, even if the reader is paused already, since someone else may have
 // resumed it, or it may have started a process just as it was paused.
 pub fn Reader.pause(edit self) {
+  claim if succeeds and @has_started() { @is_paused and Reader.signal(kind: :stop) returned _ }
+  claim before Reader.signal(_, kind) { kind == :stop }
+
   if not @has_started() { return }
   if not @is_paused { @pauses += 1 }
   @is_paused = true
@@ -70,6 +76,12 @@ pub fn Reader.pause(edit self) {
 }
 
 pub fn Reader.resume(edit self) {
+  claim if succeeds and old @is_paused { Reader.signal(kind: :cont) returned _ }
+  claim before Reader.signal(_, kind) { kind == :cont }
+
+  // If it fails, it's still known to be needed.
+  claim @is_paused == fails
+
   if @is_paused { @signal(:cont) }
   @is_paused = false
 }
@@ -77,6 +89,22 @@ pub fn Reader.resume(edit self) {
 // Signaling the group is quick and can't miss a new process. But some members leave the group, as
 // `timeout` does.
 fn Reader.signal(edit self, kind: SignalKind) {
+  // The signal goes to the group and to each member that's found, and no other signal is sent.
+  claim if succeeds and @has_started() {
+    Exec.signal(kind: kind, group: true) called and Family.members returned _
+  }
+
+  claim if succeeds {
+    after Family.members returned members {
+      every member in members {
+        ProcessControl.signal_exact(member.pid, member.start_time, kind) called
+      }
+    }
+  }
+
+  claim before Exec.signal(_, sent, _) { sent == kind }
+  claim before ProcessControl.signal_exact(_, _, sent) { sent == kind }
+
   child = @child else return
   if Exec.signal(child, kind, true) is :failed(reason) { check_has_gone(reason) }
   for member in @family.members() {

@@ -57,6 +57,16 @@ fn Supervisor.watch(
   interval: Duration,
   signals: SignalQueue,
 ) {
+  // It goes on until the reader has exited, and waits between samples as the governor says.
+  claim if succeeds { @governor.verdict is not none }
+  claim before SignalQueue.next(_, wait) {
+    last Supervisor.step(supervisor, _, _) returned _ and wait == supervisor.governor.wait(interval)
+  }
+
+  // Only a sample can let the reader run.
+  claim never uses Reader.start except [Supervisor.step]
+  claim never uses Reader.resume except [Supervisor.step]
+
   loop {
     @step(path, command)
     if @governor.verdict is not none { return }
@@ -74,20 +84,54 @@ fn is_told_to_suspend(signals: SignalQueue, wait: Duration) -> Bool {
 }
 
 fn Supervisor.step(edit self, path: Path, command: Command) {
-  events = @governor.observe(@sample())
+  // The governor gets each sample, and nothing else changes it.
+  claim before Governor.observe(state, sample) {
+    state == old @governor and last Supervisor.sample returned taken and sample == taken
+  }
 
-  // The reader is paused before anything is logged, since writing the log may take a while.
+  claim Supervisor.sample.calls.size <= 1
+  claim if succeeds {
+    any Governor.observe(state, _) returned _ { state == @governor }
+  }
+
+  // The reader is only started, resumed or paused as the governor has just decided.
+  claim before Reader.start(_, _) { has_decided(may_run: true) }
+  claim before Reader.resume(_) { has_decided(may_run: true) }
+  claim before Reader.pause(_) { has_decided(may_run: false) }
+
+  // Each decision is carried out, and before anything is logged, since that may take a while.
+  claim if succeeds and @governor.verdict is none {
+    if @governor.may_run() {
+      Reader.resume returned _ and @reader.has_started()
+    } else {
+      Reader.pause returned _
+    }
+  }
+
+  claim before Reader.pause(_) { not log called }
+
+  // Every event is logged.
+  claim if succeeds { Supervisor.log_events returned _ }
+  claim before Supervisor.log_events(_, events) {
+    last Governor.observe returned found and events == found
+  }
+
+  events = @governor.observe(@sample())
   if @governor.verdict is none {
     if @governor.may_run() { @reader.resume() } else { @reader.pause() }
   }
 
-  for event in events { @log_event(event) }
+  @log_events(events)
   if @governor.elapsed >= @next_status {
     log(report.status(@governor))
     @next_status = @governor.elapsed + status_interval
   }
 
   if @governor.may_run() and not @reader.has_started() { @start_reader(path, command) }
+}
+
+spec fn has_decided(may_run: Bool) -> Bool {
+  any Governor.observe(state, _) returned _ { state.may_run() == may_run }
 }
 
 fn Supervisor.sample(edit self) -> Sample {
@@ -129,15 +173,26 @@ fn Supervisor.start_reader(edit self, path: Path, command: Command) {
   @reader.start(command)
 }
 
-fn Supervisor.log_event(self, event: Event) {
-  log(report.event(event, @governor))
-  if event is :finished and @recording.ends_in_zeros() {
-    log("the file ends in zeros, which may be reserved space that was never written")
+fn Supervisor.log_events(self, events: [Event]) {
+  claim if succeeds {
+    every event in events {
+      any log(line) returned _ { line == report.event(event, @governor) }
+    }
+  }
+
+  for event in events {
+    log(report.event(event, @governor))
+    if event is :finished and @recording.ends_in_zeros() {
+      log("the file ends in zeros, which may be reserved space that was never written")
+    }
   }
 }
 
 // Ctrl-Z doesn't reach the reader's process group, which would run on with nothing to hold it back.
 fn Supervisor.suspend(edit self) {
+  claim before suspend_self() { Reader.pause returned _ }
+  claim Reader.resume never called
+
   @reader.pause()
   suspended_at = Clock.monotonic()
   suspend_self()
