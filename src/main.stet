@@ -5,6 +5,8 @@ import cli
 import exec
 import io
 import settings
+import ./governor { Governor }
+import ./reader { Reader }
 import ./supervisor { Settings }
 
 // Holds a program back so that it can't reach the end of a file that's still being written.
@@ -44,7 +46,28 @@ ByteCount is FromText {
   }
 }
 
+// Rule 7: the governor changes no file. What the reader does is its own affair.
+claim never uses files except [files.read, exec.start]
+
+// Nothing goes around the functions whose claims say when the reader may run.
+claim never uses Governor.observe except [supervisor.Supervisor.step]
+claim never uses Reader.start except [supervisor.Supervisor.step]
+claim never uses Reader.resume except [supervisor.Supervisor.step, Reader.stop]
+claim never uses Reader.pause except [supervisor.Supervisor.step, supervisor.Supervisor.suspend]
+claim never uses Reader.signal except [Reader.start, Reader.pause, Reader.resume]
+
 fn main() -> u8 {
+  // The exit code is the outcome's. Without one, it's only 0 after a request such as --help.
+  claim every supervisor.run returned outcome { result == outcome.exit_code }
+  claim supervisor.run returned _ or cli.report called or result == 2
+  claim before supervisor.run(_, _, given) {
+    any cli.read<Options>(_, _, _, _, _) returned asked {
+      given.min_gap == asked.min_gap.bytes
+        and given.interval == asked.interval
+        and given.settle == asked.settle
+    }
+  }
+
   options = cli.read<Options>("keep-behind") catch e { return cli.report(e) }
   command = exec.any_program(options.reader.setting(), options.arguments.texts())
   chosen = Settings {

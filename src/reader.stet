@@ -30,6 +30,9 @@ pub fn Reader.start(edit self, command: Command) {
   claim if succeeds { @has_started() }
   claim if succeeds { last Reader.signal(_, kind) returned _ and kind == :cont }
 
+  // Starting it opens no file for its output.
+  claim before exec.start(_, given) { given.output is :inherit and given.error is :inherit }
+
   options = exec.Start {
     // Outside the terminal's process group, reading from it would stop the reader for good.
     input: if Terminal.is_terminal(:input) { :discard } else { :inherit },
@@ -119,6 +122,8 @@ fn check_has_gone(reason: system.FsError) {
 }
 
 pub fn Reader.wait(self) -> Ending {
+  claim (result == :exited(0)) == (exec.wait_for_end returned :exited(0))
+
   child = @child else panic("only a reader that has exited is waited for")
   match exec.wait_for_end(child) {
     :exited(code) => :exited(code)
@@ -129,6 +134,9 @@ pub fn Reader.wait(self) -> Ending {
 
 // Ends the reader before its time. It can only handle SIGTERM once it's resumed.
 pub fn Reader.stop(edit self) {
+  claim before exec.stop(_, _, _) { Reader.resume called }
+  claim if @has_started() { Exec.signal(kind: :kill, group: true) called }
+
   @resume() catch _ {}  // It's killed in the end, even if it stays paused.
   if @child is some(child) { _ = exec.stop(child, :term, grace) }
 }

@@ -32,6 +32,21 @@ type Supervisor {
 // Runs `command` behind the writers of the file at `path`, until it exits. It only fails if the
 // reader never started.
 pub fn run(path: Path, command: Command, settings: Settings) -> Outcome {
+  claim before Supervisor.watch(watcher, _, _, interval, _) {
+    watcher.governor == Governor(settings.min_gap, settings.settle)
+      and interval == settings.interval
+  }
+
+  // The result is judged by the governor that saw the reader exit, or else the reader is stopped.
+  claim before Supervisor.conclude(judge, _) {
+    any Supervisor.watch(watcher, _, _, _, _) returned _ { judge.governor == watcher.governor }
+  }
+
+  claim if succeeds {
+    (last Supervisor.conclude returned outcome and result == outcome)
+      or (result == :cut_short and Reader.stop called)
+  }
+
   var supervisor = Supervisor {
     recording: Recording.open(path),
     governor: Governor(settings.min_gap, settings.settle),
@@ -62,10 +77,6 @@ fn Supervisor.watch(
   claim before SignalQueue.next(_, wait) {
     last Supervisor.step(supervisor, _, _) returned _ and wait == supervisor.governor.wait(interval)
   }
-
-  // Only a sample can let the reader run.
-  claim never uses Reader.start except [Supervisor.step]
-  claim never uses Reader.resume except [Supervisor.step]
 
   loop {
     @step(path, command)
@@ -211,6 +222,8 @@ fn suspend_self() {
 }
 
 fn Supervisor.give_up(edit self, reason: Str) -> Outcome {
+  claim has_logged(result, @governor.time_gained)
+
   @reader.stop()
   log(reason)
   log(report.time_gained(@governor.time_gained, :cut_short))
@@ -219,10 +232,22 @@ fn Supervisor.give_up(edit self, reason: Str) -> Outcome {
 }
 
 fn Supervisor.conclude(self, signals: SignalQueue) -> Outcome {
+  // The result is judged by the end that's found. The search can be slow, so it may be left out,
+  // but only if every end within the file would give the same outcome.
+  claim if succeeds {
+    any Reader.wait returned how {
+      (any Recording.find_data_end returned end { result == report.outcome(@governor, how, end) })
+        or (not Recording.find_data_end called and every end in 0..=@governor.file.size {
+          result == report.outcome(@governor, how, end)
+        })
+    }
+  }
+
+  claim if succeeds { has_logged(result, @governor.time_gained) }
+
   ending = @reader.wait()
   log(report.ending(ending, @reader.pauses))
 
-  // The search can be slow, so it's only made if the outcome depends on it.
   var data_end = @governor.file.size
   if report.outcome(@governor, ending, data_end) is :stopped_short {
     data_end = @recording.find_data_end(() => {
@@ -235,6 +260,15 @@ fn Supervisor.conclude(self, signals: SignalQueue) -> Outcome {
   log(report.time_gained(@governor.time_gained, outcome))
   log(outcome.summary)
   outcome
+}
+
+// The log has the time gained, and its last line is the outcome.
+spec fn has_logged(outcome: Outcome, time_gained: Duration) -> Bool {
+  (any report.time_gained(time, how) returned text {
+    time == time_gained and how == outcome and log(text) called
+  })
+    and last log(line) returned _
+    and line == outcome.summary
 }
 
 fn log(message: Str) {
