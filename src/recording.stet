@@ -29,6 +29,8 @@ pub type Recording {
   is_shared_with_reader: Bool = false,
   // The first sighting of a writer at the furthest that any has been.
   furthest: Sighting? = none,
+  // The most that has been available, less what has since been cut off.
+  most_available: Size = 0,
   // The file's size at the start, unless it ended in zeros. Reserved space within it may hold
   // anything, such as an old recording.
   old_size: Size? = none,
@@ -110,6 +112,7 @@ pub fn Recording.sample(edit self, edit reader: Family) -> FileState {
   size = size_of(@file, stat)
   @frontier.observe(size, found)
   @frontier.confirm(@read(@frontier.window_start(), @frontier.window_end))
+  @most_available = max(min(@most_available, size), @frontier.available)
   FileState { size, available: @frontier.available, is_active }
 }
 
@@ -140,6 +143,9 @@ fn Recording.untouched_from(self) -> Size? {
   Sighting { position, stat } = try @furthest
   size = size_of(@file, @stat)
   if stat != @stat or position > size { return none }
+
+  // A recorder may be seen only while it updates its header, and have written the rest unseen.
+  if position < @most_available { return none }
 
   // A write changes the file's time as it starts, but the position only as it ends. So bytes that
   // follow may be from a write that was under way, unless they can have been there from the start.

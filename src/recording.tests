@@ -166,6 +166,16 @@ test "a write into an old recording counts if it starts after the writer was see
   expect recording.data_end() == 9
 }
 
+test "data that was available isn't taken for reserved space after an update of the header" {
+  var recording = open_day("4fish", [])
+  expect recording.look() == (5, false)
+  write(0, "5")
+  for _ in 0..3 { _ = recording.look() }
+  expect recording.look() == (1, true)
+  recording.finish()
+  expect recording.data_end() == 5
+}
+
 test "the data's end counts the furthest writer" {
   var recording = open_day("fish..eelSTALE", [(70, writing, 4), (71, writing, 9)])
   _ = recording.look()

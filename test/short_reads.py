@@ -103,6 +103,23 @@ def data_that_went_into_reserved_space_just_before_the_close_has_to_be_read():
 
 
 @case
+def a_recorder_that_is_only_seen_at_its_header_does_not_excuse_a_short_read():
+    with create() as day:
+        day.write(FIRST + REST)
+    lingers = "os.read(file, 4096)\nopen('read', 'w')\n"
+    lingers += "while not os.path.exists('hurry'): time.sleep(0.01)"
+    governor = govern(python(lingers), DEFAULTS)
+    wait_for(lambda: os.path.exists("read"))
+    with create("r+b") as day:
+        day.write(b"header")
+        wait_for(lambda: "being written again" in log())
+        time.sleep(4)  # This is for the search to find the recorder.
+    wait_for(lambda: log().count("the reader is released") == 2)
+    open("hurry", "w").close()
+    assert expect_stopped_short(governor) == 4096
+
+
+@case
 def a_reader_that_starts_after_the_finish_may_read_as_little_as_it_likes():
     fish = "fish 1\nfish 2\nfish 3\nfish 4\n"
     with create() as day:
