@@ -16,7 +16,13 @@ const suspicious_zeros = 4096
 const block_size = 1 << 20
 
 // Where a writer was seen, and the file as it was then.
-data Sighting { position: Size, stat: Stat }
+data Sighting {
+  position: Size,
+  stat: Stat,
+  // Whether the position has been read since the file was like that. Until it has, a whole write
+  // may have come in between.
+  is_confirmed: Bool = false,
+}
 
 pub type Recording {
   file: io.File,
@@ -103,6 +109,7 @@ pub fn Recording.sample(edit self, edit reader: Family) -> FileState {
 
   var stat = @file.stat()
   found = @find_writers(size_of(@file, stat), edit reader)
+  if found is :at(positions) { @note_writers(positions, stat) }
 
   // The last writer may have added more just before it closed the file.
   if found is :closed { stat = @file.stat() }
@@ -140,7 +147,7 @@ pub fn Recording.find_data_end<E>(self, between_reads: fn() fails E) -> Size {
 
 // Returns where the writers left off, if the rest of the file is known to be reserved space.
 fn Recording.untouched_from(self) -> Size? {
-  Sighting { position, stat } = try @furthest
+  Sighting { position, stat, is_confirmed } = try @furthest
   size = size_of(@file, @stat)
   if stat != @stat or position > size { return none }
 
@@ -150,7 +157,8 @@ fn Recording.untouched_from(self) -> Size? {
   // A write changes the file's time as it starts, but the position only as it ends. So bytes that
   // follow may be from a write that was under way, unless they can have been there from the start.
   is_blank = @read(position, min(position + block_size, size)).all(byte => byte == 0)
-  if is_blank or @old_size == size { position } else { none }
+  is_old = is_confirmed and @old_size == size
+  if is_old or (is_blank and @ends_in_zeros()) { position } else { none }
 }
 
 pub fn Recording.is_at(self, path: Path) -> Bool {
@@ -183,7 +191,6 @@ fn Recording.find_writers(edit self, size: Size, edit reader: Family) -> Writers
   positions = openings.map(writer => if writer.appends { size } else { writer.position })
   if Positions.of(positions) is some(known) {
     @note_open()
-    for position in known { @note_writer_at(position) }
     return :at(known)
   }
 
@@ -196,9 +203,16 @@ fn Recording.find_writers(edit self, size: Size, edit reader: Family) -> Writers
   if @search.passes >= @closed_at_pass { :closed } else { :hidden }
 }
 
-fn Recording.note_writer_at(edit self, position: Size) {
-  if @furthest is some(seen) and position <= seen.position { return }
-  @furthest = Sighting { position, stat: @file.stat() }
+// `before` is the file as it was before the positions were read.
+fn Recording.note_writers(edit self, positions: Positions, before: Stat) {
+  position = positions.max() else panic("there's always a position")
+  var sighting = match @furthest {
+    some(seen) if seen.position >= position => seen
+    else => Sighting { position, stat: @file.stat() }
+  }
+
+  if sighting.position == position and sighting.stat == before { sighting.is_confirmed = true }
+  @furthest = sighting
 }
 
 // The pass that's under way may have missed a writer, so it takes the whole of the next one too.

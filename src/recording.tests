@@ -176,6 +176,22 @@ test "data that was available isn't taken for reserved space after an update of 
   expect recording.data_end() == 5
 }
 
+test "a write into an old recording counts if it comes just after the position was read" {
+  var recording = open_day("fishSTALE", [(70, writing, 4)])
+  Disk.time += 1_000_000_000
+  with Machine = WritingMachine { day: io.open_to_write("day") } { _ = recording.look() }
+  recording.finish()
+  expect recording.data_end() == 9
+}
+
+test "a long silence after the writer isn't reserved space if the file ends in data" {
+  var recording = open_day("fish", [(70, writing, 4)])
+  io.open_to_write("day").write_at(4 + block_size, "eel")
+  _ = recording.look()
+  recording.finish()
+  expect recording.data_end() == 7 + block_size
+}
+
 test "the data's end counts the furthest writer" {
   var recording = open_day("fish..eelSTALE", [(70, writing, 4), (71, writing, 9)])
   _ = recording.look()
