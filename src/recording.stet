@@ -107,6 +107,22 @@ pub fn Recording.sample(edit self, edit reader: Family) -> FileState {
       }
   }
 
+  // What the search for the data's end goes by is kept up to date.
+  claim if succeeds {
+    @most_available == max(min(old @most_available, result.size), result.available)
+  }
+
+  claim @old_size == old @old_size
+  claim if succeeds {
+    after Recording.find_writers returned :at(seen) {
+      Recording.note_writers(positions: seen) called
+    }
+  }
+
+  claim before Recording.note_writers(_, _, before) {
+    io.File.stat.calls.size == 1 and last io.File.stat returned first and before == first
+  }
+
   var stat = @file.stat()
   found = @find_writers(size_of(@file, stat), edit reader)
   if found is :at(positions) { @note_writers(positions, stat) }
@@ -125,16 +141,48 @@ pub fn Recording.sample(edit self, edit reader: Family) -> FileState {
 
 // Whether the file looks as if its recorder left reserved space behind.
 pub fn Recording.ends_in_zeros(self) -> Bool {
+  claim every contents: List<u8> {
+    if succeeds and @holds(contents) { result == has_zero_tail(contents) }
+  }
+
   size = size_of(@file, @stat)
-  size >= suspicious_zeros and @read(size - suspicious_zeros, size).all(byte => byte == 0)
+  size >= suspicious_zeros and @is_blank(size - suspicious_zeros, size)
 }
 
 // Returns where a finished recording's data ends. That can be well beyond what's available, since
 // the writers may have closed the file before they were seen there. It may have a lot of reserved
 // space to read through, so it calls `between_reads`, which can fail to stop it.
 pub fn Recording.find_data_end<E>(self, between_reads: fn() fails E) -> Size {
-  var end = @untouched_from() else size_of(@file, @stat)
+  claim never uses files except [files.read]
+  claim every contents: List<u8> {
+    if succeeds and @holds(contents) {
+      // It's the last byte that isn't zero, leaving out just the space that's known to be reserved.
+      is_end_of_data(contents, result, limit: @reserve_start(contents) else contents.size)
+    }
+  }
+
+  // Whatever was seen of the writers, no data that has been available is left out.
+  claim every contents: List<u8> {
+    if succeeds and @holds(contents) { is_zero(contents, result, @most_available) }
+  }
+
+  // Nor is any of a file that has changed its size and doesn't end in a zero.
+  claim every contents: List<u8> {
+    if succeeds and @holds(contents) and @old_size != contents.size and contents.last() != 0 {
+      result == contents.size
+    }
+  }
+
+  limit = @untouched_from() else size_of(@file, @stat)
+  var end = limit
   while end > 0 {
+    invariant end <= limit
+    invariant every contents: List<u8> {
+      if @holds(contents) {
+        limit == (@reserve_start(contents) else contents.size) and is_zero(contents, end, limit)
+      }
+    }
+
     start: Size = max(end - block_size, 0)
     block = @file.read_exact(start, end - start) else fail @file.error(:changed)
     if block.find_last_where(byte => byte != 0) is some(index) { return start + index + 1 }
@@ -145,8 +193,42 @@ pub fn Recording.find_data_end<E>(self, between_reads: fn() fails E) -> Size {
   0
 }
 
+// The file has had these contents at each read, and their size at the last sample.
+spec fn Recording.holds(self, contents: [u8]) -> Bool {
+  io.holds(@file.name, contents) and contents.size == @stat.size
+}
+
+spec fn is_zero(contents: [u8], start: Int, end: Int) -> Bool {
+  every index, byte in contents {
+    if start <= index < end { byte == 0 }
+  }
+}
+
+spec fn is_end_of_data(contents: [u8], end: Int, limit: Int) -> Bool {
+  0 <= end <= limit <= contents.size
+    and (end == 0 or contents[end - 1] != 0)
+    and is_zero(contents, end, limit)
+}
+
+// NOTES.md's rule for when all that follows the furthest writer is taken to be reserved.
+spec fn Recording.reserve_start(self, contents: [u8]) -> Int? {
+  seen = try @furthest
+  is_last = seen.stat == @stat and @most_available <= seen.position <= contents.size
+  is_old = seen.is_confirmed and @old_size == contents.size
+  is_blank = is_zero(contents, seen.position, seen.position + (1 << 20)) and has_zero_tail(contents)
+  if is_last and (is_old or is_blank) { seen.position } else { none }
+}
+
+spec fn has_zero_tail(contents: [u8]) -> Bool {
+  contents.size >= 4096 and is_zero(contents, contents.size - 4096, contents.size)
+}
+
 // Returns where the writers left off, if the rest of the file is known to be reserved space.
 fn Recording.untouched_from(self) -> Size? {
+  claim every contents: List<u8> {
+    if succeeds and @holds(contents) { result == @reserve_start(contents) }
+  }
+
   Sighting { position, stat, is_confirmed } = try @furthest
   size = size_of(@file, @stat)
   if stat != @stat or position > size { return none }
@@ -156,7 +238,7 @@ fn Recording.untouched_from(self) -> Size? {
 
   // A write changes the file's time as it starts, but the position only as it ends. So bytes that
   // follow may be from a write that was under way, unless they can have been there from the start.
-  is_blank = @read(position, min(position + block_size, size)).all(byte => byte == 0)
+  is_blank = @is_blank(position, min(position + block_size, size))
   is_old = is_confirmed and @old_size == size
   if is_old or (is_blank and @ends_in_zeros()) { position } else { none }
 }
@@ -203,8 +285,21 @@ fn Recording.find_writers(edit self, size: Size, edit reader: Family) -> Writers
   if @search.passes >= @closed_at_pass { :closed } else { :hidden }
 }
 
+spec fn Sighting.fits(self, positions: [Size], stat: Stat) -> Bool {
+  positions.has(@position) and @stat == stat
+}
+
 // `before` is the file as it was before the positions were read.
 fn Recording.note_writers(edit self, positions: Positions, before: Stat) {
+  // A sighting is only replaced by a further one, and only confirmed in an unchanged file.
+  claim if succeeds {
+    @furthest is some(now) and positions.all(each => each <= now.position) and match old @furthest {
+      some(was) if positions.all(each => each <= was.position) => now
+        == Sighting { ..was, is_confirmed: was.is_confirmed or was.fits(positions, before) }
+      else => positions.has(now.position) and now.is_confirmed == now.fits(positions, before)
+    }
+  }
+
   position = positions.max() else panic("there's always a position")
   var sighting = match @furthest {
     some(seen) if seen.position >= position => seen
@@ -242,9 +337,22 @@ fn Recording.ask_kernel(self) -> Bool? {
   if @is_at(path) { answer } else { none }
 }
 
+fn Recording.is_blank(self, start: Size, end: Size) -> Bool {
+  claim every contents: List<u8> {
+    if succeeds and @holds(contents) { result == is_zero(contents, start, end) }
+  }
+
+  @read(start, end).all(byte => byte == 0)
+}
+
 // Returns fewer bytes if the file has been cut short.
 fn Recording.read(self, start: Size, end: Size) -> List<u8> {
   require start <= end
+  claim every contents: List<u8> {
+    if succeeds and io.holds(@file.name, contents) {
+      result == contents[min(start, contents.size)..min(end, contents.size)]
+    }
+  }
 
   var bytes = List.filled(end - start, u8(0))
   count = @file.read_at(start, edit bytes)
