@@ -4,8 +4,15 @@
 - **Where does the data end, if the reserved space that's left behind isn't zeros?** Only the
   recorder's position tells an old recording from the new one. That position is trusted if the old
   bytes filled the file when the governor started, and the file hasn't changed since the recorder was
-  first seen there. A write that was under way just then is missed. Otherwise the old bytes count
-  toward the end, so a reader that leaves them unread is flagged, though its result may be whole.
+  first seen there. A write that was under way just then is missed, and so is one that leaves the
+  file's time as it was. Otherwise the old bytes count toward the end, so a reader that leaves them
+  unread is flagged, though its result may be whole.
+- **Is a recorder near the start of a file that was seen closed updating its header, or recording
+  over it?** They look the same. The reader is held behind the recorder either way, but the bytes
+  that were available are still taken to be data. So a reader that leaves them unread is flagged, and
+  one that bursts past the recorder into them isn't.
+- **Can data lie beyond a MiB of zeros, where no writer was seen?** If the file also ends in zeros,
+  it's taken not to, since there may be terabytes to search. A reader that left it unread would pass.
 
 ## Rules that must always hold
 1. Unwritten space reserved at the file's end never counts as available data.
@@ -26,8 +33,9 @@
   zeros is safe, but gains no time.
 - If the recorder leaves reserved space behind, the reader is released, and the log warns of the zeros.
 - The finished recording's data ends at its last byte that isn't zero. If a MiB of zeros follows the
-  furthest writer, and the file hasn't changed since it was first seen there, all the rest is taken
-  to be reserved.
+  furthest writer, the file ends in 4 KiB of zeros, and it hasn't changed since the writer was first
+  seen there, all the rest is taken to be reserved. So is an old recording, as the first question
+  says. Data that has been available never is.
 - A result is flagged by the exit code and the log's last line, and no file is changed.
 - A reader that may have reached the end, but exits after the recording is finished, is doubtful.
 - A reader that stops short and fails is FAILED. Only a run that would be COMPLETE is flagged as short.

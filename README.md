@@ -58,22 +58,49 @@ finished may read as little as it likes.
 - Nor can samples see a reader that visits the end and comes back between two of them.
 
 ## What's proved
-These hold for any samples:
-- The gap never shrinks, and is never less than an advance between two samples.
+**The decisions,** for any samples:
+- The gap is four times the largest advance between two samples, or `--min-gap` if that's more. It
+  never shrinks.
 - The available data never passes the file's size or any writer that's seen, and never grows to end
   in a zero. Space that the writers were last seen short of doesn't count while they're out of sight,
   or once they've closed the file, unless it has been cut shorter.
 - Until the recording is finished, the decision for a reader within the gap is to pause it. Once the
   file has been closed and unchanged for the settling time, the decision is to let it run.
 - An exit gets code 3, unless the recording was finished at the samples both before and after it.
-- If a reader that isn't released is seen at or past the end that was known at the previous sample,
-  that's reported for the log, and its exit can't get code 0.
+- A risk is raised in just three cases, and the exit then can't get code 0. A reader that isn't
+  released is seen at or past the furthest that the data was known to reach. Or it's seen to have
+  closed the file before its release. Or it ran early, and exits without having been seen to move.
 - A reader that started before the recording was finished can't get code 0 unless it was seen within
-  the gap of the data's end. If it was, and it succeeds and isn't flagged for another reason, it does.
-  Finding the data's end is only tested.
+  the gap of the data's end.
+- A good reader's result is COMPLETE. That's one that keeps the file open and is only seen inside
+  data that was already available until the recording has settled, is seen to move to within
+  `--min-gap` of the data's end, and then succeeds. This supposes that the recorder cuts off no data,
+  and that some is available whenever the file is closed. Any reader that succeeds on a recording
+  that was finished all along gets COMPLETE too.
+- The time gained is the sum of the times between samples for which the reader was let run on an
+  unfinished recording. It's never more than the recording took to finish.
 
-The limits in package.stet, which are checked at run time, keep it from changing any file.
+**What's done with them:**
+- A sample looks at the file's size, then its writers, then the reader's positions, and then whether
+  the reader has exited. The size is read again if no writer is left.
+- Each decision to pause or resume is carried out. The signal is sent to the reader's group, and to
+  each of its processes that's found. Otherwise it's only paused as it starts and for Ctrl-Z, and
+  resumed to be stopped. Giving up on the reader resumes and then kills it.
+- Each new risk, the release and the time gained are passed to the log, and the outcome comes last.
+  The exit code is the outcome's, unless a signal ends the governor.
+- The result is judged by the end that's found in the finished file. The search is only skipped if
+  no end within the file could change the outcome.
+- If the file stays as it was at the last sample, that end is its last byte that isn't zero, short of
+  any space that NOTES.md's rule takes to be reserved. It leaves out no data that has been available.
+- The governor itself changes no file. The limits in package.stet check that at run time too.
 
-Taking the samples, sending the signals and writing the log are only tested. So are the time gained,
-and the flags for a reader that closes the file early or never moves. The tests in src/ use a fake
-/proc and modeled readers, and the scripts in test/ use real processes and need Python 3.
+**Where the proofs stop.** They're about what the samples show, and not what happens between them.
+If a call to the system fails, the governor gives up in place of the above. These are only tested:
+- Finding the writers and the reader's processes in /proc, and reading their positions.
+- That space which is taken to be reserved really is. NOTES.md has the cases where it may not be.
+- That a signal has its effect, that a failure or an interruption leads to giving up, and that the
+  reader dies with the governor.
+- The log's wording and writing, how far apart the samples are, and that a suspension gains no time.
+
+The tests in src/ use a fake /proc and modeled readers. The scripts in test/ use real processes, and
+need Python 3.
