@@ -34,6 +34,12 @@ pub fn descriptors(pid: Int) -> List<Descriptor> {
 
 // Returns none unless the descriptor is open on this file, under whatever name.
 pub fn inspect(descriptor: Descriptor, file: Stat) -> Opening? {
+  // The number may be reused at any moment, and the position would then be another file's.
+  claim before io.read_text(_, _) { leads_to(descriptor, file) returned true }
+  claim if succeeds and result is not none {
+    after io.read_text returned _ { leads_to(descriptor, file) returned true }
+  }
+
   if not leads_to(descriptor, file) { return none }
   path: Path = "/proc/{descriptor.pid}/fdinfo/{descriptor.number}"
   info = io.read_text(path) catch e {
@@ -41,7 +47,6 @@ pub fn inspect(descriptor: Descriptor, file: Stat) -> Opening? {
     return none
   }
 
-  // The number may have been reused meanwhile, and the position would then be another file's.
   if not leads_to(descriptor, file) { return none }
   parse_info(descriptor, info) else fail io.error(path, :invalid)
 }

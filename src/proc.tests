@@ -34,6 +34,15 @@ test "a process that has gone has nothing open" {
   expect inspect(third, new_file("day", "fish")) is none
 }
 
+test "a descriptor isn't taken to be closed because /proc was too busy to show it" {
+  file = new_file("day", "fish")
+  open(70, 3, "day", writing, 4)
+  Fs.list.answer_next(:timed_out)
+  expect descriptors(70) fails io.Error { reason: :busy, .. }
+  Fs.read.answer_next(:timed_out)
+  expect inspect(third, file) fails io.Error { reason: :busy, .. }
+}
+
 test "a position that makes no sense is a failure" {
   file = new_file("day", "fish")
   open(70, 3, "day", reading, each(-1, Int.max_value()))

@@ -62,6 +62,14 @@ fn own_children() -> List<Int> {
 }
 
 pub fn Reader.cursors(edit self, file: Stat) -> List<Cursor> {
+  // Every descriptor that can read is followed, and no other.
+  claim if succeeds {
+    last Family.openings returned openings
+      and result == openings
+        .filter(each => each.reads)
+        .map(each => Cursor { descriptor: each.descriptor, position: each.position })
+  }
+
   readable = @family.openings(file).filter(opening => opening.reads)
   readable.map(opening => Cursor { descriptor: opening.descriptor, position: opening.position })
 }
@@ -92,7 +100,7 @@ pub fn Reader.resume(edit self) {
 // Signaling the group is quick and can't miss a new process. But some members leave the group, as
 // `timeout` does.
 fn Reader.signal(edit self, kind: SignalKind) {
-  // The signal goes to the group and to each member that's found, and no other signal is sent.
+  // The signal goes to the group and to each member that's found.
   claim if succeeds and @has_started() {
     Exec.signal(kind: kind, group: true) called and Family.members returned _
   }
@@ -105,6 +113,10 @@ fn Reader.signal(edit self, kind: SignalKind) {
     }
   }
 
+  // A member that this user may not signal is never passed over.
+  claim if succeeds { ProcessControl.signal_exact never returned :failed(:denied) }
+
+  // No other signal is sent.
   claim before Exec.signal(_, sent, _) { sent == kind }
   claim before ProcessControl.signal_exact(_, _, sent) { sent == kind }
 

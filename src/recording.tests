@@ -94,6 +94,33 @@ test "a reader that has the file open for writing isn't a writer" {
   expect recording.look() == (4, false)
 }
 
+test "a reader that only reads doesn't hide a writer that only the kernel knows of" {
+  Machine.processes[21] = process(21, 20)
+  var recording = open_day("fish", [(21, reading, 1)])
+  FileInfo.has_writer_in.answer_next(:yes)
+  expect recording.look() == (0, true)
+}
+
+test "if the reader can write too, the file is closed once a whole pass has found no writer" {
+  Machine.processes[21] = process(21, 20)
+  var recording = open_day("fish", [(21, updating, 1), (70, writing, 4)])
+  _ = recording.look()
+  close(70, 3)
+  for is_active in [true, false] {
+    FileInfo.has_writer_in.answer_next(:yes)
+    expect recording.look() == (4, is_active)
+  }
+}
+
+test "the kernel isn't believed if the file's name has just gone to another file" {
+  var recording = open_day("fish", [(70, writing, 4)])
+  _ = recording.look()
+  close(70, 3)
+  _ = new_file("other", "")
+  FileInfo.real_path_of.answer_next(:ok("/here/other"))
+  expect recording.look() == (4, true)
+}
+
 test "a file with no name is closed once a whole pass has found no writer" {
   var recording = open_day("fish", [(70, writing, 4)])
   expect recording.look() == (4, true)
@@ -142,6 +169,14 @@ test "the data's end counts a write that was under way at the last sample" {
   var recording = open_day("fish", [(70, writing, 4)])
   io.open_to_write("day").add("eel")
   expect recording.look() == (4, true)
+  recording.finish()
+  expect recording.data_end() == 7
+}
+
+test "the data's end counts a write into reserved zeros that was under way at the last sample" {
+  var recording = open_day("fish" + "\0".repeat(2 * suspicious_zeros), [(70, writing, 4)])
+  io.open_to_write("day").write_at(4, "eel")
+  _ = recording.look()
   recording.finish()
   expect recording.data_end() == 7
 }

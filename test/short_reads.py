@@ -23,6 +23,14 @@ sys.exit({code})
 """)
 
 
+LINGERS = python("""
+os.read(file, 4096)
+open('read', 'w')
+while not os.path.exists('hurry'):
+    time.sleep(0.01)
+""")
+
+
 def record(day, reader):
     """Starts the reader between the recording's two parts, and leaves the file open."""
     day.write(FIRST)
@@ -106,9 +114,7 @@ def data_that_went_into_reserved_space_just_before_the_close_has_to_be_read():
 def a_recorder_that_is_only_seen_at_its_header_does_not_excuse_a_short_read():
     with create() as day:
         day.write(FIRST + REST)
-    lingers = "os.read(file, 4096)\nopen('read', 'w')\n"
-    lingers += "while not os.path.exists('hurry'): time.sleep(0.01)"
-    governor = govern(python(lingers), DEFAULTS)
+    governor = govern(LINGERS, DEFAULTS)
     wait_for(lambda: os.path.exists("read"))
     with create("r+b") as day:
         day.write(b"header")
@@ -117,6 +123,20 @@ def a_recorder_that_is_only_seen_at_its_header_does_not_excuse_a_short_read():
     wait_for(lambda: log().count("the reader is released") == 2)
     open("hurry", "w").close()
     assert expect_stopped_short(governor) == 4096
+
+
+@case
+def a_search_for_the_end_that_fails_is_incomplete():
+    with create() as day:
+        day.truncate(1 << 40)
+        day.write(FIRST)
+        governor = govern(LINGERS)
+        wait_for(lambda: os.path.exists("read"))
+        os.pwrite(day.fileno(), b"header", 0)
+    hurry_after_release()
+    wait_for(lambda: "the reader exited" in log())
+    os.truncate("day", 0)
+    expect_exit(governor, 3, "INCOMPLETE")
 
 
 @case

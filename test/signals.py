@@ -1,5 +1,6 @@
 #!/usr/bin/env python3
 """However the governor is stopped, the reader is neither left paused nor left to run free."""
+import re
 import signal
 from station import *
 
@@ -72,3 +73,19 @@ def suspending_the_governor_pauses_the_reader():
         governor.send_signal(signal.SIGCONT)
         wait_for(lambda: position() > paused_at)
     expect_complete(governor)
+
+
+@case
+def a_suspension_gains_no_time():
+    started_at = time.monotonic()
+    with create() as day:
+        day.write(sound(8 * GAP))
+        governor = govern()
+        wait_for(lambda: position() > 0)
+        governor.send_signal(signal.SIGTSTP)
+        wait_for(lambda: state(f"/proc/{governor.pid}") == "T")
+        time.sleep(3)
+        governor.send_signal(signal.SIGCONT)
+    expect_complete(governor)
+    number, unit = re.search(r"time gained: ([\d.]+)(m?s)$", log(), re.MULTILINE).groups()
+    assert float(number) / (1000 if unit == "ms" else 1) <= time.monotonic() - started_at - 3
