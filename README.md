@@ -101,6 +101,7 @@ If a call to the system fails, the governor gives up in place of the above. Thes
 - That a signal has its effect, that a failure or an interruption leads to giving up, and that the
   reader dies with the governor.
 - The log's wording and writing, how far apart the samples are, and that a suspension gains no time.
+  Nothing checks that the line of progress comes once a minute.
 
 The tests in src/ use a fake /proc and modeled readers. The scripts in test/ use real processes, and
 need Python 3.

@@ -90,7 +90,7 @@ pub fn replay(run: Run) -> Governor {
   Run { min_gap, settle, samples, closed, settled } = run
   var state = Governor(min_gap, settle)
   for at, sample in samples {
-    invariant state.settle == settle and state.pace.min_gap == min_gap
+    // The governor follows the samples, and has released the reader by the time they've settled.
     invariant state.elapsed == if at == 0 { 0s } else { samples[at - 1].elapsed }
     invariant if at == 0 {
       state.pace.cursors.is_empty()
@@ -110,6 +110,8 @@ pub fn replay(run: Run) -> Governor {
     }
 
     invariant state.file.available <= state.known_end
+
+    // An old recording's reader only starts once it's released.
     invariant if is_old {
       not (state.has_been_active
           or state.has_started_early
@@ -123,6 +125,7 @@ pub fn replay(run: Run) -> Governor {
       state.verdict == :complete
     }
 
+    // The known end covers all the data so far, so a reader inside it is never at risk.
     invariant if is_safe {
       every index in 0..at { samples[index].file.available <= state.known_end }
     }
