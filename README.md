@@ -86,6 +86,8 @@ finished may read as little as it likes.
 - Each decision to pause or resume is carried out. The signal is sent to the reader's group, and to
   each of its processes that's found. Otherwise it's only paused as it starts and for Ctrl-Z, and
   resumed to be stopped. Giving up on the reader resumes and then kills it.
+- While the reader may run, each of its processes that's newly found is sent SIGCONT too, since one
+  that's forked across a pause can be born stopped.
 - Each new risk, the release and the time gained are passed to the log, and the outcome comes last.
   The exit code is the outcome's, unless a signal ends the governor.
 - The result is judged by the end that's found in the finished file. The search is only skipped if

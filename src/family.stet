@@ -12,6 +12,8 @@ pub type Family {
   keeper: Int? = none,
   // The processes seen so far, with none for those that aren't members.
   seen: Map<Int, Member?> = Map(),
+  // What `members` last found.
+  pub readonly latest: List<Member> = [],
 }
 
 pub fn Family.new(keeper: Int?) -> Family { Family { keeper } }
@@ -19,8 +21,9 @@ pub fn Family.new(keeper: Int?) -> Family { Family { keeper } }
 pub fn Family.has(edit self, pid: Int) -> Bool { @look_up(pid) is not none }
 
 pub fn Family.members(edit self) -> List<Member> {
-  if @keeper is none { return [] }
-  pids = proc.pids()
+  claim if succeeds { @latest == result }
+
+  pids = if @keeper is none { [] } else { proc.pids() }
   alive = Set.of(pids)
   @seen.retain((pid, _) => alive.has(pid))
 
@@ -29,6 +32,7 @@ pub fn Family.members(edit self) -> List<Member> {
     if @look_up(pid) is some(member) { members.push(member) }
   }
 
+  @latest = members
   members
 }
 

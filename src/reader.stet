@@ -3,7 +3,7 @@ import error
 import exec
 import system { Stat }
 import unix { ProcessControl, SignalKind, Terminal }
-import ./family { Family }
+import ./family { Family, Member }
 import ./pace { Cursor }
 import ./proc
 
@@ -18,6 +18,8 @@ pub type Reader {
   pub family: Family = Family(none),
   pub readonly is_paused: Bool = false,
   pub readonly pauses: Int = 0,
+  // The members that `resume_newcomers` has dealt with.
+  greeted: Set<Member> = Set(),
 }
 
 pub fn Reader.new() -> Reader { Reader {} }
@@ -97,8 +99,32 @@ pub fn Reader.resume(edit self) {
   @is_paused = false
 }
 
-// Signaling the group is quick and can't miss a new process. But some members leave the group, as
-// `timeout` does.
+// If a whole pause falls within one fork, Linux passes the group's SIGSTOP on to the child, but not
+// its SIGCONT. That child is born stopped, so each member gets a SIGCONT once it has been found.
+pub fn Reader.resume_newcomers(edit self) {
+  claim if succeeds {
+    every member in @family.latest {
+      (old @greeted).has(member)
+        or ProcessControl.signal_exact(member.pid, member.start_time, :cont) called
+    }
+  }
+
+  claim if succeeds { @greeted == Set.of(@family.latest) }
+  claim before ProcessControl.signal_exact(_, _, sent) { sent == :cont }
+
+  for member in @family.latest {
+    if @greeted.has(member) { continue }
+    answer = ProcessControl.signal_exact(member.pid, member.start_time, :cont)
+
+    // One that has become another user's, as under sudo, has been running.
+    if answer is :failed(reason) and reason is not :denied { check_has_gone(reason) }
+  }
+
+  @greeted = Set.of(@family.latest)
+}
+
+// Signaling the group is quick, and a stop can't miss a new process. But some members leave the
+// group, as `timeout` does.
 fn Reader.signal(edit self, kind: SignalKind) {
   // The signal goes to the group and to each member that's found.
   claim if succeeds and @has_started() {

@@ -89,3 +89,29 @@ def a_suspension_gains_no_time():
     expect_complete(governor)
     number, unit = re.search(r"time gained: ([\d.]+)(m?s)$", log(), re.MULTILINE).groups()
     assert float(number) / (1000 if unit == "ms" else 1) <= time.monotonic() - started_at - 3
+
+
+@case
+def a_process_that_is_forked_across_a_whole_pause_is_resumed():
+    # With this many mappings a fork outlasts a brief suspension, and its child is born stopped.
+    forks = """
+import mmap, os, time
+mappings = [mmap.mmap(-1, 4096) for _ in range(50_000)]
+for turn in range(5):
+    open(f"ready{turn}", "w").close()
+    while not os.path.exists(f"fork{turn}"):
+        time.sleep(0.001)
+    if os.fork() == 0:
+        os._exit(0)
+    os.wait()
+"""
+    create().close()
+    governor = govern([sys.executable, "-c", forks])
+    for turn in range(5):
+        wait_for(lambda: os.path.exists(f"ready{turn}"))
+        open(f"fork{turn}", "w").close()
+        time.sleep(0.005)
+        governor.send_signal(signal.SIGTSTP)
+        wait_for(lambda: state(f"/proc/{governor.pid}") == "T")
+        governor.send_signal(signal.SIGCONT)
+    expect_exit(governor, 0, "COMPLETE")
