@@ -66,6 +66,31 @@ def a_recorder_seen_while_it_fills_its_space_with_zeros():
     assert "the file ends in zeros" in log()
 
 
+def replace_yesterday(mode, reserve=lambda day: None):
+    """The recorder starts just after the governor, which takes a second or so to find it."""
+    with create() as day:
+        day.write(sound(2 * GAP))
+    governor = govern(options=["--settle=2s"])
+    wait_for(lambda: "available" in log())
+    with create(mode) as day:
+        reserve(day)
+        time.sleep(0.7)
+        day.write(sound(FIRST))
+        wait_for(lambda: position() > 0)
+        day.truncate()
+    expect_complete(governor)
+
+
+@case
+def a_recorder_that_records_over_yesterdays_file():
+    replace_yesterday("r+b")
+
+
+@case
+def a_recorder_that_empties_yesterdays_file_and_reserves_it_again():
+    replace_yesterday("wb", lambda day: os.posix_fallocate(day.fileno(), 0, 2 * GAP))
+
+
 @case
 def two_writers_and_a_rename():
     first, second = create(), create()
