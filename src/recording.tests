@@ -3,6 +3,7 @@ import system { FakeDisk }
 import tasks
 import unix { FakeMachine, FakeProcess, Machine }
 import ./fake_proc { appending, close, new_file, open, process, reading, updating, writing }
+import ./governor { Governor, Sample }
 
 with Fs, Disk, FileInfo, FileControl = FakeDisk.new(),
   Process = FakeProcess.new(),
@@ -271,4 +272,48 @@ test "whenever the samples fall, the data ends after the last sound" (steps: Lis
 
   recording.finish()
   expect recording.data_end() == last_sound
+}
+
+// How a recorder shows at a sample: by its position, only to the kernel, or not at all.
+type Showing = located | hidden | closed
+type Act = record(Count) | reserve(Count) | fill_with_zeros(Count) | show(Showing)
+
+test "whatever the file held before, the reader is only let into what has been recorded since" (
+  old_size: Count,
+  is_emptied: Bool,
+  acts: List<Act>,
+) {
+  var recording = open_day("Y".repeat(3 * old_size), []), nobody = Family(none)
+  var governor = Governor(min_gap: 0, settle: 1h), recorded: Size = 0, position: Size = 0
+  _ = governor.observe(Sample { elapsed: 0s, file: recording.sample(edit nobody), cursors: [] })
+  if is_emptied { io.open_to_write("day").resize(0) }
+  for act in acts {
+    Disk.time += 1_000_000_000
+    match act {
+      :record(count) => {
+        io.open_to_write("day").write_at(recorded, "T".repeat(count))
+        recorded += count
+        position = recorded
+      }
+      :reserve(count) => {
+        file = io.open_to_write("day")
+        file.resize(file.size() + 3 * count)
+      }
+      :fill_with_zeros(count) => {
+        io.open_to_write("day").write_at(recorded, "\0".repeat(count))
+        position = recorded + count
+      }
+      :show(showing) => {
+        if showing is :located { open(70, 3, "day", writing, position) } else { close(70, 3) }
+        _held = if showing is :closed { io.open("day") } else { io.open_to_write("day") }
+        _ = tasks.sleep(1s)
+        file = recording.sample(edit nobody)
+        _ = governor.observe(Sample { elapsed: 0s, file, cursors: [] })
+        if governor.may_run() { expect file.available <= recorded }
+
+        // Nor is it kept out of what's known to be recorded.
+        if showing is :located and 0 < recorded == position { expect governor.may_run() }
+      }
+    }
+  }
 }
