@@ -41,8 +41,9 @@
 - A reader that stops short and fails is FAILED. Only a run that would be COMPLETE is flagged as short.
 - The file has to exist when the governor starts. It's followed if it's renamed, but if its name no
   longer leads to it when the reader is due to start, the run is refused.
-- The reader starts once more than a gap of data is available. A file that's closed and unchanged
-  from the start has to settle first.
+- The reader starts once more than a gap of data is available, and the file can't just be holding an
+  old recording: a writer has been found, or data has been added at its end. Failing that, the file has
+  to settle first.
 - A seek forward is an advance like any other, so a long one makes the gap wide for the whole run.
 - Samples start a millisecond apart, and spread out to `--interval`. For a reader that started early,
   that goes on after the release. While the reader is held they're at least 100ms apart. The log has a

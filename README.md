@@ -61,9 +61,11 @@ finished may read as little as it likes.
 **The decisions,** for any samples:
 - The gap is four times the largest advance between two samples, or `--min-gap` if that's more. It
   never shrinks.
-- The available data never passes the file's size or any writer that's seen, and never grows to end
-  in a zero. Space that the writers were last seen short of doesn't count while they're out of sight,
-  or once they've closed the file, unless it has been cut shorter.
+- The available data never passes the file's size or any writer that's seen, and never ends in a zero.
+  Space that the writers were last seen short of doesn't count while they're out of sight, or once
+  they've closed the file, unless it has been cut shorter.
+- The reader isn't let run on an unfinished recording until a writer's position has been seen, or
+  there's data beyond the smallest size that the file has had.
 - Until the recording is finished, the decision for a reader within the gap is to pause it. Once the
   file has been closed and unchanged for the settling time, the decision is to let it run.
 - An exit gets code 3, unless the recording was finished at the samples both before and after it.

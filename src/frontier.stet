@@ -68,6 +68,16 @@ pub fn Frontier.observe(edit self, size: Size, writers: Writers) {
 // A recorder gives its reserved space back by cutting the file short.
 fn Frontier.has_reserve(self, size: Size) -> Bool { @reserved_to is some(end) and size >= end }
 
+// Takes the byte just before `available`, if the file still has it. The data ended in one that
+// isn't zero, so a zero there means that the space has been cleared since, and the search starts
+// again.
+pub fn Frontier.recheck(edit self, last_byte: u8?) {
+  claim @available == if last_byte is some(byte) and byte != 0 { old @available } else { 0 }
+  claim @limit == old @limit and @reserved_to == old @reserved_to
+
+  if last_byte is none or last_byte == 0 { @available = 0 }
+}
+
 // The bytes to pass to `confirm` run from here to `window_end`.
 pub fn Frontier.window_start(self) -> Size { max(@available, @window_end - window_size) }
 

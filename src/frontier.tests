@@ -1,6 +1,7 @@
 // Takes one sample of a file with these contents, and returns how much of it is available.
 fn Frontier.sample(edit self, file: [u8], writers: Writers) -> Size {
   @observe(file.size, writers)
+  @recheck(file.get(@available - 1))
   @confirm(file[@window_start()..@window_end])
   @available
 }
@@ -49,6 +50,12 @@ test "the data recovers as soon as the writer is back from its header" {
   expect frontier.sample("4fish", :at([5])) == 5
   expect frontier.sample("4fish", :at([1])) == 1
   expect frontier.sample("7fisheel", :at([8])) == 8
+}
+
+test "space that's cleared no longer counts, whoever is writing" {
+  var frontier = Frontier()
+  expect frontier.sample("fish", :closed) == 4
+  expect frontier.sample([7, 0, 0, 0], each(Writers.hidden, :closed, :at([4]))) == 1
 }
 
 test "data is found behind a run of zeros that's longer than the window" {

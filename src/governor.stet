@@ -10,6 +10,8 @@ pub data FileState {
   available: Size,
   // Whether it's open for writing, or has changed since the previous sample.
   is_active: Bool,
+  // Whether the available data may be an old recording, which an unseen writer is replacing.
+  may_be_old: Bool = false,
 }
 
 // The file has to be looked at before the reader. A reader that's short of the sample's data has
@@ -39,9 +41,9 @@ pub type Governor {
   pub readonly elapsed: Duration = 0s,
   pub readonly file: FileState = FileState { size: 0, available: 0, is_active: true },
   pub readonly inactive_since: Duration? = none,
-  // Until this is so, the recording may be an old one, which a quick reader would finish before it
-  // had settled. The result would then be flagged for nothing.
-  pub readonly has_been_active: Bool = false,
+  // Whether the file has been active with data that's known to be new. Until then it may hold an
+  // old recording, which is either about to be replaced or is finished and just has to settle.
+  pub readonly has_had_new_data: Bool = false,
   // How long the reader has run while the recording wasn't finished.
   pub readonly time_gained: Duration = 0s,
   // The furthest that the data has reached. Unlike what's available, this doesn't fall while a
@@ -71,14 +73,14 @@ pub fn Governor.is_finished(self) -> Bool {
 // Says whether the reader may run until the next sample.
 pub fn Governor.may_run(self) -> Bool {
   claim result
-    == (@is_finished() or (@has_been_active and @file.available - @pace.position > @pace.gap()))
+    == (@is_finished() or (@has_had_new_data and @file.available - @pace.position > @pace.gap()))
 
   // The fastest burst yet seen wouldn't take the reader to the end.
   claim if result and not @is_finished() {
     @pace.position + @pace.largest_advance < @file.available
   }
 
-  @is_finished() or (@has_been_active and @pace.position + @pace.gap() < @file.available)
+  @is_finished() or (@has_had_new_data and @pace.position + @pace.gap() < @file.available)
 }
 
 // Says whether the reader may have taken an earlier end for the real one, as a reader does that
@@ -101,7 +103,8 @@ pub fn Governor.wait(self, interval: Duration) -> Duration {
 
 pub fn Governor.observe(edit self, sample: Sample) -> List<Event> {
   claim @file == sample.file and @pace.cursors == sample.cursors
-  claim @has_been_active == ((old @has_been_active) or sample.file.is_active)
+  claim @has_had_new_data
+    == ((old @has_had_new_data) or (sample.file.is_active and not sample.file.may_be_old))
   claim every cursor in sample.cursors { cursor.position <= @pace.position }
   claim @pace.gap() >= (old @pace).gap()
   claim every now in sample.cursors {
@@ -194,7 +197,7 @@ pub fn Governor.observe(edit self, sample: Sample) -> List<Event> {
   @pass_time(sample.elapsed)
   @file = sample.file
   @inactive_since = if sample.file.is_active { none } else { @inactive_since else sample.elapsed }
-  if sample.file.is_active { @has_been_active = true }
+  if sample.file.is_active and not sample.file.may_be_old { @has_had_new_data = true }
   advance = @pace.observe(sample.cursors)
   if not sample.cursors.is_empty() { @has_opened_file = true }
 

@@ -40,12 +40,14 @@ pub type Recording {
   // The file's size at the start, unless it ended in zeros. Reserved space within it may hold
   // anything, such as an old recording.
   old_size: Size? = none,
+  // The smallest that the file has been. Any data beyond that was written since the start.
+  smallest_size: Size,
 }
 
 pub fn Recording.open(path: Path) -> Recording {
   file = file_details.open_regular_file(path)
   stat = file.stat()
-  var recording = Recording { file, stat, search: Search(stat) }
+  var recording = Recording { file, stat, search: Search(stat), smallest_size: size_of(file, stat) }
 
   // Another user's recorder can't be seen in /proc, and would be taken to have finished.
   if recording.ask_kernel() is none {
@@ -107,6 +109,21 @@ pub fn Recording.sample(edit self, edit reader: Family) -> FileState {
       }
   }
 
+  // What's available ends in a byte that isn't zero, even if the file has been written over.
+  claim every contents: List<u8> {
+    if succeeds and @holds(contents) and result.available > 0 {
+      contents[result.available - 1] != 0
+    }
+  }
+
+  // The data is only known to be new if it's behind a writer, or goes beyond an earlier size.
+  claim if succeeds {
+    @smallest_size == min(old @smallest_size, result.size)
+      and any Recording.find_writers returned found {
+        result.may_be_old == (found is not :at(_) and result.available <= @smallest_size)
+      }
+  }
+
   // What the search for the data's end goes by is kept up to date.
   claim if succeeds {
     @most_available == max(min(old @most_available, result.size), result.available)
@@ -134,9 +151,12 @@ pub fn Recording.sample(edit self, edit reader: Family) -> FileState {
 
   size = size_of(@file, stat)
   @frontier.observe(size, found)
+  @frontier.recheck(@read(max(@frontier.available - 1, 0), @frontier.available).first())
   @frontier.confirm(@read(@frontier.window_start(), @frontier.window_end))
   @most_available = max(min(@most_available, size), @frontier.available)
-  FileState { size, available: @frontier.available, is_active }
+  @smallest_size = min(@smallest_size, size)
+  may_be_old = found is not :at(_) and @frontier.available <= @smallest_size
+  FileState { size, available: @frontier.available, is_active, may_be_old }
 }
 
 // Whether the file looks as if its recorder left reserved space behind.

@@ -113,7 +113,7 @@ pub fn replay(run: Run) -> Governor {
 
     // An old recording's reader only starts once it's released.
     invariant if is_old {
-      not (state.has_been_active
+      not (state.has_had_new_data
           or state.has_started_early
           or state.has_run_early
           or state.has_had_risk)
