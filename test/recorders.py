@@ -1,6 +1,7 @@
 #!/usr/bin/env python3
 """The reader is held back, and gets the whole recording, however the recorder writes it."""
 import mmap
+import signal
 from station import *
 
 FIRST = GAP + MIB // 4
@@ -89,6 +90,55 @@ def a_recorder_that_records_over_yesterdays_file():
 @case
 def a_recorder_that_empties_yesterdays_file_and_reserves_it_again():
     replace_yesterday("wb", lambda day: os.posix_fallocate(day.fileno(), 0, 2 * GAP))
+
+
+def expect_recorded_over(governor):
+    hurry_after_release()
+    expect_exit(governor, 4, "DOUBTFUL")
+    assert "has since been recorded over" in log()
+
+
+@case
+def a_recorder_that_starts_again_behind_the_reader():
+    for mode in ["r+b", "wb"]:
+        with create() as day:
+            day.write(sound(FIRST))
+            governor = govern(options=["--settle=2s"])
+            expect_held_behind(FIRST)
+
+        # The governor misses the instant at which the file is empty.
+        governor.send_signal(signal.SIGSTOP)
+        with create(mode) as day:
+            os.posix_fallocate(day.fileno(), 0, FIRST)
+            governor.send_signal(signal.SIGCONT)
+            day.write(sound(FIRST))
+        expect_recorded_over(governor)
+        for name in ["hurry", "reader", "cursor"]:
+            os.remove(name)
+
+
+@case
+def a_recorder_that_starts_once_yesterdays_file_has_settled():
+    with create() as day:
+        day.write(sound(8 * GAP))
+    governor = govern()
+    wait_for(lambda: position() > MIB // 4)
+    with create("r+b") as day:
+        day.write(sound(8 * GAP))
+        wait_for(lambda: "being written again" in log())
+    wait_for(lambda: log().count("the reader is released") == 2)
+    expect_recorded_over(governor)
+
+
+@case
+def a_recorder_that_updates_its_header_behind_the_reader():
+    with create() as day:
+        day.write(sound(FIRST))
+        governor = govern()
+        expect_held_behind(FIRST)
+        os.pwrite(day.fileno(), sound(64 << 10), 0)
+    hurry_after_release()
+    expect_exit(governor, 0, "COMPLETE")
 
 
 @case
