@@ -1,0 +1,50 @@
+#!/usr/bin/env python3
+"""However a stretch is recorded again, a result that passes is that of the finished recording."""
+import itertools
+import signal
+from station import *
+
+FIRST = GAP + MIB // 2
+HELD = FIRST - GAP
+
+
+def in_place(day):
+    pass
+
+
+def emptied(day):
+    day.truncate(0)
+
+
+def emptied_and_reserved(day):
+    day.truncate(0)
+    day.truncate(2 * FIRST)
+
+
+def retake(prepare, stretch, is_by_same_writer):
+    print(" ", prepare.__name__, stretch, is_by_same_writer, flush=True)
+    with create() as day:
+        day.write(sound(FIRST))
+        governor = govern()
+        expect_held_behind(FIRST)
+
+        # It all happens between two samples.
+        governor.send_signal(signal.SIGSTOP)
+        with open(os.dup(day.fileno()), "wb", 0) if is_by_same_writer else create("r+b") as again:
+            prepare(again)
+            again.seek(stretch.start)
+            again.write(sound(len(stretch)))
+            again.truncate(FIRST)
+            again.seek(FIRST)
+        governor.send_signal(signal.SIGCONT)
+    hurry_after_release()
+    code = governor.wait(60)
+    is_right = open("result").read().strip() == hashlib.sha256(open("day", "rb").read()).hexdigest()
+    assert code == (0 if is_right else 4)
+
+
+START, AROUND, AHEAD = range(0, HELD // 2), range(HELD // 2, FIRST), range(FIRST - MIB // 4, FIRST)
+for choices in itertools.product(
+    [in_place, emptied, emptied_and_reserved], [range(FIRST), START, AROUND, AHEAD], [True, False]
+):
+    case(lambda: retake(*choices))
