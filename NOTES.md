@@ -7,10 +7,14 @@
   first seen there. A write that was under way just then is missed, and so is one that leaves the
   file's time as it was. Otherwise the old bytes count toward the end, so a reader that leaves them
   unread is flagged, though its result may be whole.
+- **How much may a recorder change behind the reader?** The first 64 KiB are taken to be a header,
+  which may change. Two pieces of 4 KiB are watched: the one after the header, and the last that the
+  reader has passed. If either changes, the result is doubtful, even if a larger header was only
+  updated. Any other change is missed. Being sure would mean reading the whole recording twice more.
 - **Is a recorder near the start of a file that was seen closed updating its header, or recording
-  over it?** They look the same. The reader is held behind the recorder either way, but the bytes
-  that were available are still taken to be data. So a reader that leaves them unread is flagged, and
-  one that bursts past the recorder into them isn't.
+  over it?** They look the same. The reader is held behind the recorder once that's found, but the
+  bytes that were available are still taken to be data. So a reader that leaves them unread is
+  flagged. One that gets past the recorder into them is only flagged if a watched piece changes.
 - **Can data lie beyond a MiB of zeros, where no writer was seen?** If the file also ends in zeros,
   it's taken not to, since there may be terabytes to search. A reader that left it unread would pass.
 

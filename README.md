@@ -52,6 +52,8 @@ finished may read as little as it likes.
   to, to find the data's end. That delays the exit by a second or two for each GiB.
 - Run it as the file's owner and the recorder's user, or as root. The file has to be on a local disk.
 - A burst far beyond any before it can still cross the gap. The result is then flagged.
+- If the recorder starts again behind the reader, the result is flagged. That's a spot check, which
+  NOTES.md describes, so a change elsewhere in what was read isn't noticed.
 - A recorder that writes by mmap or pwrite has no position, so the reader waits until it's finished.
 - A reader that reads by mmap or pread has none either, and can't be held back. If it starts
   early, it's flagged unless its position is seen near the end all the same.
@@ -69,16 +71,17 @@ finished may read as little as it likes.
 - Until the recording is finished, the decision for a reader within the gap is to pause it. Once the
   file has been closed and unchanged for the settling time, the decision is to let it run.
 - An exit gets code 3, unless the recording was finished at the samples both before and after it.
-- A risk is raised in just three cases, and the exit then can't get code 0. A reader that isn't
-  released is seen at or past the furthest that the data was known to reach. Or it's seen to have
-  closed the file before its release. Or it ran early, and exits without having been seen to move.
+- A risk is raised in just four cases, and the exit then can't get code 0. A reader that isn't
+  released is seen at or past the furthest that the data was known to reach, or with the file no
+  longer open, or to have had data recorded over behind it. Or it ran early, and exits without having
+  been seen to move.
 - A reader that started before the recording was finished can't get code 0 unless it was seen within
   the gap of the data's end.
 - A good reader's result is COMPLETE. That's one that keeps the file open and is only seen inside
   data that was already available until the recording has settled, is seen to move to within
-  `--min-gap` of the data's end, and then succeeds. This supposes that the recorder cuts off no data,
-  and that some is available whenever the file is closed. Any reader that succeeds on a recording
-  that was finished all along gets COMPLETE too.
+  `--min-gap` of the data's end, and then succeeds. This supposes that the recorder cuts off no data
+  and records over none, and that some is available whenever the file is closed. Any reader that
+  succeeds on a recording that was finished all along gets COMPLETE too.
 - The time gained is the sum of the times between samples for which the reader was let run on an
   unfinished recording. It's never more than the recording took to finish.
 
@@ -102,6 +105,7 @@ finished may read as little as it likes.
 If a call to the system fails, the governor gives up in place of the above. These are only tested:
 - Finding the writers and the reader's processes in /proc, and reading their positions.
 - That space which is taken to be reserved really is. NOTES.md has the cases where it may not be.
+- Noticing that data was recorded over.
 - That a signal has its effect, that a failure or an interruption leads to giving up, and that the
   reader dies with the governor.
 - The log's wording and writing, how far apart the samples are, and that a suspension gains no time.

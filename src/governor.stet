@@ -20,6 +20,8 @@ pub data Sample {
   elapsed: Duration,  // since the governor started
   file: FileState,
   cursors: List<Cursor>,
+  // Whether bytes that the reader had passed have changed since the previous sample.
+  is_overwritten: Bool = false,
   has_exited: Bool = false,
 }
 
@@ -27,6 +29,7 @@ pub data Sample {
 pub type Risk =
   | caught_up(end: Size)  // It's at or past where the data ended at the previous sample.
   | closed_file           // Nothing shows how far it got before it closed the file.
+  | overwritten           // What it has passed has changed, so it was ahead of the recorder.
   | never_moved           // It ran early, and has exited without being seen to read.
 
 pub type Verdict = complete | doubtful | incomplete
@@ -156,6 +159,8 @@ pub fn Governor.observe(edit self, sample: Sample) -> List<Event> {
       some(Risk.caught_up(end))
     } else if is_early and (old @has_opened_file) and sample.cursors.is_empty() {
       some(Risk.closed_file)
+    } else if is_early and sample.is_overwritten {
+      some(Risk.overwritten)
     } else if sample.has_exited and has_run_early and @pace.furthest == 0 {
       some(Risk.never_moved)
     } else {
@@ -204,7 +209,7 @@ pub fn Governor.observe(edit self, sample: Sample) -> List<Event> {
   var events = List<Event>()
   is_released = was_finished and @is_finished()
   if @has_started and not is_released { @has_started_early = true }
-  risk = @find_risk(is_released, sample.has_exited)
+  risk = @find_risk(is_released, sample)
   if risk is some(found) {
     if risk != @risk or advance > 0 { events.push(:risk(found)) }
     @has_had_risk = true
@@ -239,13 +244,18 @@ fn Governor.pass_time(edit self, elapsed: Duration) {
 // the data ended before, or with the file's size if it has been cut short.
 fn Governor.previous_end(self) -> Size { min(@known_end, @file.size) }
 
-fn Governor.find_risk(self, is_released: Bool, has_exited: Bool) -> Risk? {
+fn Governor.find_risk(self, is_released: Bool, sample: Sample) -> Risk? {
   if @has_started and not is_released {
     if @pace.position >= @previous_end() { return :caught_up(@previous_end()) }
     if @has_opened_file and @pace.cursors.is_empty() { return :closed_file }
+    if sample.is_overwritten { return :overwritten }
   }
 
-  if has_exited and @has_run_early and @pace.largest_advance == 0 { :never_moved } else { none }
+  if sample.has_exited and @has_run_early and @pace.largest_advance == 0 {
+    :never_moved
+  } else {
+    none
+  }
 }
 
 table judge(is_released: Bool, has_had_risk: Bool) -> Verdict {

@@ -166,6 +166,15 @@ test "cutting the file short behind the reader is a risk" {
   expect governor.next(emptied, at(1)) == [:risk(:caught_up(0))]
 }
 
+test "recording over what the reader has passed is a risk, though it's far from the end" {
+  var governor = under_way()
+  sample = Sample { elapsed: 3s, file: recording(100), cursors: at(1), is_overwritten: true }
+  expect governor.observe(sample) == [:risk(:overwritten)]
+  _ = governor.next(closed(100), at(2))
+  _ = governor.exit(closed(100))
+  expect governor.verdict == :doubtful
+}
+
 test "a reader that got to the end while released is at risk if the recording is reopened" {
   var governor = under_way()
   _ = governor.next(closed(100), at(2))

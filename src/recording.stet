@@ -366,7 +366,7 @@ fn Recording.is_blank(self, start: Size, end: Size) -> Bool {
 }
 
 // Returns fewer bytes if the file has been cut short.
-fn Recording.read(self, start: Size, end: Size) -> List<u8> {
+pub fn Recording.read(self, start: Size, end: Size) -> List<u8> {
   require start <= end
   claim every contents: List<u8> {
     if succeeds and io.holds(@file.name, contents) {

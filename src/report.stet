@@ -39,6 +39,7 @@ pub fn event(happened: Event, state: Governor) -> Text {
     :reopened => "the recording is being written again, so the reader is held back again"
     :risk(:caught_up(end)) => "the reader may have reached the end: it's at byte {position}, and the data was known to reach byte {end.with_commas()}"
     :risk(:closed_file) => "the reader may have reached the end: it has closed the file, and was last seen at byte {position}"
+    :risk(:overwritten) => "the reader may have reached the end: it's at byte {position}, and some of what it had passed has since been recorded over"
     :risk(:never_moved) => "the reader may have reached the end: it was never seen to move, so it's too quick or reads by mmap or pread"
   }
 }

@@ -37,10 +37,12 @@ spec fn Run.is_valid(self) -> Bool {
     }
 }
 
-// The recorder doesn't close the file before it has some data, and never cuts any off.
+// The recorder doesn't close the file before it has some data, and never cuts any off or records
+// over what the reader has passed.
 spec fn Run.keeps_its_data(self) -> Bool {
   every later, sample in @samples {
     (sample.file.is_active or sample.file.available > 0)
+      and not sample.is_overwritten
       and every earlier in 0..later { @samples[earlier].file.available <= sample.file.size }
   }
 }

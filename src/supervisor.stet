@@ -8,6 +8,7 @@ import ./governor { Event, Governor, Sample }
 import ./reader { Reader }
 import ./recording { Recording }
 import ./report { Outcome }
+import ./trail { Trail }
 
 const status_interval = 1m
 
@@ -25,6 +26,7 @@ type Supervisor {
   recording: Recording,
   governor: Governor,
   reader: Reader = Reader(),
+  trail: Trail = Trail(),
   started_at: MonotonicTime,
   next_status: Duration = 0s,
 }
@@ -167,6 +169,13 @@ fn Supervisor.sample(edit self) -> Sample {
   }
 
   claim if succeeds {
+    last Trail.follow(_, _, is_active, cursors) returned answer
+      and is_active == result.file.is_active
+      and cursors == result.cursors
+      and result.is_overwritten == answer
+  }
+
+  claim if succeeds {
     last Reader.has_exited returned answer and result.has_exited == answer
   }
 
@@ -176,8 +185,9 @@ fn Supervisor.sample(edit self) -> Sample {
 
   file = @recording.sample(edit @reader.family)
   cursors = @reader.cursors(@recording.stat)
+  is_overwritten = @trail.follow(@recording, file.is_active, cursors)
   has_exited = @reader.has_exited()
-  Sample { elapsed: Clock.monotonic() - @started_at, file, cursors, has_exited }
+  Sample { elapsed: Clock.monotonic() - @started_at, file, cursors, is_overwritten, has_exited }
 }
 
 fn Supervisor.start_reader(edit self, path: Path, command: Command) {
