@@ -34,6 +34,11 @@ def a_reader_that_leaves_its_group_and_outlives_its_parent():
 
 
 @case
+def a_wrapper_that_stops_itself_when_the_reader_is_paused():
+    hold_and_release([*RELAY, *READER])
+
+
+@case
 def a_reader_that_opens_the_file_for_writing_too():
     hold_and_release([*READER, "read-write"])
 

@@ -24,6 +24,23 @@ while block := os.read(file, 4096):
 print(digest.hexdigest())
 """]
 
+# Runs a command as script(1) and su(1) do: when it stops, the wrapper stops itself too.
+RELAY = [sys.executable, "-c", """
+import os, signal, subprocess, sys, time
+signal.pthread_sigmask(signal.SIG_BLOCK, [signal.SIGCHLD])
+child = subprocess.Popen(
+    sys.argv[1:],
+    start_new_session=True,
+    preexec_fn=lambda: signal.pthread_sigmask(signal.SIG_SETMASK, []),
+)
+while child.poll() is None:
+    if signal.sigwaitinfo([signal.SIGCHLD]).si_code == os.CLD_STOPPED:
+        time.sleep(0.05)
+        os.kill(os.getpid(), signal.SIGSTOP)
+        child.send_signal(signal.SIGCONT)
+sys.exit(child.returncode)
+"""]
+
 governors = []
 
 
