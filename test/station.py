@@ -62,8 +62,8 @@ def case(function):
         os.chdir(top)
 
 
-def govern(reader=READER, options=(), launcher=()):
-    command = [os.environ["PROGRAM"], "--file", "day", f"--min-gap={GAP}", "--settle=200ms"]
+def govern(reader=READER, options=(), launcher=(), file="day"):
+    command = [os.environ["PROGRAM"], "--file", file, f"--min-gap={GAP}", "--settle=200ms"]
     with open("log", "w") as errors, open("result", "w") as output:
         governor = subprocess.Popen(
             [*launcher, *command, *options, *reader], stdout=output, stderr=errors
