@@ -63,6 +63,8 @@
 - The reader has exited when all of its processes have. None of them counts as a writer.
 - Each of the reader's processes gets one extra SIGCONT, at the first sample that finds it and lets
   the reader run. That goes on after the release. One that this user may not signal goes without.
+- While the reader may run, any of its processes that's stopped, but has a child that isn't, is resumed.
+  Others that someone else has stopped are left so, until the next pause ends.
 - The reader gets the governor's standard input, unless that's a terminal.
 - SIGINT, SIGTERM, SIGHUP and SIGQUIT give the reader SIGTERM and five seconds, log its result as
   incomplete, and end the governor by the same signal. If the governor is killed, so is the reader.

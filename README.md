@@ -92,7 +92,8 @@ finished may read as little as it likes.
   each of its processes that's found. Otherwise it's only paused as it starts and for Ctrl-Z, and
   resumed to be stopped. Giving up on the reader resumes and then kills it.
 - While the reader may run, each of its processes that's newly found is sent SIGCONT too, since one
-  that's forked across a pause can be born stopped.
+  that's forked across a pause can be born stopped. So is a wrapper that's found to have stopped
+  itself, as `script` does.
 - Each new risk, the release and the time gained are passed to the log, and the outcome comes last.
   The exit code is the outcome's, unless a signal ends the governor.
 - The result is judged by the end that's found in the finished file. The search is only skipped if
@@ -103,7 +104,7 @@ finished may read as little as it likes.
 
 **Where the proofs stop.** They're about what the samples show, and not what happens between them.
 If a call to the system fails, the governor gives up in place of the above. These are only tested:
-- Finding the writers and the reader's processes in /proc, and reading their positions.
+- Finding the writers and the reader's processes in /proc, and reading their positions and states.
 - That space which is taken to be reserved really is. NOTES.md has the cases where it may not be.
 - Noticing that data was recorded over.
 - That a signal has its effect, that a failure or an interruption leads to giving up, and that the

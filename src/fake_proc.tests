@@ -29,6 +29,11 @@ pub fn process(pid: Int, parent: Int) -> ProcessInfo {
   ProcessInfo { name: "process", parent, memory: none, start_time: 1000 + pid }
 }
 
+// Gives a listed process a state, such as "T" for stopped, and an awkward name.
+pub fn set_state(pid: Int, parent: Int, state: Str) {
+  io.save("/proc/{pid}/stat", concat(["{pid} (a) T 1 (", [u8(0xff)], ") {state} {parent} 7 7 0\n"]))
+}
+
 pub fn new_file(name: Str, contents: [u8]) -> Stat {
   io.save("/here/{name}", contents)
   io.stat("/here/{name}") else panic("it was just saved")

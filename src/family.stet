@@ -47,6 +47,17 @@ pub fn Family.openings(edit self, file: Stat) -> List<Opening> {
   openings
 }
 
+// Returns those of the latest members that are stopped, though they have a child that isn't.
+pub fn Family.stopped_parents(self) -> List<Member> {
+  var stopped = List<Member>(), parents = Set<Int>()
+  for member in @latest {
+    status = proc.status(member.pid) else continue
+    if status.is_stopped { stopped.push(member) } else { parents.add(status.parent) }
+  }
+
+  stopped.filter(member => parents.has(member.pid))
+}
+
 fn Family.look_up(edit self, pid: Int) -> Member? {
   keeper = try @keeper
   if pid <= 1 { return none }

@@ -53,7 +53,7 @@ claim never uses files except [files.read, exec.start]
 claim never uses Governor.observe except [supervisor.Supervisor.step]
 claim never uses Reader.start except [supervisor.Supervisor.step]
 claim never uses Reader.resume except [supervisor.Supervisor.step, Reader.stop]
-claim never uses Reader.resume_newcomers except [supervisor.Supervisor.step]
+claim never uses Reader.resume_stragglers except [supervisor.Supervisor.step]
 claim never uses Reader.pause except [supervisor.Supervisor.step, supervisor.Supervisor.suspend]
 claim never uses Reader.signal except [Reader.start, Reader.pause, Reader.resume]
 

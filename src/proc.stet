@@ -20,6 +20,9 @@ pub data Opening {
   appends: Bool,
 }
 
+// A process's place and state. One that has exited has these until it's waited for.
+pub data Status { parent: Int, is_stopped: Bool }
+
 pub fn pids() -> List<Int> { numbers_in("/proc") }
 
 // There are none if the process has gone, or if this user may not look at it.
@@ -51,6 +54,20 @@ pub fn inspect(descriptor: Descriptor, file: Stat) -> Opening? {
   parse_info(descriptor, info) else fail io.error(path, :invalid)
 }
 
+// Returns none if the process has gone, or if this user may not look at it.
+pub fn status(pid: Int) -> Status? {
+  path: Path = "/proc/{pid}/stat"
+  line = try read_if_in_sight(path)
+  parse_status(line) else fail io.error(path, :invalid)
+}
+
+fn read_if_in_sight(path: Path) -> List<u8>? {
+  io.read(path) catch e {
+    if not is_out_of_sight(e) { fail e }
+    none
+  }
+}
+
 fn numbers_in(folder: Path) -> List<Int> { io.list_names(folder).filter_map(name => name.to_int()) }
 
 // A process that exits during a call gives ESRCH, which is reported as :other.
@@ -75,6 +92,13 @@ fn parse_info(descriptor: Descriptor, info: Str) -> Opening? {
     writes: mode != read_only,
     appends: (flags & append_flag) != 0,
   }
+}
+
+// The line is "PID (NAME) STATE PARENT ...", and the name may have any bytes.
+fn parse_status(line: [u8]) -> Status? {
+  (_, rest) = line.cut_last(')')
+  [state, parent, ..] = (try rest).words().list() else return none
+  Status { parent: try parent.to_int(), is_stopped: state == "T" }
 }
 
 fn number_after(label: Str, info: Str, radix: Int) -> Int? {

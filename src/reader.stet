@@ -18,7 +18,7 @@ pub type Reader {
   pub family: Family = Family(none),
   pub readonly is_paused: Bool = false,
   pub readonly pauses: Int = 0,
-  // The members that `resume_newcomers` has dealt with.
+  // The members that have had their first SIGCONT from `resume_stragglers`.
   greeted: Set<Member> = Set(),
 }
 
@@ -99,12 +99,17 @@ pub fn Reader.resume(edit self) {
   @is_paused = false
 }
 
-// If a whole pause falls within one fork, Linux passes the group's SIGSTOP on to the child, but not
-// its SIGCONT. That child is born stopped, so each member gets a SIGCONT once it has been found.
-pub fn Reader.resume_newcomers(edit self) {
+// Resumes the members that a pause may have left stopped even after it's over:
+// - If a whole pause falls within one fork, Linux passes the group's SIGSTOP on to the child, but
+//   not its SIGCONT. That child is born stopped, so each member gets a SIGCONT once it has been
+//   found.
+// - A wrapper such as script(1) stops itself when it hears that its child was stopped, which is
+//   only once it has been resumed.
+// Any other that's stopped is left so, since a second governor may be holding it.
+pub fn Reader.resume_stragglers(edit self) {
   claim if succeeds {
-    every member in @family.latest {
-      (old @greeted).has(member)
+    last Family.stopped_parents returned wrappers and every member in @family.latest {
+      ((old @greeted).has(member) and not wrappers.has(member))
         or ProcessControl.signal_exact(member.pid, member.start_time, :cont) called
     }
   }
@@ -112,8 +117,9 @@ pub fn Reader.resume_newcomers(edit self) {
   claim if succeeds { @greeted == Set.of(@family.latest) }
   claim before ProcessControl.signal_exact(_, _, sent) { sent == :cont }
 
+  stopped_parents = @family.stopped_parents()
   for member in @family.latest {
-    if @greeted.has(member) { continue }
+    if @greeted.has(member) and not stopped_parents.has(member) { continue }
     answer = ProcessControl.signal_exact(member.pid, member.start_time, :cont)
 
     // One that has become another user's, as under sudo, has been running.

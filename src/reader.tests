@@ -1,6 +1,6 @@
 import system { FakeDisk }
 import unix { FakeMachine, FakeProcess }
-import ./fake_proc { new_file, process }
+import ./fake_proc { new_file, process, set_state }
 
 with Process, ProcessControl = FakeProcess.new()
 with Fs, Disk, FileInfo, FileControl = FakeDisk.new(), Machine = FakeMachine.new()
@@ -11,7 +11,7 @@ const keeper = 20
 fn Reader.run_on_with(edit self, pid: Int, parent: Int) {
   Machine.processes[pid] = process(pid, parent)
   _ = @cursors(new_file("day", "fish"))
-  @resume_newcomers()
+  @resume_stragglers()
 }
 
 fn new_reader() -> Reader {
@@ -28,6 +28,19 @@ test "each new member is resumed just once, and no stranger is" {
   }
 
   expect signaled() == [21, 22]
+}
+
+test "a stopped member is resumed again just if it has a child that isn't stopped" {
+  parent_state = each("T", "S", "t")
+  child_state = each("T", "S", "Z")
+  var reader = new_reader()
+  reader.run_on_with(21, keeper)
+  reader.run_on_with(22, 21)
+  set_state(21, keeper, parent_state)
+  set_state(22, 21, child_state)
+  reader.resume_stragglers()
+  expect signaled()
+    == if parent_state == "T" and child_state != "T" { [21, 22, 21] } else { [21, 22] }
 }
 
 test "a new member that has gone, or is another user's, doesn't end the run" {

@@ -110,13 +110,13 @@ fn Supervisor.step(edit self, path: Path, command: Command) {
   // The reader is only started, resumed or paused as the governor has just decided.
   claim before Reader.start(_, _) { has_decided(may_run: true) }
   claim before Reader.resume(_) { has_decided(may_run: true) }
-  claim before Reader.resume_newcomers(_) { has_decided(may_run: true) }
+  claim before Reader.resume_stragglers(_) { has_decided(may_run: true) }
   claim before Reader.pause(_) { has_decided(may_run: false) }
 
   // Each decision is carried out, and before anything is logged, since that may take a while.
   claim if succeeds and @governor.verdict is none {
     if @governor.may_run() {
-      Reader.resume returned _ and Reader.resume_newcomers returned _ and @reader.has_started()
+      Reader.resume returned _ and Reader.resume_stragglers returned _ and @reader.has_started()
     } else {
       Reader.pause returned _
     }
@@ -134,7 +134,7 @@ fn Supervisor.step(edit self, path: Path, command: Command) {
   if @governor.verdict is none {
     if @governor.may_run() {
       @reader.resume()
-      @reader.resume_newcomers()
+      @reader.resume_stragglers()
     } else {
       @reader.pause()
     }
