@@ -43,6 +43,30 @@ def a_reader_that_opens_the_file_for_writing_too():
     hold_and_release([*READER, "read-write"])
 
 
+def mapper(protection, sharing):
+    """Returns a reader that opens the file for writing, and keeps only a mapping, as C code does."""
+    return [sys.executable, "-c", f"""
+import ctypes, mmap, os, time
+file = os.open("day", os.O_RDWR)
+address = ctypes.CDLL(None).mmap(None, 4096, mmap.{protection}, mmap.{sharing}, file, ctypes.c_long(0))
+assert address != -1
+os.close(file)
+time.sleep(0.3)
+"""]
+
+
+def expect_left_alone(reader):
+    with create() as day:
+        day.write(b"fish")
+    expect_exit(govern(reader, ["--interval=1ms", "--settle=20ms"]), 0, "COMPLETE")
+    assert "being written again" not in log()
+
+
+@case
+def a_reader_that_keeps_only_a_mapping_is_not_a_writer():
+    expect_left_alone(mapper("PROT_READ", "MAP_SHARED"))
+
+
 @case
 def a_recorder_that_is_the_governors_own_child():
     recording().close()
