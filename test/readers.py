@@ -63,8 +63,17 @@ def expect_left_alone(reader):
 
 
 @case
-def a_reader_that_keeps_only_a_mapping_is_not_a_writer():
-    expect_left_alone(mapper("PROT_READ", "MAP_SHARED"))
+def a_reader_is_not_a_writer_however_briefly_it_has_the_file():
+    for turns in range(1, 41):
+        expect_left_alone(shell(f"for _ in $(seq {turns}); do cksum <> day; done"))
+        expect_left_alone(shell(f"for _ in $(seq {50 * turns}); do : <> day; done"))
+
+
+@case
+def a_reader_is_not_a_writer_however_it_maps_the_file():
+    for protection in ["PROT_READ", "PROT_WRITE"]:
+        for sharing in ["MAP_SHARED", "MAP_PRIVATE"]:
+            expect_left_alone(mapper(protection, sharing))
 
 
 @case
