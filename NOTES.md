@@ -59,7 +59,8 @@
 - While no writer is in sight, the kernel is asked by taking a lease for an instant. A recorder that
   reopens the file with O_NONBLOCK just then is told to try again.
 - If the file is written again after the release, the reader is held back again, and counts as having
-  started early.
+  started early. Just opening it for writing does that too, though while the reader lives it may take
+  100ms to count, since it could be the reader itself.
 - The reader has exited when all of its processes have. None of them counts as a writer.
 - Each of the reader's processes gets one extra SIGCONT, at the first sample that finds it and lets
   the reader run. That goes on after the release. One that this user may not signal goes without.

@@ -47,6 +47,12 @@ pub fn Family.openings(edit self, file: Stat) -> List<Opening> {
   openings
 }
 
+// Says whether a member has the file open for writing, by a descriptor or by a mapping.
+pub fn Family.can_write(edit self, file: Stat) -> Bool {
+  @openings(file).any(opening => opening.writes)
+    or @latest.any(member => proc.keeps_open_by_mapping(member.pid, file))
+}
+
 // Returns those of the latest members that are stopped, though they have a child that isn't.
 pub fn Family.stopped_parents(self) -> List<Member> {
   var stopped = List<Member>(), parents = Set<Int>()

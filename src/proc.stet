@@ -1,5 +1,6 @@
 // Reads from /proc which processes have a file open, and where they are in it. Any process can exit
 // or close a descriptor at any moment, so that's never a failure.
+import file_details
 import io
 import system { Stat }
 import ./pace { Descriptor }
@@ -10,6 +11,8 @@ const read_only = 0o0
 const write_only = 0o1
 const append_flag = 0o2000
 const path_only_flag = 0o10000000
+
+const owner_may_write = 0o200
 
 // A descriptor that's open on the file.
 pub data Opening {
@@ -59,6 +62,34 @@ pub fn status(pid: Int) -> Status? {
   path: Path = "/proc/{pid}/stat"
   line = try read_if_in_sight(path)
   parse_status(line) else fail io.error(path, :invalid)
+}
+
+// Says whether the process has mapped the file through a descriptor that could write. The mapping
+// then keeps the file open for writing, even if it's only read and the descriptor has been closed.
+pub fn keeps_open_by_mapping(pid: Int, file: Stat) -> Bool {
+  maps = read_if_in_sight("/proc/{pid}/maps") else return false
+  for line in maps.split('\n') {
+    // The device isn't compared, since on Btrfs it isn't the one that stat gives.
+    [addresses, _, _, _, inode, ..] = line.words().list() else continue
+    if inode.to_int() != file.inode { continue }
+
+    // The link's own mode says how the file was opened.
+    name = mapping_name(addresses) else fail io.error("/proc/{pid}/maps", :invalid)
+    link = file_details.metadata("/proc/{pid}/map_files/{name}", follow: false) catch e {
+      if not is_out_of_sight(e) { fail e }
+      none
+    }
+
+    if link is some(found) and (found.mode & owner_may_write) != 0 { return true }
+  }
+
+  false
+}
+
+// The addresses are padded with zeros in maps, but not in map_files.
+fn mapping_name(addresses: [u8]) -> Text? {
+  (start, end) = (try addresses.utf8()).cut('-')
+  "{(try start.parse_digits(16)).hex(1)}-{(try (try end).parse_digits(16)).hex(1)}"
 }
 
 fn read_if_in_sight(path: Path) -> List<u8>? {

@@ -15,6 +15,9 @@ const suspicious_zeros = 4096
 // How much of the file is read at a time, in the search for the end of its data.
 const block_size = 1 << 20
 
+// How long a writer that only the kernel knows of may be the reader, caught as it closes the file.
+const closing_time = 100ms
+
 // Where a writer was seen, and the file as it was then.
 data Sighting {
   position: Size,
@@ -33,6 +36,8 @@ pub type Recording {
   closed_at_pass: Int = 0,
   // Whether the reader has had the file open for writing, which the kernel would count too.
   is_shared_with_reader: Bool = false,
+  // Since when the kernel has told of a writer after the release, with none to be seen.
+  unexplained_since: MonotonicTime? = none,
   // The first sighting of a writer at the furthest that any has been.
   furthest: Sighting? = none,
   // The most that has been available, less what has since been cut off.
@@ -67,16 +72,16 @@ pub fn Recording.open(path: Path) -> Recording {
   recording
 }
 
-pub fn Recording.sample(edit self, edit reader: Family) -> FileState {
+pub fn Recording.sample(edit self, edit reader: Family, is_released: Bool = false) -> FileState {
   // The size is read before the writers' positions. It's only read again if they've all gone, and
   // then it has to be.
   claim Recording.find_writers.calls.size <= 1
-  claim before Recording.find_writers(_, size, _) {
+  claim before Recording.find_writers(_, size, _, _) {
     last io.File.stat returned stat and size == stat.size
   }
 
   claim before Frontier.observe(_, size, writers) {
-    any Recording.find_writers(_, earlier_size, _) returned found {
+    any Recording.find_writers(_, earlier_size, _, _) returned found {
       writers == found and (found is :closed or size == earlier_size)
     }
   }
@@ -141,7 +146,7 @@ pub fn Recording.sample(edit self, edit reader: Family) -> FileState {
   }
 
   var stat = @file.stat()
-  found = @find_writers(size_of(@file, stat), edit reader)
+  found = @find_writers(size_of(@file, stat), edit reader, is_released)
   if found is :at(positions) { @note_writers(positions, stat) }
 
   // The last writer may have added more just before it closed the file.
@@ -271,7 +276,12 @@ fn size_of(file: io.File, stat: Stat) -> Size {
   Size.of(stat.size) else fail file.error(:too_large)
 }
 
-fn Recording.find_writers(edit self, size: Size, edit reader: Family) -> Writers {
+fn Recording.find_writers(
+  edit self,
+  size: Size,
+  edit reader: Family,
+  is_released: Bool,
+) -> Writers {
   // Every writer that the search knows of counts, and so does one that only the kernel knows of.
   claim if succeeds {
     last Search.writers returned openings
@@ -296,7 +306,7 @@ fn Recording.find_writers(edit self, size: Size, edit reader: Family) -> Writers
     return :at(known)
   }
 
-  match @has_unseen_writer(edit reader) {
+  match @has_unseen_writer(edit reader, is_released) {
     some(true) => @note_open()
     some(false) => @closed_at_pass = 0
     none => {}
@@ -335,10 +345,18 @@ fn Recording.note_open(edit self) { @closed_at_pass = @search.passes + 2 }
 
 // The kernel knows of writers that the search has yet to find, or never will, such as one that has
 // only a mapping of the file. Returns none if it can't tell.
-fn Recording.has_unseen_writer(edit self, edit reader: Family) -> Bool? {
+fn Recording.has_unseen_writer(edit self, edit reader: Family, is_released: Bool) -> Bool? {
+  since = @unexplained_since.take() else Clock.monotonic()
   if not (try @ask_kernel()) { return false }
-  if reader.openings(@stat).any(opening => opening.writes) { @is_shared_with_reader = true }
-  if @is_shared_with_reader { none } else { true }
+  if not @is_shared_with_reader { @is_shared_with_reader = reader.can_write(@stat) }
+  if @is_shared_with_reader { return none }
+  if not is_released { return true }
+
+  // The reader may have closed the file since the kernel was asked. That would only have delayed
+  // the release, but now it would spoil the result.
+  if reader.latest.is_empty() { return @ask_kernel() }
+  @unexplained_since = since
+  if Clock.monotonic() - since >= closing_time { true } else { none }
 }
 
 // Returns whether anyone has the file open for writing, or none if the kernel can't tell, as when

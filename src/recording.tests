@@ -2,7 +2,7 @@ import io
 import system { FakeDisk }
 import tasks
 import unix { FakeMachine, FakeProcess, Machine }
-import ./fake_proc { appending, close, new_file, open, process, reading, updating, writing }
+import ./fake_proc { appending, close, map, new_file, open, process, reading, updating, writing }
 import ./governor { Governor, Sample }
 
 with Fs, Disk, FileInfo, FileControl = FakeDisk.new(),
@@ -100,6 +100,37 @@ test "a reader that only reads doesn't hide a writer that only the kernel knows 
   var recording = open_day("fish", [(21, reading, 1)])
   FileInfo.has_writer_in.answer_next(:yes)
   expect recording.look() == (0, true)
+}
+
+test "a reader's mapping explains the kernel's answer just if it's of this file, opened to write" {
+  (name, mode, is_active) =
+    each(("day", 0o600, false), ("day", 0o400, true), ("other", 0o600, true))
+  Machine.processes[21] = process(21, 20)
+  var recording = open_day("fish", [])
+  map(21, if name == "day" { recording.stat } else { new_file(name, "") }, mode)
+  FileInfo.has_writer_in.answer_next(:yes)
+  expect recording.look().1 == is_active
+}
+
+test "after the release, a writer that only the kernel knows of has to stay, write or be alone" {
+  Machine.processes[21] = process(21, 20)
+  var recording = open_day("fish", []), reader = Family(20)
+  for _ in 0..2 {
+    FileInfo.has_writer_in.answer_next(:yes)
+    expect not recording.sample(edit reader, is_released: true).is_active
+    _ = tasks.sleep(closing_time)
+    expect not recording.sample(edit reader, is_released: true).is_active
+  }
+
+  writer = io.open_to_write("day")
+  expect not recording.sample(edit reader, is_released: true).is_active
+  match each(0, 1, 2) {
+    0 => _ = tasks.sleep(closing_time)
+    1 => writer.add("eel")
+    else => io.remove_tree("/proc/21")
+  }
+
+  expect recording.sample(edit reader, is_released: true).is_active
 }
 
 test "if the reader can write too, the file is closed once a whole pass has found no writer" {

@@ -156,8 +156,9 @@ spec fn has_decided(may_run: Bool) -> Bool {
 fn Supervisor.sample(edit self) -> Sample {
   // The file is looked at before the reader, as Sample requires.
   claim Recording.sample.calls.size <= 1
+  claim before Recording.sample(_, _, is_released) { is_released == (old @governor).is_finished() }
   claim before Reader.cursors(_, file) {
-    any Recording.sample(recording, _) returned _ { file == recording.stat }
+    any Recording.sample(recording, _, _) returned _ { file == recording.stat }
   }
 
   claim before Reader.has_exited(_) { Reader.cursors returned _ }
@@ -183,7 +184,7 @@ fn Supervisor.sample(edit self) -> Sample {
     last Clock.monotonic returned now and result.elapsed == now - @started_at
   }
 
-  file = @recording.sample(edit @reader.family)
+  file = @recording.sample(edit @reader.family, @governor.is_finished())
   cursors = @reader.cursors(@recording.stat)
   is_overwritten = @trail.follow(@recording, file.is_active, cursors)
   has_exited = @reader.has_exited()
