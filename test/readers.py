@@ -107,6 +107,14 @@ def a_finished_recording_is_just_read_and_may_then_be_removed():
 
 
 @case
+def a_reader_gets_the_descriptors_that_the_shell_opened_for_it():
+    recording().close()
+    launcher = ["sh", "-c", 'exec "$@" 3> counts 4< day', "sh"]
+    expect_exit(govern(shell("wc -c /dev/fd/4 >&3"), launcher=launcher), 0, "COMPLETE")
+    assert open("counts").read() == f"{FIRST} /dev/fd/4\n"
+
+
+@case
 def a_reader_that_fails():
     recording().close()
     expect_exit(govern(shell("exit 7")), 1, "FAILED")
