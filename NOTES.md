@@ -66,7 +66,8 @@
   the reader run. That goes on after the release. One that this user may not signal goes without.
 - While the reader may run, any of its processes that's stopped, but has a child that isn't, is resumed.
   Others that someone else has stopped are left so, until the next pause ends.
-- The reader gets the governor's standard input, unless that's a terminal.
+- The reader gets the governor's standard input, unless that's a terminal, and any other descriptors
+  that the governor was started with.
 - SIGINT, SIGTERM, SIGHUP and SIGQUIT give the reader SIGTERM and five seconds, log its result as
   incomplete, and end the governor by the same signal. If the governor is killed, so is the reader.
   Ctrl-Z suspends both.

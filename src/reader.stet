@@ -40,6 +40,7 @@ pub fn Reader.start(edit self, command: Command) {
     input: if Terminal.is_terminal(:input) { :discard } else { :inherit },
     output: :inherit,
     error: :inherit,
+    passes_inherited_fds: true,
     // The reader hasn't exited until all that it started has.
     group: :tree(forever),
   }
