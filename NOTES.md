@@ -17,6 +17,14 @@
   flagged. One that gets past the recorder into them is only flagged if a watched piece changes.
 - **Can data lie beyond a MiB of zeros, where no writer was seen?** If the file also ends in zeros,
   it's taken not to, since there may be terabytes to search. A reader that left it unread would pass.
+- **Should each pass over the file be judged by itself?** The reader's processes are judged as one, by
+  the furthest. So in `sh -c 'count day; md5sum day'`, a count that stops short can pass because the
+  checksum gets to the end. Judging each descriptor would also flag a reader that peeks at the header.
+- **Should the reader be able to ask at the terminal?** It runs in a background process group, so one
+  that reads /dev/tty, as for a password, is stopped, and the run waits without a word. Giving it the
+  terminal would take Ctrl-C and Ctrl-Z away from the governor.
+- **Should the reader be paused while the log can't be written?** If standard error is a full pipe, the
+  governor waits, and a running reader goes on. One that reaches the end is flagged, so the run is lost.
 
 ## Rules that must always hold
 1. Unwritten space reserved at the file's end never counts as available data.
@@ -53,7 +61,8 @@
   that goes on after the release. While the reader is held they're at least 100ms apart. The log has a
   line of progress each minute.
 - The search for new writers rests for a second between passes. A writer counts once it's found, and
-  until the first one is, no more data counts.
+  until the first one is, no more data counts. While the reader is held, a pass takes about 3 seconds
+  for each thousand descriptors that are open on the machine.
 - Bytes other than zeros count as data once every writer has passed them. So a recorder that's seen
   while it fills its space with another pattern, or that skips ahead, is taken at its word.
 - While no writer is in sight, the kernel is asked by taking a lease for an instant. A recorder that
@@ -61,7 +70,8 @@
 - If the file is written again after the release, the reader is held back again, and counts as having
   started early. Just opening it for writing does that too, though while the reader lives it may take
   100ms to count, since it could be the reader itself.
-- The reader has exited when all of its processes have. None of them counts as a writer.
+- The reader has exited when all of its processes have. None of them counts as a writer, but
+  if one changes the file or its time, the file has to settle again.
 - Each of the reader's processes gets one extra SIGCONT, at the first sample that finds it and lets
   the reader run. That goes on after the release. One that this user may not signal goes without.
 - While the reader may run, any of its processes that's stopped, but has a child that isn't, is resumed.

@@ -58,6 +58,8 @@ finished may read as little as it likes.
 - A reader that reads by mmap or pread has none either, and can't be held back. If it starts
   early, it's flagged unless its position is seen near the end all the same.
 - Nor can samples see a reader that visits the end and comes back between two of them.
+- A command that reads the file twice is judged by the pass that gets furthest. Give each its own governor.
+- The reader can't ask for anything at the terminal. It would wait for good.
 
 ## What's proved
 **The decisions,** for any samples:
@@ -104,7 +106,8 @@ finished may read as little as it likes.
 
 **Where the proofs stop.** They're about what the samples show, and not what happens between them.
 If a call to the system fails, the governor gives up in place of the above. These are only tested:
-- Finding the writers and the reader's processes in /proc, and reading their positions and states.
+- Finding the writers and the reader's processes, telling them apart, and reading their positions and
+  states.
 - That space which is taken to be reserved really is. NOTES.md has the cases where it may not be.
 - Noticing that data was recorded over.
 - That a signal has its effect, that a failure or an interruption leads to giving up, and that the

@@ -50,6 +50,8 @@ pub type Recording {
 }
 
 pub fn Recording.open(path: Path) -> Recording {
+  claim if succeeds { result.smallest_size == result.stat.size }
+
   file = file_details.open_regular_file(path)
   stat = file.stat()
   var recording = Recording { file, stat, search: Search(stat), smallest_size: size_of(file, stat) }
