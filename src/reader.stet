@@ -32,8 +32,14 @@ pub fn Reader.start(edit self, command: Command) {
   claim if succeeds { @has_started() }
   claim if succeeds { last Reader.signal(_, kind) returned _ and kind == :cont }
 
-  // Starting it opens no file for its output.
+  // It gets the governor's own streams, apart from a terminal's input, so no file is opened for it.
   claim before exec.start(_, given) { given.output is :inherit and given.error is :inherit }
+  claim before exec.start(_, given) {
+    any Terminal.is_terminal(stream) returned is_terminal {
+      stream == :input
+        and if is_terminal { given.input is :discard } else { given.input is :inherit }
+    }
+  }
 
   options = exec.Start {
     // Outside the terminal's process group, reading from it would stop the reader for good.

@@ -41,6 +41,9 @@ while child.poll() is None:
 sys.exit(child.returncode)
 """]
 
+# Makes standard input the controlling terminal, with the governor in its foreground.
+AT_TERMINAL = ["setsid", "--ctty"]
+
 governors = []
 
 
@@ -62,12 +65,11 @@ def case(function):
         os.chdir(top)
 
 
-def govern(reader=READER, options=(), launcher=(), file="day"):
+def govern(reader=READER, options=(), launcher=(), file="day", **streams):
     command = [os.environ["PROGRAM"], "--file", file, f"--min-gap={GAP}", "--settle=200ms"]
     with open("log", "w") as errors, open("result", "w") as output:
-        governor = subprocess.Popen(
-            [*launcher, *command, *options, *reader], stdout=output, stderr=errors
-        )
+        streams = {"stdout": output, "stderr": errors, **streams}
+        governor = subprocess.Popen([*launcher, *command, *options, *reader], **streams)
     governors.append(governor)
     return governor
 
