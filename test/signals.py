@@ -20,11 +20,35 @@ def interrupt(number):
 
 @case
 def a_signal_stops_the_reader_and_flags_its_result():
-    for number in [signal.SIGTERM, signal.SIGINT]:
+    for number in INTERRUPTIONS:
         interrupt(number)
         assert f"interrupted by {number.name}" in log() and "INCOMPLETE" in log().splitlines()[-1]
         for name in ["cleaned", "reader", "cursor"]:
             os.remove(name)
+
+
+def signal_after_release(number, script, launcher=()):
+    """Signals the governor of a shell script on a finished file, once the script has made `ready`."""
+    create().close()
+    governor = govern(["sh", "-c", script], launcher=launcher)
+    wait_for(lambda: os.path.exists("ready"))
+    os.remove("ready")
+    governor.send_signal(number)
+    return governor
+
+
+@case
+def a_released_reader_cleans_up_after_any_interruption():
+    for number in INTERRUPTIONS:
+        script = "trap ': > cleaned; exit 0' TERM; sh -c ': > ready; exec sleep 9' & wait"
+        expect_exit(signal_after_release(number, script), -number, "INCOMPLETE")
+        os.remove("cleaned")
+
+
+@case
+def a_hangup_changes_nothing_under_nohup():
+    governor = signal_after_release(signal.SIGHUP, ": > ready; sleep 1", ["nohup"])
+    expect_exit(governor, 0, "COMPLETE")
 
 
 @case

@@ -1,6 +1,8 @@
 """What the scripts share. Each script plays the recorder, and runs $PROGRAM on a real reader."""
 import hashlib
 import os
+import resource
+import signal
 import subprocess
 import sys
 import tempfile
@@ -43,6 +45,12 @@ sys.exit(child.returncode)
 
 # Makes standard input the controlling terminal, with the governor in its foreground.
 AT_TERMINAL = ["setsid", "--ctty"]
+
+INTERRUPTIONS = [signal.SIGTERM, signal.SIGINT, signal.SIGHUP, signal.SIGQUIT]
+
+# The scripts may be run under nohup themselves, and SIGQUIT mustn't leave a core file.
+signal.signal(signal.SIGHUP, signal.SIG_DFL)
+resource.setrlimit(resource.RLIMIT_CORE, (0, 0))
 
 governors = []
 
