@@ -49,6 +49,11 @@ pub fn run(path: Path, command: Command, settings: Settings) -> Outcome {
       or (result == :cut_short and Reader.stop called)
   }
 
+  // The runtime only lets the governor live for five seconds once it has asked to end by a signal.
+  // So by then, a reader that has started has to be gone and its verdict logged.
+  claim before Reader.stop(_) { not Signals.exit_with_signal called }
+  claim before log(_) { not Signals.exit_with_signal called }
+
   var supervisor = Supervisor {
     recording: Recording.open(path),
     governor: Governor(settings.min_gap, settings.settle),

@@ -1,5 +1,6 @@
 """What the scripts share. Each script plays the recorder, and runs $PROGRAM on a real reader."""
 import hashlib
+import multiprocessing
 import os
 import resource
 import signal
@@ -55,13 +56,13 @@ resource.setrlimit(resource.RLIMIT_CORE, (0, 0))
 governors = []
 
 
-def case(function):
+def case(function, *arguments):
     """Runs the function at once, in a folder of its own."""
-    print(function.__name__, flush=True)
+    print(function.__name__, *arguments, flush=True)
     top = os.getcwd()
     os.chdir(tempfile.mkdtemp(dir=top))
     try:
-        function()
+        function(*arguments)
     except BaseException:
         print(log(), file=sys.stderr)
         raise
@@ -71,6 +72,23 @@ def case(function):
             governor.kill()
             governor.wait()
         os.chdir(top)
+
+
+def side_by_side(choices):
+    """Runs a case with each choice of arguments, many at a time, since they mostly wait."""
+
+    def run(function):
+        fork = multiprocessing.get_context("fork")
+        runs = {each: fork.Process(target=case, args=(function, *each)) for each in choices}
+        for process in runs.values():
+            process.start()
+            time.sleep(0.2)
+        for process in runs.values():
+            process.join()
+        failed = [each for each, process in runs.items() if process.exitcode != 0]
+        assert not failed, failed
+
+    return run
 
 
 def govern(reader=READER, options=(), launcher=(), file="day", **streams):
