@@ -38,6 +38,8 @@
 8. A reader that started early, and was never seen within the gap of the end of the finished
    recording's data, never gets exit code 0.
 9. A reader that's seen to stay behind and read the whole recording, and succeeds, gets COMPLETE.
+10. When SIGINT, SIGTERM, SIGHUP or SIGQUIT interrupts a reader that has started, and the log can be
+    written, its last line is INCOMPLETE, and none of the reader's processes is left.
 
 ## Other rules
 - The recording is finished once it has stayed closed and unchanged for `--settle`.
@@ -78,7 +80,8 @@
   Others that someone else has stopped are left so, until the next pause ends.
 - The reader gets the governor's standard input, unless that's a terminal, and any other descriptors
   that the governor was started with.
-- SIGINT, SIGTERM, SIGHUP and SIGQUIT give the reader SIGTERM and five seconds, log its result as
-  incomplete, and end the governor by the same signal. If the governor is killed, so is the reader.
-  Ctrl-Z suspends both.
+- SIGINT, SIGTERM, SIGHUP and SIGQUIT give the reader's process group SIGTERM, and kill what's left of
+  the reader five seconds later. The governor then ends by the same signal, and a second one doesn't
+  hurry it. Under `nohup`, SIGHUP changes nothing.
+- If the governor is killed, so is the reader. Ctrl-Z suspends both.
 - If the search for the data's end fails or is interrupted, the result is logged as incomplete.

@@ -65,9 +65,14 @@ pub fn run(path: Path, command: Command, settings: Settings) -> Outcome {
       supervisor.watch(path, command, settings.interval, signals)
       supervisor.conclude(signals)
     } catch e {
+      outcome: Outcome? = if supervisor.reader.has_started() {
+        supervisor.give_up("{e}")
+      } else {
+        none
+      }
+
       if e is Interrupted(stop) { Signals.exit_with_signal(stop.signal) }
-      if not supervisor.reader.has_started() { fail e }
-      supervisor.give_up("{e}")
+      outcome else fail e
     }
   })
 }
