@@ -14,12 +14,13 @@ GAP = 4 * MIB
 
 # A reader that quits at the first end it meets. Until the file `hurry` exists it reads at most
 # 2 MB a second, so the governor would have to stall for two seconds to let it through the gap.
+# Given the argument `burst`, it starts with one read of 1.25 MiB.
 READER = [sys.executable, "-c", """
 import hashlib, os, sys, time
 file = os.open("day", os.O_RDWR if "read-write" in sys.argv else os.O_RDONLY)
 os.symlink(f"/proc/{os.getpid()}", "reader")
 os.symlink(f"reader/fdinfo/{file}", "cursor")
-digest = hashlib.sha256()
+digest = hashlib.sha256(os.read(file, 5 << 18) if "burst" in sys.argv else b"")
 while block := os.read(file, 4096):
     digest.update(block)
     if not os.path.exists("hurry"):
