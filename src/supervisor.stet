@@ -90,6 +90,9 @@ fn Supervisor.watch(
     last Supervisor.step(supervisor, _, _) returned _ and wait == supervisor.governor.wait(interval)
   }
 
+  // A write to standard error can take any time, and a running reader would be on its own meanwhile.
+  claim never uses Log
+
   loop {
     @step(path, command)
     if @governor.verdict is not none { return }

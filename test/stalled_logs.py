@@ -1,5 +1,9 @@
 #!/usr/bin/env python3
 """The reader stays behind whatever happens to the log, and no line is lost."""
+import contextlib
+import itertools
+import socket
+import termios
 from station import *
 
 FIRST = 2 * GAP - MIB // 2
@@ -7,23 +11,162 @@ FIRST = 2 * GAP - MIB // 2
 # Once `go` exists, its first read widens the gap by a MiB, which calls for a line in the log.
 BURSTS = ["sh", "-c", 'until [ -e go ]; do sleep 0.01; done; exec "$@" burst', "sh", *READER]
 
+# Runs a command as a shell's background job, which is killed if the shell is.
+AS_JOB = [sys.executable, "-c", """
+import os, subprocess, sys
+command = ["setpriv", "--pdeathsig=KILL", *sys.argv[1:]]
+sys.exit(subprocess.call(command, preexec_fn=os.setpgrp))
+"""]
 
-@case
-def ctrl_s_at_the_logs_terminal():
-    keyboard, terminal = os.openpty()
+
+class Pipe:
+    """Carries the log to the file `log`, except between `stall` and `flow`."""
+
+    def __init__(self):
+        self.source, self.sink = self.open()
+        self.cat = subprocess.Popen("exec cat >> log 2> /dev/null", shell=True, stdin=self.source)
+
+    def open(self):
+        return os.pipe()
+
+    def govern(self, reader):
+        return govern(reader, stderr=self.sink)
+
+    def stall(self):
+        self.cat.send_signal(signal.SIGSTOP)
+        wait_for(lambda: state(f"/proc/{self.cat.pid}") == "T")
+        os.set_blocking(self.sink, False)
+        with contextlib.suppress(BlockingIOError):
+            while True:
+                os.write(self.sink, b"\n")
+        os.set_blocking(self.sink, True)
+
+    def flow(self):
+        self.cat.send_signal(signal.SIGCONT)
+
+    def finish(self):
+        """Waits until all of the log is in the file, once the governor has ended."""
+        os.close(self.sink)
+        self.cat.wait(60)
+
+    def __enter__(self):
+        return self
+
+    def __exit__(self, *_):
+        self.cat.kill()
+
+
+class Socket(Pipe):
+    def open(self):
+        return [end.detach() for end in socket.socketpair()]
+
+
+class Terminal(Pipe):
+    def open(self):
+        return os.openpty()
+
+    def stall(self):
+        os.write(self.source, b"\x13")  # Ctrl-S
+        time.sleep(0.2)
+
+    def flow(self):
+        os.write(self.source, b"\x11")  # Ctrl-Q
+
+
+class Background(Terminal):
+    """After `stty tostop`, a background job that writes to its terminal is stopped."""
+
+    def govern(self, reader):
+        return govern(reader, launcher=[*AT_TERMINAL, *AS_JOB], stdin=self.sink, stderr=self.sink)
+
+    def stall(self):
+        modes = termios.tcgetattr(self.sink)
+        modes[3] ^= termios.TOSTOP
+        termios.tcsetattr(self.sink, termios.TCSANOW, modes)
+
+    flow = stall
+
+
+def burst_and_expect_held():
+    open("go", "w").close()
+    wait_for(lambda: position() > 0 or os.path.getsize("result") > 0)
+    wait_for(lambda: state() in ["T", None])
+    assert state() == "T" and position() < FIRST, "the reader has run into the end"
+
+
+def expect_lines(*parts):
+    lines = [line for line in log().splitlines() if "keep-behind: " in line]
+    assert len(lines) == len(parts) and all(part in line for part, line in zip(parts, lines))
+
+
+STALLS = [Pipe, Socket, Terminal, Background]
+
+
+@side_by_side(itertools.product(STALLS, ["start", "burst"], ["close", "exit"]))
+def a_log_that_stalls_and_flows_again(kind, start, end):
+    with kind() as channel:
+        with create() as day:
+            day.write(sound(FIRST))
+            if start == "start":
+                channel.stall()
+            governor = channel.govern(BURSTS)
+            if start == "burst":
+                wait_for(lambda: "starting the reader" in log())
+                channel.stall()
+            burst_and_expect_held()
+            assert "the gap is now" not in log()
+        if end == "close":
+            channel.flow()
+            hurry_after_release()
+        else:
+            held_at = position()
+            wait_for(lambda: position() > held_at)
+            open("hurry", "w").close()
+            wait_for(lambda: state() is None)
+            time.sleep(1)
+            channel.flow()
+
+            # As `bg` does, since a job may be stopped once it only has its log left to write.
+            subprocess.run(["pkill", "-CONT", "--parent", str(governor.pid)])
+        governor.wait(60)
+        channel.finish()
+    expect_complete(governor)
+    gaps = ["the gap is now"] * log().count("the gap is now")
+    assert gaps
+    expect_lines("available", "starting", *gaps, "released", "exited", "time gained", "COMPLETE")
+
+
+@side_by_side(itertools.product([Pipe, Terminal], INTERRUPTIONS))
+def an_interruption_while_the_log_is_stalled(kind, number):
+    with kind() as channel, create() as day:
+        day.write(sound(FIRST))
+        governor = channel.govern(READER)
+        wait_for(lambda: "starting the reader" in log() and position() > 0)
+        channel.stall()
+        governor.send_signal(number)
+        wait_for(lambda: state() is None)
+        time.sleep(6)  # This is longer than the runtime would let a signaled program live.
+        channel.flow()
+        assert governor.wait(60) == -number
+        channel.finish()
+    expect_lines("available", "starting", f"interrupted by {number.name}", "gained", "INCOMPLETE")
+
+
+def closed_pipe():
+    source, sink = os.pipe()
+    os.close(source)
+    return sink
+
+
+def full_disk():
+    return os.open("/dev/full", os.O_WRONLY)
+
+
+@side_by_side([(closed_pipe,), (full_disk,)])
+def a_log_that_is_lost_for_good(open_log):
     with create() as day:
         day.write(sound(FIRST))
-        governor = govern(BURSTS, stderr=terminal)
-        os.close(terminal)
-        screen = subprocess.Popen("exec cat >> log 2> /dev/null", shell=True, stdin=keyboard)
-        wait_for(lambda: "starting the reader" in log())
-        os.write(keyboard, b"\x13")
-        time.sleep(0.2)
-        open("go", "w").close()
-        wait_for(lambda: position() > 0 or os.path.getsize("result") > 0)
-        wait_for(lambda: state() in ["T", None])
-        assert state() == "T", "the reader has run into the end"
-    os.write(keyboard, b"\x11")
-    hurry_after_release()
-    screen.wait(60)
-    expect_complete(governor)
+        governor = govern(BURSTS, stderr=open_log())
+        burst_and_expect_held()
+    assert governor.wait(60) == 0
+    assert open("result").read().strip() == hashlib.sha256(open("day", "rb").read()).hexdigest()
