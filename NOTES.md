@@ -23,8 +23,6 @@
 - **Should the reader be able to ask at the terminal?** It runs in a background process group, so one
   that reads /dev/tty, as for a password, is stopped, and the run waits without a word. Giving it the
   terminal would take Ctrl-C and Ctrl-Z away from the governor.
-- **Should the reader be paused while the log can't be written?** If standard error is a full pipe, the
-  governor waits, and a running reader goes on. One that reaches the end is flagged, so the run is lost.
 
 ## Rules that must always hold
 1. Unwritten space reserved at the file's end never counts as available data.
@@ -40,6 +38,7 @@
 9. A reader that's seen to stay behind and read the whole recording, and succeeds, gets COMPLETE.
 10. When SIGINT, SIGTERM, SIGHUP or SIGQUIT interrupts a reader that has started, and the log can be
     written, its last line is INCOMPLETE, and none of the reader's processes is left.
+11. A log that can't be written never lets the reader reach the end.
 
 ## Other rules
 - The recording is finished once it has stayed closed and unchanged for `--settle`.
@@ -83,5 +82,8 @@
 - SIGINT, SIGTERM, SIGHUP and SIGQUIT give the reader's process group SIGTERM, and kill what's left of
   the reader five seconds later. The governor then ends by the same signal, and a second one doesn't
   hurry it. Under `nohup`, SIGHUP changes nothing.
+- While the log is held up, its lines wait in memory, and the reader is governed and gains time as
+  usual. The governor doesn't exit until they're written, even after a signal. A write that fails,
+  as on a full disk, is tried again, so a line is only lost if that still fails when the run is over.
 - If the governor is killed, so is the reader. Ctrl-Z suspends both.
 - If the search for the data's end fails or is interrupted, the result is logged as incomplete.

@@ -1,16 +1,18 @@
 // The loop that takes samples, and does what the governor decides.
 import error
-import io
 import sockets { SignalQueue }
-import time
 import unix { ProcessControl, SignalKind }
 import ./governor { Event, Governor, Sample }
+import ./logbook { Backlog, Lines, log }
 import ./reader { Reader }
 import ./recording { Recording }
 import ./report { Outcome }
 import ./trail { Trail }
 
 const status_interval = 1m
+
+// How long the reader's start may wait for the log, so that what it prints comes after those lines.
+const start_delay = 100ms
 
 const caught_signals: List<SignalKind> = [:term, :int, :hup, :quit, :tstp]
 
@@ -21,6 +23,9 @@ data Interrupted { signal: SignalKind }
 Interrupted is Shown {
   fn text(self) -> Text { "interrupted by SIG{@signal.name.upper_ascii()}" }
 }
+
+// How a run ends, once its reader has started.
+data End { outcome: Outcome, interruption: SignalKind? = none }
 
 type Supervisor {
   recording: Recording,
@@ -34,6 +39,30 @@ type Supervisor {
 // Runs `command` behind the writers of the file at `path`, until it exits. It only fails if the
 // reader never started.
 pub fn run(path: Path, command: Command, settings: Settings) -> Outcome {
+  claim before supervise(_, _, given, _) { given == settings }
+  claim if succeeds {
+    any supervise returned end { result == end.outcome }
+  }
+
+  // The runtime only lets the governor live for five seconds once it has asked to end by a signal.
+  // So by then, a reader that has started has to be gone and its verdict logged.
+  claim before Reader.stop(_) { not Signals.exit_with_signal called }
+  claim before log(_) { not Signals.exit_with_signal called }
+
+  sockets.receive_signals(caught_signals, signals => {
+    with Backlog = Lines() {
+      end = logbook.write_during(() => supervise(path, command, settings, signals)) catch e {
+        if e is Interrupted(stop) { Signals.exit_with_signal(stop.signal) }
+        fail e
+      }
+
+      if end.interruption is some(signal) { Signals.exit_with_signal(signal) }
+      end.outcome
+    }
+  })
+}
+
+fn supervise(path: Path, command: Command, settings: Settings, signals: SignalQueue) -> End {
   claim before Supervisor.watch(watcher, _, _, interval, _) {
     watcher.governor == Governor(settings.min_gap, settings.settle)
       and interval == settings.interval
@@ -45,14 +74,12 @@ pub fn run(path: Path, command: Command, settings: Settings) -> Outcome {
   }
 
   claim if succeeds {
-    (last Supervisor.conclude returned outcome and result == outcome)
-      or (result == :cut_short and Reader.stop called)
+    (last Supervisor.conclude returned outcome and result.outcome == outcome)
+      or (result.outcome == :cut_short and Reader.stop called)
   }
 
-  // The runtime only lets the governor live for five seconds once it has asked to end by a signal.
-  // So by then, a reader that has started has to be gone and its verdict logged.
-  claim before Reader.stop(_) { not Signals.exit_with_signal called }
-  claim before log(_) { not Signals.exit_with_signal called }
+  // Nothing here waits for standard error, since a running reader would be on its own meanwhile.
+  claim never uses Log
 
   var supervisor = Supervisor {
     recording: Recording.open(path),
@@ -60,21 +87,14 @@ pub fn run(path: Path, command: Command, settings: Settings) -> Outcome {
     started_at: Clock.monotonic(),
   }
 
-  sockets.receive_signals(caught_signals, signals => {
-    {
-      supervisor.watch(path, command, settings.interval, signals)
-      supervisor.conclude(signals)
-    } catch e {
-      outcome: Outcome? = if supervisor.reader.has_started() {
-        supervisor.give_up("{e}")
-      } else {
-        none
-      }
-
-      if e is Interrupted(stop) { Signals.exit_with_signal(stop.signal) }
-      outcome else fail e
-    }
-  })
+  {
+    supervisor.watch(path, command, settings.interval, signals)
+    End { outcome: supervisor.conclude(signals) }
+  } catch e {
+    if not supervisor.reader.has_started() { fail e }
+    interruption: SignalKind? = if e is Interrupted(stop) { stop.signal } else { none }
+    End { outcome: supervisor.give_up("{e}"), interruption }
+  }
 }
 
 fn Supervisor.watch(
@@ -89,9 +109,6 @@ fn Supervisor.watch(
   claim before SignalQueue.next(_, wait) {
     last Supervisor.step(supervisor, _, _) returned _ and wait == supervisor.governor.wait(interval)
   }
-
-  // A write to standard error can take any time, and a running reader would be on its own meanwhile.
-  claim never uses Log
 
   loop {
     @step(path, command)
@@ -126,7 +143,7 @@ fn Supervisor.step(edit self, path: Path, command: Command) {
   claim before Reader.resume_stragglers(_) { has_decided(may_run: true) }
   claim before Reader.pause(_) { has_decided(may_run: false) }
 
-  // Each decision is carried out, and before anything is logged, since that may take a while.
+  // Each decision is carried out, and before anything is logged.
   claim if succeeds and @governor.verdict is none {
     if @governor.may_run() {
       Reader.resume returned _ and Reader.resume_stragglers returned _ and @reader.has_started()
@@ -211,6 +228,7 @@ fn Supervisor.start_reader(edit self, path: Path, command: Command) {
   }
 
   log("starting the reader")
+  logbook.flush(start_delay)
   @reader.start(command)
 }
 
@@ -299,8 +317,4 @@ spec fn has_logged(outcome: Outcome, time_gained: Duration) -> Bool {
   })
     and last log(line) returned _
     and line == outcome.summary
-}
-
-fn log(message: Str) {
-  io.print_error("{time.format_ms(Clock.now())} keep-behind: {message}")
 }

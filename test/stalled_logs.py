@@ -152,6 +152,21 @@ def an_interruption_while_the_log_is_stalled(kind, number):
     expect_lines("available", "starting", f"interrupted by {number.name}", "gained", "INCOMPLETE")
 
 
+@case
+def a_log_file_that_has_no_room_for_a_while():
+    with create() as day:
+        day.write(sound(FIRST))
+        governor = govern(BURSTS)
+        wait_for(lambda: "starting the reader" in log())
+        limits = resource.prlimit(governor.pid, resource.RLIMIT_FSIZE)
+        resource.prlimit(governor.pid, resource.RLIMIT_FSIZE, (os.path.getsize("log"), limits[1]))
+        burst_and_expect_held()
+        assert "the gap is now" not in log()
+        resource.prlimit(governor.pid, resource.RLIMIT_FSIZE, limits)
+    expect_complete(governor)
+    assert "the gap is now" in log()
+
+
 def closed_pipe():
     source, sink = os.pipe()
     os.close(source)
