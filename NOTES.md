@@ -20,9 +20,12 @@
 - **Should each pass over the file be judged by itself?** The reader's processes are judged as one, by
   the furthest. So in `sh -c 'count day; md5sum day'`, a count that stops short can pass because the
   checksum gets to the end. Judging each descriptor would also flag a reader that peeks at the header.
-- **Should the reader be able to ask at the terminal?** It runs in a background process group, so one
-  that reads /dev/tty, as for a password, is stopped, and the run waits without a word. Giving it the
-  terminal would take Ctrl-C and Ctrl-Z away from the governor.
+- **Is a process waiting for the terminal, if Linux won't say why it's stopped?** It won't once the
+  parent has collected that news, or for a set-user-ID program such as sudo. At the governor's
+  terminal, such a process is taken to be waiting if it has /dev/tty open or can't be looked into. So
+  if someone else stopped it, the run is given up, since rule 12 outranks leaving it so.
+- **What of a reader that waits for typing without being stopped?** One that only polls the terminal,
+  and hasn't changed its modes, looks like any other that's asleep. It's found once a line is typed.
 
 ## Rules that must always hold
 1. Unwritten space reserved at the file's end never counts as available data.
@@ -39,6 +42,7 @@
 10. When SIGINT, SIGTERM, SIGHUP or SIGQUIT interrupts a reader that has started, and the log can be
     written, its last line is INCOMPLETE, and none of the reader's processes is left.
 11. A log that can't be written never lets the reader reach the end.
+12. The reader never waits at the terminal for good.
 
 ## Other rules
 - The recording is finished once it has stayed closed and unchanged for `--settle`.
@@ -82,6 +86,8 @@
 - SIGINT, SIGTERM, SIGHUP and SIGQUIT give the reader's process group SIGTERM, and kill what's left of
   the reader five seconds later. The governor then ends by the same signal, and a second one doesn't
   hurry it. Under `nohup`, SIGHUP changes nothing.
+- A reader that's waiting for the terminal is found within half a second, and killed a second after
+  SIGTERM. After `stty tostop`, writing to the terminal counts too.
 - While the log is held up, its lines wait in memory, and the reader is governed and gains time as
   usual. The governor doesn't exit until they're written, even after a signal. A write that fails,
   as on a full disk, is tried again, so a line is only lost if that still fails when the run is over.

@@ -59,7 +59,9 @@ finished may read as little as it likes.
   early, it's flagged unless its position is seen near the end all the same.
 - Nor can samples see a reader that visits the end and comes back between two of them.
 - A command that reads the file twice is judged by the pass that gets furthest. Give each its own governor.
-- The reader can't ask for anything at the terminal. It would wait for good.
+- The reader can't ask for anything at the terminal, such as a password. If it tries, the governor
+  stops it within three seconds, logs that it was waiting for the terminal, and exits with code 3.
+  One that only polls the terminal, with its echo still on, isn't found until you type a line.
 
 ## What's proved
 **The decisions,** for any samples:

@@ -38,8 +38,17 @@ pub fn process(pid: Int, parent: Int) -> ProcessInfo {
 }
 
 // Gives a listed process a state, such as "T" for stopped, and an awkward name.
-pub fn set_state(pid: Int, parent: Int, state: Str) {
-  io.save("/proc/{pid}/stat", concat(["{pid} (a) T 1 (", [u8(0xff)], ") {state} {parent} 7 7 0\n"]))
+pub fn set_state(
+  pid: Int,
+  parent: Int,
+  state: Str,
+  terminal: Int = 0,
+  exit_code: Int = 0,
+  is_hidden: Bool = false,
+) {
+  stack = if is_hidden { 0 } else { 140734865627040 }
+  fields = "{state} {parent} 7 7 {terminal} {"0 ".repeat(20)}{stack} {"0 ".repeat(23)}{exit_code}"
+  io.save("/proc/{pid}/stat", concat(["{pid} (a) T 1 (", [u8(0xff)], ") {fields}\n"]))
 }
 
 pub fn new_file(name: Str, contents: [u8]) -> Stat {

@@ -1,6 +1,6 @@
 // Finds the reader's processes: the command, and all that it has started.
 import system { Stat }
-import unix { Machine }
+import unix { Machine, Process }
 import ./proc { Opening }
 
 // The start time tells a process from a later one that has its pid.
@@ -62,6 +62,19 @@ pub fn Family.stopped_parents(self) -> List<Member> {
   }
 
   stopped.filter(member => parents.has(member.pid))
+}
+
+// Says whether a member has been stopped for using the governor's terminal, as one in a background
+// process group is. While the reader is paused, a stop that's unexplained is the governor's own.
+pub fn Family.waits_for_terminal(edit self, is_paused: Bool) -> Bool {
+  terminal = proc.status(Process.pid())?.terminal else 0
+  terminal != 0 and @members().any(member => {
+    status = proc.status(member.pid) else return false
+    status.is_stopped and status.terminal == terminal and match status.stop_signal {
+      some(signal) => signal is :ttin | :ttou
+      none => not is_paused and (status.is_hidden or proc.has_opened_terminal(member.pid))
+    }
+  })
 }
 
 fn Family.look_up(edit self, pid: Int) -> Member? {

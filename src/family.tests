@@ -1,8 +1,9 @@
 import io
 import system { FakeDisk }
-import unix { FakeMachine }
-import ./fake_proc { new_file, open, process, reading }
+import unix { FakeMachine, FakeProcess }
+import ./fake_proc { new_file, open, process, reading, set_state }
 
+with Process = FakeProcess.new()
 with Fs, Disk, FileInfo, FileControl = FakeDisk.new(), Machine = FakeMachine.new()
 
 fn start(processes: [(Int, Int)]) {
@@ -34,4 +35,24 @@ test "only the members' descriptors are the family's" {
   for pid in [20, 21, 30] { open(pid, 3, "day", reading, pid) }
   var family = Family(20)
   expect family.openings(file).map(opening => opening.position) == [21]
+}
+
+// The governor's terminal is 5.
+fn is_waiting(state: Str, terminal: Int, signal: Int, is_hidden: Bool, is_paused: Bool) -> Bool {
+  start([(Process.pid(), 1), (20, 1), (21, 20)])
+  set_state(Process.pid(), 1, "R", terminal: 5)
+  set_state(21, 20, state, terminal, signal, is_hidden)
+  var family = Family(20)
+  family.waits_for_terminal(is_paused)
+}
+
+test is_waiting {
+  "T", 5, 21, false, false => true
+  "T", 5, 22, false, true  => true
+  "T", 5, 19, false, false => false
+  "T", 6, 21, false, false => false
+  "Z", 5, 21, true, false  => false
+  "T", 5, 0, false, false  => false
+  "T", 5, 0, true, false   => true
+  "T", 5, 0, true, true    => false
 }

@@ -3,6 +3,7 @@
 import file_details
 import io
 import system { Stat }
+import unix { SignalKind }
 import ./pace { Descriptor }
 
 // The flags of open(2), which are the same on x86-64, arm64 and RISC-V.
@@ -24,7 +25,17 @@ pub data Opening {
 }
 
 // A process's place and state. One that has exited has these until it's waited for.
-pub data Status { parent: Int, is_stopped: Bool }
+pub data Status {
+  parent: Int,
+  is_stopped: Bool,
+  // The number of its controlling terminal, or 0 if it has none.
+  terminal: Int,
+  // The signal that stopped it. That's forgotten once its parent has heard of it, and may be
+  // hidden.
+  stop_signal: SignalKind?,
+  // Whether this user may not look into it, as with a set-user-ID program such as sudo.
+  is_hidden: Bool,
+}
 
 pub fn pids() -> List<Int> { numbers_in("/proc") }
 
@@ -62,6 +73,12 @@ pub fn status(pid: Int) -> Status? {
   path: Path = "/proc/{pid}/stat"
   line = try read_if_in_sight(path)
   parse_status(line) else fail io.error(path, :invalid)
+}
+
+// Says whether the process has a descriptor for /dev/tty, which is how a program asks its user.
+pub fn has_opened_terminal(pid: Int) -> Bool {
+  terminal = io.stat("/dev/tty") else return false
+  descriptors(pid).any(descriptor => leads_to(descriptor, terminal))
 }
 
 // Says whether the process has mapped the file through a descriptor that could write. The mapping
@@ -125,11 +142,21 @@ fn parse_info(descriptor: Descriptor, info: Str) -> Opening? {
   }
 }
 
-// The line is "PID (NAME) STATE PARENT ...", and the name may have any bytes.
+// The line is "PID (NAME) STATE PARENT ...", and the name may have any bytes. See proc_pid_stat(5).
 fn parse_status(line: [u8]) -> Status? {
   (_, rest) = line.cut_last(')')
-  [state, parent, ..] = (try rest).words().list() else return none
-  Status { parent: try parent.to_int(), is_stopped: state == "T" }
+  fields = (try rest).words().list()
+  [state, parent, _, _, terminal, ..] = fields else return none
+  stack_address = try fields.get(25)
+  exit_code = try fields.get(49)
+  is_stopped = state == "T"
+  Status {
+    parent: try parent.to_int(),
+    is_stopped,
+    terminal: try terminal.to_int(),
+    stop_signal: if is_stopped { SignalKind.of_number(try exit_code.to_int()) } else { none },
+    is_hidden: stack_address == "0",
+  }
 }
 
 fn number_after(label: Str, info: Str, radix: Int) -> Int? {

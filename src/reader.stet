@@ -7,9 +7,6 @@ import ./family { Family, Member }
 import ./pace { Cursor }
 import ./proc
 
-// How long the reader has to clean up, between SIGTERM and SIGKILL.
-const grace = 5s
-
 pub type Ending = exited(Int) | killed(Int)
 
 // Dropping a Reader kills all of its processes, and so does the governor's death.
@@ -183,8 +180,9 @@ pub fn Reader.wait(self) -> Ending {
   }
 }
 
-// Ends the reader before its time. It can only handle SIGTERM once it's resumed.
-pub fn Reader.stop(edit self) {
+// Ends the reader before its time. It has `grace` to clean up, between SIGTERM and SIGKILL, and can
+// only do that once it's resumed.
+pub fn Reader.stop(edit self, grace: Duration) {
   claim before exec.stop(_, _, _) { Reader.resume called }
   claim if @has_started() { Exec.signal(kind: :kill, group: true) called }
 

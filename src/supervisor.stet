@@ -2,6 +2,7 @@
 import error
 import sockets { SignalQueue }
 import unix { ProcessControl, SignalKind }
+import ./family { Family }
 import ./governor { Event, Governor, Sample }
 import ./logbook { Backlog, Lines, log }
 import ./reader { Reader }
@@ -14,6 +15,14 @@ const status_interval = 1m
 // How long the reader's start may wait for the log, so that what it prints comes after those lines.
 const start_delay = 100ms
 
+// How long a reader that's stopped before its time has to clean up.
+const grace = 5s
+
+// A reader that waits for the terminal has to be gone within three seconds. It's found within two
+// of these intervals, and then has a shorter time to clean up.
+const terminal_interval = 250ms
+const terminal_grace = 1s
+
 const caught_signals: List<SignalKind> = [:term, :int, :hup, :quit, :tstp]
 
 pub data Settings { min_gap: Size, interval: Duration, settle: Duration }
@@ -22,6 +31,14 @@ data Interrupted { signal: SignalKind }
 
 Interrupted is Shown {
   fn text(self) -> Text { "interrupted by SIG{@signal.name.upper_ascii()}" }
+}
+
+data WaitsForTerminal {}
+
+WaitsForTerminal is Shown {
+  fn text(self) -> Text {
+    "the reader was waiting for the terminal, where it can't ask for anything"
+  }
 }
 
 // How a run ends, once its reader has started.
@@ -34,6 +51,7 @@ type Supervisor {
   trail: Trail = Trail(),
   started_at: MonotonicTime,
   next_status: Duration = 0s,
+  next_terminal_check: MonotonicTime = MonotonicTime.distant_past(),
 }
 
 // Runs `command` behind the writers of the file at `path`, until it exits. It only fails if the
@@ -93,7 +111,8 @@ fn supervise(path: Path, command: Command, settings: Settings, signals: SignalQu
   } catch e {
     if not supervisor.reader.has_started() { fail e }
     interruption: SignalKind? = if e is Interrupted(stop) { stop.signal } else { none }
-    End { outcome: supervisor.give_up("{e}"), interruption }
+    time_to_clean_up = if e is WaitsForTerminal(_) { terminal_grace } else { grace }
+    End { outcome: supervisor.give_up("{e}", time_to_clean_up), interruption }
   }
 }
 
@@ -106,15 +125,50 @@ fn Supervisor.watch(
 ) {
   // It goes on until the reader has exited, and waits between samples as the governor says.
   claim if succeeds { @governor.verdict is not none }
-  claim before SignalQueue.next(_, wait) {
+  claim before Supervisor.rest(_, wait, _) {
     last Supervisor.step(supervisor, _, _) returned _ and wait == supervisor.governor.wait(interval)
   }
 
   loop {
     @step(path, command)
     if @governor.verdict is not none { return }
-    if is_told_to_suspend(signals, @governor.wait(interval)) { @suspend() }
+    @rest(@governor.wait(interval), signals)
   }
+}
+
+// Waits until the next sample is due. That may be a long time, so it looks meanwhile whether the
+// reader is waiting for the terminal.
+fn Supervisor.rest(edit self, wait: Duration, signals: SignalQueue) {
+  // It waits for just that long, in short parts, unless it's suspended.
+  claim before SignalQueue.next(_, part) {
+    part.micros() == min(micros_left(wait), terminal_interval.micros())
+  }
+
+  claim if succeeds { Supervisor.suspend called or micros_left(wait) <= 0 }
+
+  // A reader that's found waiting for the terminal is given up on.
+  claim if succeeds { Family.waits_for_terminal never returned true }
+
+  var left = wait
+  while left > 0s {
+    invariant left.micros() == micros_left(wait)
+
+    if is_told_to_suspend(signals, min(left, terminal_interval)) {
+      @suspend()
+      return
+    }
+
+    left -= terminal_interval
+    now = Clock.monotonic()
+    if now >= @next_terminal_check {
+      if @reader.family.waits_for_terminal(@reader.is_paused) { fail WaitsForTerminal {} }
+      @next_terminal_check = now + terminal_interval
+    }
+  }
+}
+
+spec fn micros_left(wait: Duration) -> Int {
+  wait.micros() - terminal_interval.micros() * SignalQueue.next.calls.size
 }
 
 // Waits for Ctrl-Z, and fails on any other signal.
@@ -269,10 +323,10 @@ fn suspend_self() {
   }
 }
 
-fn Supervisor.give_up(edit self, reason: Str) -> Outcome {
+fn Supervisor.give_up(edit self, reason: Str, time_to_clean_up: Duration) -> Outcome {
   claim has_logged(result, @governor.time_gained)
 
-  @reader.stop()
+  @reader.stop(time_to_clean_up)
   log(reason)
   log(report.time_gained(@governor.time_gained, :cut_short))
   log(Outcome.cut_short.summary)
