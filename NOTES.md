@@ -75,6 +75,7 @@
 - If the file is written again after the release, the reader is held back again, and counts as having
   started early. Just opening it for writing does that too, though while the reader lives it may take
   100ms to count, since it could be the reader itself.
+- A process, whether the reader's or a recorder, is followed for as long as any of its threads lives.
 - The reader has exited when all of its processes have. None of them counts as a writer, but
   if one changes the file or its time, the file has to settle again.
 - Each of the reader's processes gets one extra SIGCONT, at the first sample that finds it and lets

@@ -51,6 +51,13 @@ pub fn set_state(
   io.save("/proc/{pid}/stat", concat(["{pid} (a) T 1 (", [u8(0xff)], ") {fields}\n"]))
 }
 
+// Lists a thread of a process. Give it descriptors as if it were a process itself.
+pub fn thread(pid: Int, id: Int, has_ended: Bool) {
+  io.make_folders("/proc/{pid}/task/{id}")
+  flags = if has_ended { 4227084 } else { 4194368 }
+  io.save("/proc/{pid}/task/{id}/stat", "{id} (a) R 1 7 7 0 -1 {flags} 0\n")
+}
+
 pub fn new_file(name: Str, contents: [u8]) -> Stat {
   io.save("/here/{name}", contents)
   io.stat("/here/{name}") else panic("it was just saved")

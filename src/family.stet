@@ -38,11 +38,7 @@ pub fn Family.members(edit self) -> List<Member> {
 
 pub fn Family.openings(edit self, file: Stat) -> List<Opening> {
   var openings = List<Opening>()
-  for member in @members() {
-    for descriptor in proc.descriptors(member.pid) {
-      if proc.inspect(descriptor, file) is some(opening) { openings.push(opening) }
-    }
-  }
+  for member in @members() { openings.append(proc.openings(member.pid, file)) }
 
   openings
 }

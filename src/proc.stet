@@ -15,6 +15,9 @@ const path_only_flag = 0o10000000
 
 const owner_may_write = 0o200
 
+// The kernel's PF_EXITING, which a thread gets before it lets go of its memory and descriptors.
+const exiting_flag = 0x4
+
 // A descriptor that's open on the file.
 pub data Opening {
   descriptor: Descriptor,
@@ -41,58 +44,106 @@ pub fn pids() -> List<Int> { numbers_in("/proc") }
 
 // There are none if the process has gone, or if this user may not look at it.
 pub fn descriptors(pid: Int) -> List<Descriptor> {
-  numbers = numbers_in("/proc/{pid}/fd") catch e {
-    if not is_out_of_sight(e) { fail e }
-    return []
-  }
+  through_live_thread(pid, thread => descriptors_through(thread, pid))
+}
 
-  numbers.map(number => Descriptor { pid, number })
+// Returns the process's descriptors that are open on this file, under whatever name.
+pub fn openings(pid: Int, file: Stat) -> List<Opening> {
+  through_live_thread(pid, thread => {
+    descriptors_through(thread, pid).filter_map(each => inspect_through(thread, each, file))
+  })
 }
 
 // Returns none unless the descriptor is open on this file, under whatever name.
 pub fn inspect(descriptor: Descriptor, file: Stat) -> Opening? {
-  // The number may be reused at any moment, and the position would then be another file's.
-  claim before io.read_text(_, _) { leads_to(descriptor, file) returned true }
-  claim if succeeds and result is not none {
-    after io.read_text returned _ { leads_to(descriptor, file) returned true }
+  // Nearly all of a machine's descriptors are for other files, and one look shows that.
+  if target(descriptor.pid, descriptor) is some(other) and not other.is_same_file(file) {
+    return none
   }
 
-  if not leads_to(descriptor, file) { return none }
-  path: Path = "/proc/{descriptor.pid}/fdinfo/{descriptor.number}"
+  through_live_thread(descriptor.pid, thread => inspect_through(thread, descriptor, file))
+}
+
+// /proc/PID shows a process through its main thread, and has no descriptors or mappings once that
+// has ended. Each other thread has such a folder too, though it isn't listed. So this passes `look`
+// the id of one thread after another, until one outlives the look or none is left.
+fn through_live_thread<R, E>(pid: Int, look: fn(Int) -> R fails E | io.Error) -> R {
+  var thread = pid
+  loop {
+    found = look(thread)
+    if is_live(pid, thread) { return found }
+    thread = find_live_thread(pid) else return found
+  }
+}
+
+// The threads that are listed may all start others and end, so it goes on until nothing changes.
+fn find_live_thread(pid: Int) -> Int? {
+  var previous = List<Int>()
+  loop {
+    threads = numbers_in_sight("/proc/{pid}/task")
+    if threads == previous { return none }
+    if threads.first_where(thread => is_live(pid, thread)) is some(live) { return live }
+    previous = threads
+  }
+}
+
+fn is_live(pid: Int, thread: Int) -> Bool {
+  path: Path = "/proc/{pid}/task/{thread}/stat"
+  line = read_if_in_sight(path) else return false
+  flags = stat_fields(line).get(6)?.to_int() else fail io.error(path, :invalid)
+  (flags & exiting_flag) == 0
+}
+
+fn descriptors_through(thread: Int, pid: Int) -> List<Descriptor> {
+  numbers_in_sight("/proc/{thread}/fd").map(number => Descriptor { pid, number })
+}
+
+fn inspect_through(thread: Int, descriptor: Descriptor, file: Stat) -> Opening? {
+  // The number may be reused at any moment, and the position would then be another file's.
+  claim before io.read_text(_, _) { leads_to(thread, descriptor, file) returned true }
+  claim if succeeds and result is not none {
+    after io.read_text returned _ { leads_to(thread, descriptor, file) returned true }
+  }
+
+  if not leads_to(thread, descriptor, file) { return none }
+  path: Path = "/proc/{thread}/fdinfo/{descriptor.number}"
   info = io.read_text(path) catch e {
     if not is_out_of_sight(e) { fail e }
     return none
   }
 
-  if not leads_to(descriptor, file) { return none }
+  if not leads_to(thread, descriptor, file) { return none }
   parse_info(descriptor, info) else fail io.error(path, :invalid)
 }
 
 // Returns none if the process has gone, or if this user may not look at it.
 pub fn status(pid: Int) -> Status? {
-  path: Path = "/proc/{pid}/stat"
-  line = try read_if_in_sight(path)
-  parse_status(line) else fail io.error(path, :invalid)
+  line = try through_live_thread(pid, thread => read_if_in_sight("/proc/{thread}/stat"))
+  parse_status(line) else fail io.error("/proc/{pid}/stat", :invalid)
 }
 
 // Says whether the process has a descriptor for /dev/tty, which is how a program asks its user.
 pub fn has_opened_terminal(pid: Int) -> Bool {
   terminal = io.stat("/dev/tty") else return false
-  descriptors(pid).any(descriptor => leads_to(descriptor, terminal))
+  not openings(pid, terminal).is_empty()
 }
 
 // Says whether the process has mapped the file through a descriptor that could write. The mapping
 // then keeps the file open for writing, even if it's only read and the descriptor has been closed.
 pub fn keeps_open_by_mapping(pid: Int, file: Stat) -> Bool {
-  maps = read_if_in_sight("/proc/{pid}/maps") else return false
+  through_live_thread(pid, thread => has_mapping_that_writes(thread, file))
+}
+
+fn has_mapping_that_writes(thread: Int, file: Stat) -> Bool {
+  maps = read_if_in_sight("/proc/{thread}/maps") else return false
   for line in maps.split('\n') {
     // The device isn't compared, since on Btrfs it isn't the one that stat gives.
     [addresses, _, _, _, inode, ..] = line.words().list() else continue
     if inode.to_int() != file.inode { continue }
 
     // The link's own mode says how the file was opened.
-    name = mapping_name(addresses) else fail io.error("/proc/{pid}/maps", :invalid)
-    link = file_details.metadata("/proc/{pid}/map_files/{name}", follow: false) catch e {
+    name = mapping_name(addresses) else fail io.error("/proc/{thread}/maps", :invalid)
+    link = file_details.metadata("/proc/{thread}/map_files/{name}", follow: false) catch e {
       if not is_out_of_sight(e) { fail e }
       none
     }
@@ -118,15 +169,25 @@ fn read_if_in_sight(path: Path) -> List<u8>? {
 
 fn numbers_in(folder: Path) -> List<Int> { io.list_names(folder).filter_map(name => name.to_int()) }
 
+fn numbers_in_sight(folder: Path) -> List<Int> {
+  numbers_in(folder) catch e {
+    if not is_out_of_sight(e) { fail e }
+    []
+  }
+}
+
 // A process that exits during a call gives ESRCH, which is reported as :other.
 fn is_out_of_sight(error: io.Error) -> Bool { error.reason is :missing | :denied | :other }
 
-fn leads_to(descriptor: Descriptor, file: Stat) -> Bool {
-  link: Path = "/proc/{descriptor.pid}/fd/{descriptor.number}"
+fn leads_to(thread: Int, descriptor: Descriptor, file: Stat) -> Bool {
+  target(thread, descriptor) is some(found) and found.is_same_file(file)
+}
+
+fn target(thread: Int, descriptor: Descriptor) -> Stat? {
+  link: Path = "/proc/{thread}/fd/{descriptor.number}"
 
   // Other programs' files can fail in any way, as on a mount that has lost its server.
-  found = io.stat(link.any_links()) catch _ { return false }
-  found is some(target) and target.is_same_file(file)
+  io.stat(link.any_links()) catch _ { none }
 }
 
 fn parse_info(descriptor: Descriptor, info: Str) -> Opening? {
@@ -142,10 +203,15 @@ fn parse_info(descriptor: Descriptor, info: Str) -> Opening? {
   }
 }
 
-// The line is "PID (NAME) STATE PARENT ...", and the name may have any bytes. See proc_pid_stat(5).
+// The line is "PID (NAME) STATE PARENT ...", and the name may have any bytes. This returns the
+// fields after the name, which proc_pid_stat(5) numbers from 3.
+fn stat_fields(line: [u8]) -> List<[u8]> {
+  (_, some(rest)) = line.cut_last(')') else return []
+  rest.words().list()
+}
+
 fn parse_status(line: [u8]) -> Status? {
-  (_, rest) = line.cut_last(')')
-  fields = (try rest).words().list()
+  fields = stat_fields(line)
   [state, parent, _, _, terminal, ..] = fields else return none
   stack_address = try fields.get(25)
   exit_code = try fields.get(49)

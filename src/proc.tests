@@ -1,5 +1,5 @@
 import system { FakeDisk }
-import ./fake_proc { appending, new_file, open, reading, updating, writing }
+import ./fake_proc { appending, new_file, open, reading, thread, updating, writing }
 
 with Fs, Disk, FileInfo, FileControl = FakeDisk.new()
 
@@ -47,4 +47,23 @@ test "a position that makes no sense is a failure" {
   file = new_file("day", "fish")
   open(70, 3, "day", reading, each(-1, Int.max_value()))
   expect inspect(third, file) fails io.Error { reason: :invalid, .. }
+}
+
+test "a process is seen through whichever of its threads is left" {
+  file = new_file("day", "fish")
+  live = each(70..73)
+  for id in 70..73 { thread(70, id, has_ended: id != live) }
+  open(live, 3, "day", reading, 2)
+  expect descriptors(70) == [third]
+  expect inspect(third, file)?.position == 2
+  expect openings(70, file).map(opening => opening.descriptor) == [third]
+}
+
+test "what's seen through a thread that's ending may be only a part, and doesn't count" {
+  file = new_file("day", "fish")
+  thread(70, 70, has_ended: true)
+  thread(70, 71, has_ended: false)
+  open(70, 3, "day", reading, 1)
+  for number in [3, 4] { open(71, number, "day", reading, number) }
+  expect openings(70, file).map(opening => opening.position) == [3, 4]
 }
