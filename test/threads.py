@@ -6,28 +6,6 @@ from station import *
 
 FIRST = GAP + MIB // 4
 
-
-def without_main_thread(program, main_waits=0):
-    """Returns a command that runs a Python program in a second thread, and ends the first."""
-    return [sys.executable, "-c", f"""
-import ctypes, os, sys, threading, time
-
-def work():
-    while {main_waits == 0} and open("/proc/self/stat").read().rsplit(") ", 1)[1][0] != "Z":
-        time.sleep(0.01)
-    try:
-        exec({program!r}, {{}})
-    except SystemExit:
-        pass
-    sys.stdout.flush()
-    os._exit(0)
-
-threading.Thread(target=work).start()
-time.sleep({main_waits})
-ctypes.CDLL(None).pthread_exit(None)
-"""]
-
-
 # Like the usual reader, but each of its threads reads one small block, and hands on to the next.
 HANDS_ON = """
 import _thread, ctypes, hashlib, os, time

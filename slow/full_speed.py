@@ -1,0 +1,73 @@
+#!/usr/bin/env python3
+"""Readers that are ten times as fast as the recorder, with a gap of a few samples.
+
+A governor that's kept off the CPU for 40ms loses such a run, so this needs an idle machine, and
+can't run beside the scripts in test/. Run it in an empty folder, with the built program in PROGRAM.
+"""
+import os
+import sys
+import threading
+
+sys.path.insert(0, os.path.join(os.path.dirname(os.path.abspath(__file__)), "../test"))
+from logs import Pipe, Terminal
+from station import *
+
+
+def checksum(delay, pause):
+    """Returns a program that waits for `delay`, and then reads 64 KiB in each `pause`."""
+    return f"""
+import hashlib, os, time
+time.sleep({delay})
+file = os.open("day", os.O_RDONLY)
+digest = hashlib.sha256()
+while True:
+    due = time.monotonic() + {pause}
+    if not (block := os.read(file, 64 << 10)):
+        break
+    digest.update(block)
+    time.sleep(max(due - time.monotonic(), 0))
+print(digest.hexdigest())
+"""
+
+
+def start_recorder(mebibytes):
+    """Writes 20 MiB a second."""
+    day, data = create(), sound(mebibytes * MIB)
+
+    def record():
+        started_at = time.monotonic()
+        with day:
+            for number in range(mebibytes):
+                day.write(data[number * MIB : (number + 1) * MIB])
+                time.sleep(max(started_at + (number + 1) / 20 - time.monotonic(), 0))
+
+    recorder = threading.Thread(target=record)
+    recorder.start()
+    return recorder
+
+
+def a_log_that_stalls_for_the_whole_recording(kind):
+    recorder = start_recorder(200)
+    with kind() as channel:
+        reader = [sys.executable, "-c", checksum(1, (64 << 10) / 200e6)]
+        governor = govern(reader, ["--min-gap=1M", "--settle=1s"], stderr=channel.sink)
+        wait_for(lambda: "starting the reader" in log())
+        channel.stall()
+        recorder.join()
+        time.sleep(2)
+        channel.flow()
+        governor.wait(60)
+        channel.finish()
+    expect_complete(governor)
+
+
+for kind in [Terminal, Pipe]:
+    case(a_log_that_stalls_for_the_whole_recording, kind)
+
+
+@case
+def a_reader_whose_main_thread_has_ended():
+    recorder = start_recorder(100)
+    governor = govern(without_main_thread(checksum(0, 0.0005)), ["--min-gap=16M", "--settle=1s"])
+    recorder.join()
+    expect_complete(governor)
