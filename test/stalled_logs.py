@@ -50,7 +50,8 @@ def a_log_that_stalls_and_flows_again(kind, start, end):
             channel.flow()
 
             # As `bg` does, since a job may be stopped once it only has its log left to write.
-            subprocess.run(["pkill", "-CONT", "--parent", str(governor.pid)])
+            for job in open(f"/proc/{governor.pid}/task/{governor.pid}/children").read().split():
+                os.kill(int(job), signal.SIGCONT)
         governor.wait(60)
         channel.finish()
     expect_complete(governor)
