@@ -1,25 +1,6 @@
 # Notes
 
 ## Open questions
-- **Where does the data end, if the reserved space that's left behind isn't zeros?** Only the
-  recorder's position tells an old recording from the new one. That position is trusted if the old
-  bytes filled the file when the governor started, and the file hasn't changed since the recorder was
-  first seen there. A write that was under way just then is missed, and so is one that leaves the
-  file's time as it was. Otherwise the old bytes count toward the end, so a reader that leaves them
-  unread is flagged, though its result may be whole.
-- **How much may a recorder change behind the reader?** The first 64 KiB are taken to be a header,
-  which may change. Two pieces of 4 KiB are watched: the one after the header, and the last that the
-  reader has passed. If either changes, the result is doubtful, even if a larger header was only
-  updated. Any other change is missed. Being sure would mean reading the whole recording twice more.
-- **Is a recorder near the start of a file that was seen closed updating its header, or recording
-  over it?** They look the same. The reader is held behind the recorder once that's found, but the
-  bytes that were available are still taken to be data. So a reader that leaves them unread is
-  flagged. One that gets past the recorder into them is only flagged if a watched piece changes.
-- **Can data lie beyond a MiB of zeros, where no writer was seen?** If the file also ends in zeros,
-  it's taken not to, since there may be terabytes to search. A reader that left it unread would pass.
-- **Should each pass over the file be judged by itself?** The reader's processes are judged as one, by
-  the furthest. So in `sh -c 'count day; md5sum day'`, a count that stops short can pass because the
-  checksum gets to the end. Judging each descriptor would also flag a reader that peeks at the header.
 - **Is a process waiting for the terminal, if Linux won't say why it's stopped?** It won't once the
   parent has collected that news, or for a set-user-ID program such as sudo. At the governor's
   terminal, such a process is taken to be waiting if it has /dev/tty open or can't be looked into. So
@@ -51,8 +32,19 @@
 - If the recorder leaves reserved space behind, the reader is released, and the log warns of the zeros.
 - The finished recording's data ends at its last byte that isn't zero. If a MiB of zeros follows the
   furthest writer, the file ends in 4 KiB of zeros, and it hasn't changed since the writer was first
-  seen there, all the rest is taken to be reserved. So is an old recording, as the first question
-  says. Data that has been available never is.
+  seen there, all the rest is taken to be reserved, and isn't searched. Data that has been available
+  never is.
+- An old recording that follows the furthest writer is taken to be reserved too, if it filled the file
+  when the governor started, and the file hasn't changed since the writer was first seen there. A write
+  that was under way just then is missed, and so is one that leaves the file's time as it was.
+  Otherwise the old bytes count toward the end.
+- A recorder near the start of a file that was seen closed may be updating its header or recording over
+  it. The reader is held behind it once it's found, but the bytes that were available still count as
+  data. A reader that gets past the recorder into them is only flagged if a watched piece changes.
+- The first 64 KiB are a header, which may change behind the reader. Two pieces of 4 KiB are watched:
+  the one after the header, and the last that the reader has passed. If either changes, the result is
+  doubtful.
+- The reader's processes and descriptors are judged as one, by the furthest.
 - A result is flagged by the exit code and the log's last line, and no file is changed.
 - A reader that may have reached the end, but exits after the recording is finished, is doubtful.
 - A reader that stops short and fails is FAILED. Only a run that would be COMPLETE is flagged as short.

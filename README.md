@@ -15,7 +15,8 @@ recorder, and a checksum for the analysis:
 
 The reader's output is its own. The log goes to standard error, and shows the gap as it grows, any
 moment when the reader may have reached the end, and the time gained. That's how long the reader ran
-before the recording was finished.
+before the recording was finished. If the log is held up, as by Ctrl-S or a full pipe, the reader is
+governed as usual. The lines come out when it flows again, and the governor waits for that to exit.
 
 | Option | Default | |
 |-|-|-|
@@ -52,13 +53,26 @@ finished may read as little as it likes.
   to, to find the data's end. That delays the exit by a second or two for each GiB.
 - Run it as the file's owner and the recorder's user, or as root. The file has to be on a local disk.
 - A burst far beyond any before it can still cross the gap. The result is then flagged.
-- If the recorder starts again behind the reader, the result is flagged. That's a spot check, which
-  NOTES.md describes, so a change elsewhere in what was read isn't noticed.
+- If the recorder starts again behind the reader, the result is flagged. That's a spot check of the
+  4 KiB after the first 64 KiB, and the last 4 KiB that were read, so a change anywhere else isn't
+  noticed. A header of up to 64 KiB may be updated freely, but updating a larger one can be flagged.
+- If the recorder writes over yesterday's file and doesn't cut it short, the old bytes that are left may
+  count as data. A reader that leaves them unread is then flagged, though its result may be whole. When
+  they don't count, a last write can be missed too, if it's still under way when the recorder is last
+  seen or leaves the file's time as it was. A reader that stops before that write passes.
+- If the governor has seen yesterday's file closed, it takes all of it for data, even once the recorder
+  starts on it. So a shorter recording is flagged if the reader stops at its end, and a reader that gets
+  ahead of the recorder is only caught by the spot check. Remove the old file, or start the recorder first.
+- In a file that ends in zeros, data that lies beyond a MiB of zeros isn't looked for, unless a writer
+  was seen there. A reader that leaves it unread passes.
+- On a machine with thousands of open files, a recorder that starts after the governor takes a while to
+  be found: about three seconds for each thousand. No time is gained until then.
 - A recorder that writes by mmap or pwrite has no position, so the reader waits until it's finished.
 - A reader that reads by mmap or pread has none either, and can't be held back. If it starts
   early, it's flagged unless its position is seen near the end all the same.
 - Nor can samples see a reader that visits the end and comes back between two of them.
-- A command that reads the file twice is judged by the pass that gets furthest. Give each its own governor.
+- A command that reads the file twice is judged by the pass that gets furthest. So in
+  `sh -c 'count day; md5sum day'`, a count that stops short can pass. Give each its own governor.
 - The reader can't ask for anything at the terminal, such as a password. If it tries, the governor
   stops it within three seconds, logs that it was waiting for the terminal, and exits with code 3.
   One that only polls the terminal, with its echo still on, isn't found until you type a line.
@@ -100,6 +114,9 @@ finished may read as little as it likes.
   itself, as `script` does.
 - Each new risk, the release and the time gained are passed to the log, and the outcome comes last.
   The exit code is the outcome's, unless a signal ends the governor.
+- The code that takes the samples and controls the reader never writes to standard error itself. It
+  doesn't stop the reader or log anything once the governor has asked to end by a signal.
+- The reader is started with the governor's standard input, unless that's a terminal.
 - The result is judged by the end that's found in the finished file. The search is only skipped if
   no end within the file could change the outcome.
 - If the file stays as it was at the last sample, that end is its last byte that isn't zero, short of
@@ -109,13 +126,15 @@ finished may read as little as it likes.
 **Where the proofs stop.** They're about what the samples show, and not what happens between them.
 If a call to the system fails, the governor gives up in place of the above. These are only tested:
 - Finding the writers and the reader's processes, telling them apart, and reading their positions and
-  states.
+  states, through whichever threads they have left.
+- Noticing that the reader is waiting for the terminal, and how soon.
 - That space which is taken to be reserved really is. NOTES.md has the cases where it may not be.
 - Noticing that data was recorded over.
-- That a signal has its effect, that a failure or an interruption leads to giving up, and that the
-  reader dies with the governor.
-- The log's wording and writing, how far apart the samples are, and that a suspension gains no time.
-  Nothing checks that the line of progress comes once a minute.
+- That a signal has its effect, that a failure or an interruption leads to giving up, that the reader
+  then gets its five seconds, and that it dies with the governor.
+- The log's wording and writing, that the samples go on while it's held up, and that no line is lost.
+- How far apart the samples are, and that a suspension gains no time. Nothing checks that the line of
+  progress comes once a minute.
 
 The tests in src/ use a fake /proc and modeled readers. The scripts in test/ use real processes, and
-need Python 3.
+need Python 3 and util-linux. slow/full_speed.py needs an idle machine, so it's run by hand.
