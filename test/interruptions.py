@@ -13,7 +13,7 @@ READERS = {
     "never ends its cleanup": (f"trap 'sleep 20' TERM; {CHILD} & wait", 5),
     "leaves a child that ignores it": (f"(trap '' TERM; exec {CHILD}) & wait", 5),
     "has a child outside its group": (f"trap '' TERM; setsid {CHILD} & wait", 5),
-    "stops itself": (f"trap 'kill -STOP $$' TERM; {CHILD} & wait", 5),
+    "stops itself": (f"trap 'while :; do kill -STOP $$; done' TERM; {CHILD} & wait", 5),
 }
 
 
