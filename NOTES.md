@@ -1,12 +1,10 @@
 # Notes
 
 ## Open questions
-- **Is a process waiting for the terminal, if Linux won't say why it's stopped?** It won't once the
-  parent has collected that news, or for a set-user-ID program such as sudo. At the governor's
-  terminal, such a process is taken to be waiting if it has /dev/tty open or can't be looked into. So
-  if someone else stopped it, the run is given up, since rule 12 outranks leaving it so.
-- **What of a reader that waits for typing without being stopped?** One that only polls the terminal,
-  and hasn't changed its modes, looks like any other that's asleep. It's found once a line is typed.
+- **Should the second run get its other descriptors from the same starting point too?** The ticket only
+  says so of standard input, so the others are passed on as the first run left them. But if the first
+  has moved one that's open on the recording, as after `3< day`, a part would pass for the whole. The
+  second run then doesn't start, and the result is INCOMPLETE.
 
 ## Rules that must always hold
 1. Unwritten space reserved at the file's end never counts as available data.
@@ -24,6 +22,10 @@
     written, its last line is INCOMPLETE, and none of the reader's processes is left.
 11. A log that can't be written never lets the reader reach the end.
 12. The reader never waits at the terminal for good.
+13. With `--rerun`, standard output never has a byte from a run that was dropped, and exit code 0 means
+    that it has all the output of one COMPLETE run.
+14. The second run never starts before the recording is finished, or while any of the first is left.
+    There's never a third.
 
 ## Other rules
 - The recording is finished once it has stayed closed and unchanged for `--settle`.
@@ -81,8 +83,30 @@
   hurry it. Under `nohup`, SIGHUP changes nothing.
 - A reader that's waiting for the terminal is found within half a second, and killed a second after
   SIGTERM. After `stty tostop`, writing to the terminal counts too.
+- Linux won't say why a process is stopped once its parent has collected that news, or if it's
+  set-user-ID. At the governor's terminal, such a process is waiting if it has /dev/tty open or can't be
+  looked into. So the run is given up even if someone else stopped it, since rule 12 outranks leaving it so.
+- A reader that only polls the terminal, and hasn't changed its modes, is found once a line is typed.
 - While the log is held up, its lines wait in memory, and the reader is governed and gains time as
   usual. The governor doesn't exit until they're written, even after a signal. A write that fails,
   as on a full disk, is tried again, so a line is only lost if that still fails when the run is over.
 - If the governor is killed, so is the reader. Ctrl-Z suspends both.
 - If the search for the data's end fails or is interrupted, the result is logged as incomplete.
+
+## With --rerun
+- The reader runs again if its first run is INCOMPLETE or DOUBTFUL, started early and FAILED, or printed
+  more than `--hold`. It doesn't after an interruption, a wait at the terminal or a failure of the
+  governor's own, even one that comes while the first run is being stopped.
+- A first run that may have reached the end, or has printed too much, is logged as INCOMPLETE at once.
+  Each of its processes gets SIGTERM, and what's left is killed five seconds later, not counting Ctrl-Z.
+  If one can't be signaled, there's no second run.
+- Between the runs, samples are 100ms apart whatever the `--interval`, and the line of progress shows
+  nothing as read.
+- The second run keeps only the first's gap. It runs to its own end, and the exit code, the last line
+  and the time gained are its own. If it can't start, the result is INCOMPLETE.
+- Held output is printed after the reader has exited and before the verdict. If that fails or is
+  interrupted, the result is INCOMPLETE, and the part that was written stays.
+- A file on standard input is opened again for the second run, to read only, where the first began.
+  Any other input but a terminal or /dev/null reaches both runs through a pipe, as does a file that this
+  user can't open. That's read up to 128 KiB ahead of the reader, even one that never reads it. If it
+  can't be read, the result is INCOMPLETE.

@@ -76,6 +76,9 @@ finished may read as little as it likes.
 - The reader can't ask for anything at the terminal, such as a password. If it tries, the governor
   stops it within three seconds, logs that it was waiting for the terminal, and exits with code 3.
   One that only polls the terminal, with its echo still on, isn't found until you type a line.
+- At a terminal, a process that someone else stops can be taken to be waiting for it, which ends the
+  run in the same way. That's one that's set-user-ID, or has /dev/tty open and a parent that heard of
+  the stop.
 
 ## What's proved
 **The decisions,** for any samples:
