@@ -3,7 +3,7 @@
 import ./pace { Cursor, Pace }
 
 // Nothing is urgent while the reader is held, which for a quick one is most of the day.
-const paused_interval = 100ms
+pub const paused_interval = 100ms
 
 pub data FileState {
   size: Size,
@@ -225,6 +225,35 @@ pub fn Governor.observe(edit self, sample: Sample) -> List<Event> {
 
   if @pace.gap() > old_gap and not @is_finished() { events.push(:gap_grew) }
   events
+}
+
+// Takes a sample between two runs. It forgets the first run, apart from the gap that it has taught.
+pub fn Governor.observe_between_runs(edit self, elapsed: Duration, file: FileState) -> List<Event> {
+  // The second run is judged afresh, with the gap already learned.
+  claim @pace == Pace((old @pace).gap())
+  claim not (@has_started or @has_run_early or @has_started_early or @has_opened_file)
+  claim @risk is none and not @has_had_risk and @verdict is none and @time_gained == 0s
+
+  // The recording is followed as ever.
+  spec since = (old @inactive_since) else elapsed
+  claim @inactive_since == if file.is_active { none } else { some(since) }
+  claim @file == file and @elapsed == elapsed and @settle == old @settle
+  claim @known_end == max(min(old @known_end, file.size), file.available)
+  claim result.has(:finished) == (@is_finished() and not (old self).is_finished())
+  claim result.has(:reopened) == ((old self).is_finished() and not @is_finished())
+
+  events = @observe(Sample { elapsed, file, cursors: [] })
+  self = Governor {
+    settle: @settle,
+    pace: Pace(@pace.gap()),
+    elapsed,
+    file,
+    inactive_since: @inactive_since,
+    has_had_new_data: @has_had_new_data,
+    known_end: @known_end,
+  }
+
+  events.filter(event => event is :finished | :reopened)
 }
 
 // Accounts for what the reader was allowed to do since the previous sample.

@@ -182,6 +182,38 @@ test "a reader that got to the end while released is at risk if the recording is
   expect governor.next(recording(200), at(100)) == [:risk(:caught_up(100)), :reopened]
 }
 
+// Returns a governor that's ready for the second run. The first caught up, and left a gap of 396.
+fn after_a_bad_start() -> Governor {
+  var governor = under_way()
+  expect governor.next(recording(100), at(100)).has(:risk(:caught_up(100)))
+  expect governor.observe_between_runs(10s, recording(900)) == []
+  expect governor.observe_between_runs(20s, recording(900)) == []
+  expect governor.observe_between_runs(30s, closed(900)) == [:finished]
+  governor
+}
+
+test "the second run has none of the first's flags, positions or time" {
+  var governor = after_a_bad_start()
+  _ = governor.exit(closed(900))
+  expect governor.verdict == :complete and governor.time_gained == 0s
+  expect governor.pace.furthest == 0 and not governor.is_short_of(900)
+}
+
+test "if the recorder comes back, the second run is held by the gap that the first has taught" {
+  var governor = after_a_bad_start()
+  expect governor.next(recording(397), at(1)) == [:reopened]
+  expect not governor.may_run()
+  expect governor.next(recording(398), at(1)) == []
+  expect governor.may_run()
+}
+
+test "the gap that's learned from the longest seek is kept" {
+  var governor = under_way()
+  _ = governor.next(recording(100), at(1 << 56))
+  _ = governor.observe_between_runs(10s, recording(100))
+  expect governor.pace.gap() == (4 << 56) - 4
+}
+
 test "a reader that's never seen to move is doubtful, unless it started after the finish" {
   is_early = each(true, false)
   var governor = Governor(min_gap: 10, settle: 0s)

@@ -17,6 +17,7 @@ data Options {
   min_gap: ByteCount = ByteCount { bytes: 16 << 20 },  // the gap until a burst calls for more
   interval: Interval = 10ms,  // the time between samples while the reader runs
   settle: Settle = 1s,  // how long the file has to stay closed to be finished
+  rerun: Bool,  // run the reader again if an early start goes wrong
 }
 
 Options is cli.Cli {
@@ -50,8 +51,9 @@ ByteCount is FromText {
 claim never uses files except [files.read, exec.start]
 
 // Nothing goes around the functions whose claims say when the reader may run.
-claim never uses Governor.observe except [supervisor.Supervisor.step]
-claim never uses Reader.start except [supervisor.Supervisor.step]
+claim never uses Governor.observe except [supervisor.Supervisor.step, Governor.observe_between_runs]
+claim never uses Governor.observe_between_runs except [supervisor.Supervisor.start_again]
+claim never uses Reader.start except [supervisor.Supervisor.step, supervisor.Supervisor.start_again]
 claim never uses Reader.resume except [supervisor.Supervisor.step, Reader.stop]
 claim never uses Reader.resume_stragglers except [supervisor.Supervisor.step]
 claim never uses Reader.pause except [supervisor.Supervisor.step, supervisor.Supervisor.suspend]
@@ -66,6 +68,7 @@ fn main() -> u8 {
       given.min_gap == asked.min_gap.bytes
         and given.interval == asked.interval
         and given.settle == asked.settle
+        and given.may_rerun == asked.rerun
     }
   }
 
@@ -75,6 +78,7 @@ fn main() -> u8 {
     min_gap: options.min_gap.bytes,
     interval: options.interval,
     settle: options.settle,
+    may_rerun: options.rerun,
   }
 
   // The reader may not start for hours, which would be late to hear of a mistyped name.

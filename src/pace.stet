@@ -10,8 +10,10 @@ pub data Descriptor { pid: Int, number: Int }
 // Where a descriptor will next read.
 pub data Cursor { descriptor: Descriptor, position: Size }
 
+pub type Gap = Int where 0 <= it <= margin << 56
+
 pub type Pace {
-  pub readonly min_gap: Size,
+  pub readonly min_gap: Gap,
   pub readonly cursors: List<Cursor> = [],
   // The furthest cursor, at the last sample that had any.
   pub readonly position: Size = 0,
@@ -24,9 +26,9 @@ pub type Pace {
   claim @position <= @furthest
   claim (@largest_advance == 0) == (@furthest == 0)
 
-pub fn Pace.new(min_gap: Size) -> Pace { Pace { min_gap } }
+pub fn Pace.new(min_gap: Gap) -> Pace { Pace { min_gap } }
 
-pub fn Pace.gap(self) -> Int {
+pub fn Pace.gap(self) -> Gap {
   claim result >= @largest_advance and result >= @min_gap
 
   // A gap that's too wide does harm too, since a reader may stop that far short of the end.

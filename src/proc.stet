@@ -122,6 +122,9 @@ pub fn status(pid: Int) -> Status? {
   parse_status(line) else fail io.error("/proc/{pid}/stat", :invalid)
 }
 
+// One that has exited isn't alive, even if nobody has waited for it.
+pub fn is_alive(pid: Int) -> Bool { find_live_thread(pid) is not none }
+
 // Says whether the process has a descriptor for /dev/tty, which is how a program asks its user.
 pub fn has_opened_terminal(pid: Int) -> Bool {
   terminal = io.stat("/dev/tty") else return false

@@ -25,6 +25,16 @@ pub fn Reader.has_started(self) -> Bool { @child is not none }
 
 pub fn Reader.has_exited(self) -> Bool { @child is some(child) and Exec.has_ended(child) }
 
+// The members can outlive the runtime's process that keeps them, if someone kills that.
+pub fn Reader.is_gone(edit self) -> Bool {
+  claim if succeeds and result and @has_started() {
+    Exec.has_ended returned true and proc.is_alive never returned true
+  }
+
+  if @has_started() and not @has_exited() { return false }
+  not @family.members().any(member => proc.is_alive(member.pid))
+}
+
 pub fn Reader.start(edit self, command: Command) {
   claim if succeeds { @has_started() }
   claim if succeeds { last Reader.signal(_, kind) returned _ and kind == :cont }

@@ -166,6 +166,9 @@ pub fn Recording.sample(edit self, edit reader: Family, is_released: Bool = fals
   FileState { size, available: @frontier.available, is_active, may_be_old }
 }
 
+// Once the reader has gone, any writer that the kernel tells of is someone else.
+pub fn Recording.forget_reader(edit self) { @is_shared_with_reader = false }
+
 // Whether the file looks as if its recorder left reserved space behind.
 pub fn Recording.ends_in_zeros(self) -> Bool {
   claim every contents: List<u8> {

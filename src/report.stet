@@ -8,6 +8,7 @@ pub table Outcome | exit_code: u8 | summary: Str {
   reader_failed   | 1             | "FAILED: the reader stayed behind, but didn't succeed"
   incomplete      | 3             | "INCOMPLETE: the reader exited before the recording was finished"
   cut_short       | 3             | "INCOMPLETE: the reader was stopped before it had finished"
+  not_rerun       | 3             | "INCOMPLETE: the reader's second run never started"
   doubtful        | 4             | "DOUBTFUL: the reader may have reached the end before the recording was finished"
   stopped_short   | 4             | "DOUBTFUL: the reader may have read only a part of the recording"
 }
@@ -29,6 +30,13 @@ pub fn outcome(state: Governor, ending: Ending, data_end: Size) -> Outcome {
     :complete if ending is not :exited(0) => :reader_failed
     :complete => if state.is_short_of(data_end) { :stopped_short } else { :complete }
   }
+}
+
+// A reader that fails on a finished recording would only fail again.
+pub fn calls_for_rerun(first: Outcome, has_started_early: Bool) -> Bool {
+  claim result == (first.exit_code is 3 | 4 or (first.exit_code == 1 and has_started_early))
+
+  if first is :reader_failed { has_started_early } else { first is not :complete }
 }
 
 pub fn event(happened: Event, state: Governor) -> Text {
@@ -72,7 +80,7 @@ pub fn time_gained(time: Duration, how: Outcome) -> Text {
   match how {
     :complete => "time gained: {duration(time)}"
     :doubtful | :stopped_short => "time gained: {duration(time)}, if the result is whole"
-    :incomplete | :cut_short | :reader_failed =>
+    :incomplete | :cut_short | :not_rerun | :reader_failed =>
       "time gained: none, since the reader has to run again"
   }
 }

@@ -93,3 +93,12 @@ test "a reader started early if the recording is reopened, even if it's held unt
   look(edit state, 100, false, 1)
   expect exit_code(state) == 4
 }
+
+test calls_for_rerun {
+  :complete, true       => false
+  :reader_failed, false => false
+  :reader_failed, true  => true
+  :incomplete, true     => true
+  :doubtful, true       => true
+  :stopped_short, true  => true
+}

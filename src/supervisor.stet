@@ -1,4 +1,6 @@
 // The loop that takes samples, and does what the governor decides.
+part second_run
+
 import error
 import sockets { SignalQueue }
 import unix { ProcessControl, SignalKind }
@@ -25,7 +27,7 @@ const terminal_grace = 1s
 
 const caught_signals: List<SignalKind> = [:term, :int, :hup, :quit, :tstp]
 
-pub data Settings { min_gap: Size, interval: Duration, settle: Duration }
+pub data Settings { min_gap: Size, interval: Duration, settle: Duration, may_rerun: Bool }
 
 data Interrupted { signal: SignalKind }
 
@@ -44,7 +46,14 @@ WaitsForTerminal is Shown {
 // How a run ends, once its reader has started.
 data End { outcome: Outcome, interruption: SignalKind? = none }
 
+table Stage    | if_given_up: Outcome {
+  first_run    | :cut_short  // Another may follow.
+  between_runs | :not_rerun
+  last_run     | :cut_short  // This is the second, or the only one without --rerun.
+}
+
 type Supervisor {
+  stage: Stage,
   recording: Recording,
   governor: Governor,
   reader: Reader = Reader(),
@@ -82,38 +91,82 @@ pub fn run(path: Path, command: Command, settings: Settings) -> Outcome {
 
 fn supervise(path: Path, command: Command, settings: Settings, signals: SignalQueue) -> End {
   claim before Supervisor.watch(watcher, _, _, interval, _) {
-    watcher.governor == Governor(settings.min_gap, settings.settle)
-      and interval == settings.interval
+    interval == settings.interval
+      and if Supervisor.start_again called {
+        any Supervisor.start_again(starter, _, _, _) returned _ {
+          watcher.governor == starter.governor
+        }
+      } else {
+        watcher.governor == Governor(settings.min_gap, settings.settle)
+      }
   }
 
   // The result is judged by the governor that saw the reader exit, or else the reader is stopped.
   claim before Supervisor.conclude(judge, _) {
-    any Supervisor.watch(watcher, _, _, _, _) returned _ { judge.governor == watcher.governor }
+    last Supervisor.watch(watcher, _, _, _, _) returned _ and judge.governor == watcher.governor
   }
 
   claim if succeeds {
     (last Supervisor.conclude returned outcome and result.outcome == outcome)
-      or (result.outcome == :cut_short and Reader.stop called)
+      or (result.outcome.exit_code == 3 and Reader.stop called)
   }
+
+  // The log ends with the outcome, and the time that the last run has gained.
+  claim if succeeds {
+    any Supervisor.announce(_, outcome) returned _ { outcome == result.outcome }
+  }
+
+  claim Supervisor.announce.calls.size <= 1
+  claim after Supervisor.announce returned _ { log never called }
+
+  // There's a second run just if the first calls for one, and never a third.
+  claim Supervisor.start_again.calls.size <= 1
+  claim before Supervisor.start_again(_, _, _, _) {
+    settings.may_rerun
+      and last Supervisor.conclude(judge, _) returned outcome
+      and report.calls_for_rerun(outcome, judge.governor.has_started_early)
+  }
+
+  claim if succeeds and settings.may_rerun and not Supervisor.give_up called {
+    Supervisor.start_again called
+      or every Supervisor.conclude(judge, _) returned outcome {
+        not report.calls_for_rerun(outcome, judge.governor.has_started_early)
+      }
+  }
+
+  claim before Reader.start(_, _) { not Supervisor.give_up called }
 
   // Nothing here waits for standard error, since a running reader would be on its own meanwhile.
   claim never uses Log
 
   var supervisor = Supervisor {
+    stage: if settings.may_rerun { :first_run } else { :last_run },
     recording: Recording.open(path),
     governor: Governor(settings.min_gap, settings.settle),
     started_at: Clock.monotonic(),
   }
 
-  {
+  end = {
     supervisor.watch(path, command, settings.interval, signals)
-    End { outcome: supervisor.conclude(signals) }
+    var outcome = supervisor.conclude(signals)
+    if settings.may_rerun
+        and report.calls_for_rerun(outcome, supervisor.governor.has_started_early) {
+      log(outcome.summary)
+      supervisor.start_again(path, command, signals)
+      supervisor.watch(path, command, settings.interval, signals)
+      outcome = supervisor.conclude(signals)
+    }
+
+    End { outcome }
   } catch e {
-    if not supervisor.reader.has_started() { fail e }
+    if not supervisor.reader.has_started() and supervisor.stage is not :between_runs { fail e }
     interruption: SignalKind? = if e is Interrupted(stop) { stop.signal } else { none }
     time_to_clean_up = if e is WaitsForTerminal(_) { terminal_grace } else { grace }
     End { outcome: supervisor.give_up("{e}", time_to_clean_up), interruption }
   }
+
+  supervisor.announce(end.outcome)
+  end
 }
 
 fn Supervisor.watch(
@@ -225,11 +278,7 @@ fn Supervisor.step(edit self, path: Path, command: Command) {
   }
 
   @log_events(events)
-  if @governor.elapsed >= @next_status {
-    log(report.status(@governor))
-    @next_status = @governor.elapsed + status_interval
-  }
-
+  @log_progress()
   if @governor.may_run() and not @reader.has_started() { @start_reader(path, command) }
 }
 
@@ -272,8 +321,10 @@ fn Supervisor.sample(edit self) -> Sample {
   cursors = @reader.cursors(@recording.stat)
   is_overwritten = @trail.follow(@recording, file.is_active, cursors)
   has_exited = @reader.has_exited()
-  Sample { elapsed: Clock.monotonic() - @started_at, file, cursors, is_overwritten, has_exited }
+  Sample { elapsed: @elapsed(), file, cursors, is_overwritten, has_exited }
 }
+
+fn Supervisor.elapsed(self) -> Duration { Clock.monotonic() - @started_at }
 
 fn Supervisor.start_reader(edit self, path: Path, command: Command) {
   // The reader probably opens the file by that name, and nothing would guard it in another file.
@@ -281,7 +332,7 @@ fn Supervisor.start_reader(edit self, path: Path, command: Command) {
     fail error.other("{path.display()} was moved or replaced before the reader could start")
   }
 
-  log("starting the reader")
+  log(if @stage is :between_runs { "starting the reader again" } else { "starting the reader" })
   logbook.flush(start_delay)
   @reader.start(command)
 }
@@ -298,6 +349,13 @@ fn Supervisor.log_events(self, events: [Event]) {
     if event is :finished and @recording.ends_in_zeros() {
       log("the file ends in zeros, which may be reserved space that was never written")
     }
+  }
+}
+
+fn Supervisor.log_progress(edit self) {
+  if @governor.elapsed >= @next_status {
+    log(report.status(@governor))
+    @next_status = @governor.elapsed + status_interval
   }
 }
 
@@ -324,13 +382,9 @@ fn suspend_self() {
 }
 
 fn Supervisor.give_up(edit self, reason: Str, time_to_clean_up: Duration) -> Outcome {
-  claim has_logged(result, @governor.time_gained)
-
   @reader.stop(time_to_clean_up)
   log(reason)
-  log(report.time_gained(@governor.time_gained, :cut_short))
-  log(Outcome.cut_short.summary)
-  :cut_short
+  @stage.if_given_up
 }
 
 fn Supervisor.conclude(self, signals: SignalQueue) -> Outcome {
@@ -345,8 +399,6 @@ fn Supervisor.conclude(self, signals: SignalQueue) -> Outcome {
     }
   }
 
-  claim if succeeds { has_logged(result, @governor.time_gained) }
-
   ending = @reader.wait()
   log(report.ending(ending, @reader.pauses))
 
@@ -359,9 +411,14 @@ fn Supervisor.conclude(self, signals: SignalQueue) -> Outcome {
 
   outcome = report.outcome(@governor, ending, data_end)
   if outcome is :stopped_short { log(report.shortfall(@governor, data_end)) }
+  outcome
+}
+
+fn Supervisor.announce(self, outcome: Outcome) {
+  claim has_logged(outcome, @governor.time_gained)
+
   log(report.time_gained(@governor.time_gained, outcome))
   log(outcome.summary)
-  outcome
 }
 
 // The log has the time gained, and its last line is the outcome.

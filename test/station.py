@@ -176,3 +176,10 @@ def expect_complete(governor, name="day"):
     expect_exit(governor, 0, "COMPLETE")
     assert "may have reached the end" not in log()
     assert open("result").read().strip() == hashlib.sha256(open(name, "rb").read()).hexdigest()
+
+
+def expect_in_order(*parts):
+    rest = log()
+    for part in parts:
+        _, found, rest = rest.partition(part)
+        assert found, part

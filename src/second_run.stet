@@ -1,0 +1,53 @@
+// Waits for the recording after a first run that went wrong, and starts the reader again.
+part of supervisor
+
+fn Supervisor.start_again(edit self, path: Path, command: Command, signals: SignalQueue) {
+  // Rule 14. The file is looked at after the first run has gone, since that may have changed it.
+  claim before Reader.start(_, _) {
+    last Supervisor.step_between_runs(supervisor) returned true
+      and supervisor.governor.is_finished()
+  }
+
+  claim Reader.start.calls.size <= 1
+  claim if succeeds { @stage == :last_run and @reader.has_started() }
+
+  log("the reader will run again")
+  @stage = :between_runs
+  loop {
+    @rest(governor.paused_interval, signals)
+    if @step_between_runs() { break }
+  }
+
+  @start_reader(path, command)
+  @stage = :last_run
+}
+
+// Takes a sample, and returns whether the second run may start.
+fn Supervisor.step_between_runs(edit self) -> Bool {
+  claim before Recording.sample(_, _, _) { Reader.is_gone returned _ }
+  claim Reader.is_gone.calls.size <= 1
+  claim before Governor.observe_between_runs(state, _, file) {
+    state == old @governor and last Recording.sample returned found and file == found
+  }
+
+  claim if succeeds {
+    any Governor.observe_between_runs(state, _, _) returned _ { state == @governor }
+  }
+
+  claim if succeeds {
+    result == (Reader.is_gone returned true and @governor.is_finished())
+  }
+
+  is_gone = @reader.is_gone()
+  if is_gone {
+    @reader = Reader()
+    @trail = Trail()
+    @recording.forget_reader()
+  }
+
+  file = @recording.sample(edit @reader.family, @governor.is_finished())
+  events = @governor.observe_between_runs(@elapsed(), file)
+  @log_events(events)
+  @log_progress()
+  is_gone and @governor.is_finished()
+}

@@ -1,0 +1,44 @@
+"""What the scripts about --rerun share."""
+from station import *
+
+DAY = "chinook 1\nsockeye 2\nchinook 3\ncoho 4\n"
+SMALL = ["--min-gap=4", "--settle=50ms"]
+
+
+def recording():
+    day = create()
+    day.write(DAY.encode())
+    return day
+
+
+def rerun(reader, options=(), **others):
+    return govern(reader, [*SMALL, "--rerun", *options], **others)
+
+
+def two_runs(first, second):
+    """Returns a reader that runs one shell script the first time, and another after that."""
+    return ["sh", "-c", f"if [ -e first ]; then : > second; {second}\nelse : > first; {first}\nfi"]
+
+
+def checksum_of_day():
+    return hashlib.sha256(open("day", "rb").read()).hexdigest() + "\n"
+
+
+def wait_for_first_verdict():
+    wait_for(lambda: "the reader will run again" in log())
+
+
+def expect_result(governor, code, last_line, output):
+    expect_exit(governor, code, last_line)
+    assert open("result").read() == output
+    assert log().count("time gained") == 1
+
+
+def expect_second_run(governor, first_verdict, output):
+    expect_result(governor, 0, "COMPLETE", output)
+    expect_in_order(first_verdict, "will run again", "starting the reader again", "gained: 0s\n")
+
+
+def expect_no_second_run(governor, code):
+    expect_result(governor, code, "INCOMPLETE", "")
+    assert not os.path.exists("second") and "starting the reader again" not in log()
