@@ -78,7 +78,7 @@
   Others that someone else has stopped are left so, until the next pause ends.
 - The reader gets the governor's standard input, unless that's a terminal, and any other descriptors
   that the governor was started with.
-- SIGINT, SIGTERM, SIGHUP and SIGQUIT give the reader's process group SIGTERM, and kill what's left of
+- SIGINT, SIGTERM, SIGHUP and SIGQUIT give the reader's processes SIGTERM, and kill what's left of
   the reader five seconds later. The governor then ends by the same signal, and a second one doesn't
   hurry it. Under `nohup`, SIGHUP changes nothing.
 - A reader that's waiting for the terminal is found within half a second, and killed a second after
@@ -99,7 +99,7 @@
   governor's own, even one that comes while the first run is being stopped.
 - A first run that may have reached the end, or has printed too much, is logged as INCOMPLETE at once.
   Each of its processes gets SIGTERM, and what's left is killed five seconds later, not counting Ctrl-Z.
-  If one can't be signaled, there's no second run.
+  If one can't be killed, there's no second run.
 - Between the runs, samples are 100ms apart whatever the `--interval`, and the line of progress shows
   nothing as read.
 - The second run keeps only the first's gap. It runs to its own end, and the exit code, the last line

@@ -54,10 +54,21 @@ claim never uses files except [files.read, exec.start]
 claim never uses Governor.observe except [supervisor.Supervisor.step, Governor.observe_between_runs]
 claim never uses Governor.observe_between_runs except [supervisor.Supervisor.start_again]
 claim never uses Reader.start except [supervisor.Supervisor.step, supervisor.Supervisor.start_again]
-claim never uses Reader.resume except [supervisor.Supervisor.step, Reader.stop]
-claim never uses Reader.resume_stragglers except [supervisor.Supervisor.step]
+
+claim never uses Reader.resume except [
+  supervisor.Supervisor.step,
+  supervisor.Supervisor.see_off,
+  Reader.stop,
+]
+
+claim never uses Reader.resume_stragglers except [
+  supervisor.Supervisor.step,
+  supervisor.Supervisor.see_off,
+]
+
+claim never uses supervisor.Supervisor.see_off except [supervisor.Supervisor.start_again]
 claim never uses Reader.pause except [supervisor.Supervisor.step, supervisor.Supervisor.suspend]
-claim never uses Reader.signal except [Reader.start, Reader.pause, Reader.resume]
+claim never uses Reader.signal except [Reader.start, Reader.pause, Reader.resume, Reader.kill]
 
 fn main() -> u8 {
   // The exit code is the outcome's. Without one, it's only 0 after a request such as --help.

@@ -190,6 +190,17 @@ pub fn Reader.wait(self) -> Ending {
   }
 }
 
+// Sends SIGTERM, and doesn't wait. The runtime passes it on to the members that have left the
+// group, and a second one could spoil their cleanup.
+pub fn Reader.terminate(self) {
+  claim if @has_started() { Exec.signal(kind: :term, group: true) called }
+
+  // If it fails, whatever is left is still killed in the end.
+  if @child is some(child) { _ = Exec.signal(child, :term, true) }
+}
+
+pub fn Reader.kill(edit self) { @signal(:kill) }
+
 // Ends the reader before its time. It has `grace` to clean up, between SIGTERM and SIGKILL, and can
 // only do that once it's resumed.
 pub fn Reader.stop(edit self, grace: Duration) {

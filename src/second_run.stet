@@ -11,15 +11,40 @@ fn Supervisor.start_again(edit self, path: Path, command: Command, signals: Sign
   claim Reader.start.calls.size <= 1
   claim if succeeds { @stage == :last_run and @reader.has_started() }
 
+  // The first run has the whole of its time to clean up.
+  claim before Supervisor.see_off(_, is_overdue) {
+    Reader.terminate returned _
+      and any Supervisor.elapsed returned then {
+        last Supervisor.elapsed returned now and (not is_overdue or now - then >= 5s)
+      }
+  }
+
   log("the reader will run again")
   @stage = :between_runs
+  @reader.terminate()
+  terminated_at = @elapsed()
+
+  // The samples go on while it cleans up, so that the recording can settle meanwhile.
   loop {
+    @see_off(is_overdue: @elapsed() - terminated_at >= grace)
     @rest(governor.paused_interval, signals)
     if @step_between_runs() { break }
   }
 
   @start_reader(path, command)
   @stage = :last_run
+}
+
+// What's left of the first run can only clean up if it isn't paused, as it is after Ctrl-Z.
+fn Supervisor.see_off(edit self, is_overdue: Bool) {
+  claim Reader.kill called == is_overdue
+
+  if is_overdue {
+    @reader.kill()
+  } else {
+    @reader.resume()
+    @reader.resume_stragglers()
+  }
 }
 
 // Takes a sample, and returns whether the second run may start.

@@ -136,6 +136,11 @@ fn supervise(path: Path, command: Command, settings: Settings, signals: SignalQu
 
   claim before Reader.start(_, _) { not Supervisor.give_up called }
 
+  // The last run is never left before its end.
+  claim if succeeds and not Supervisor.give_up called {
+    last Supervisor.conclude(judge, _) returned _ and judge.governor.verdict is not none
+  }
+
   // Nothing here waits for standard error, since a running reader would be on its own meanwhile.
   claim never uses Log
 
@@ -176,18 +181,26 @@ fn Supervisor.watch(
   interval: Duration,
   signals: SignalQueue,
 ) {
-  // It goes on until the reader has exited, and waits between samples as the governor says.
-  claim if succeeds { @governor.verdict is not none }
+  // It goes on until the reader has exited, unless that's a first run that's of no more use.
+  claim if succeeds { @governor.verdict is not none or @is_spoiled() }
+  claim @stage == old @stage
+  claim before Supervisor.rest(supervisor, _, _) {
+    supervisor.stage is not :first_run or not supervisor.governor.has_had_risk
+  }
+
+  // It waits between samples as the governor says.
   claim before Supervisor.rest(_, wait, _) {
     last Supervisor.step(supervisor, _, _) returned _ and wait == supervisor.governor.wait(interval)
   }
 
   loop {
     @step(path, command)
-    if @governor.verdict is not none { return }
+    if @governor.verdict is not none or @is_spoiled() { return }
     @rest(@governor.wait(interval), signals)
   }
 }
+
+fn Supervisor.is_spoiled(self) -> Bool { @stage is :first_run and @governor.has_had_risk }
 
 // Waits until the next sample is due. That may be a long time, so it looks meanwhile whether the
 // reader is waiting for the terminal.
@@ -390,7 +403,8 @@ fn Supervisor.give_up(edit self, reason: Str, time_to_clean_up: Duration) -> Out
 fn Supervisor.conclude(self, signals: SignalQueue) -> Outcome {
   // The result is judged by the end that's found. The search can be slow, so it may be left out,
   // but only if every end within the file would give the same outcome.
-  claim if succeeds {
+  claim if @governor.verdict is none { succeeds and result == :cut_short }
+  claim if succeeds and @governor.verdict is not none {
     any Reader.wait returned how {
       (any Recording.find_data_end returned end { result == report.outcome(@governor, how, end) })
         or (not Recording.find_data_end called and every end in 0..=@governor.file.size {
@@ -399,6 +413,7 @@ fn Supervisor.conclude(self, signals: SignalQueue) -> Outcome {
     }
   }
 
+  if @governor.verdict is none { return :cut_short }
   ending = @reader.wait()
   log(report.ending(ending, @reader.pauses))
 
