@@ -9,6 +9,8 @@ import ./governor { Governor }
 import ./reader { Reader }
 import ./supervisor { Settings }
 
+const default_hold = 256 << 20
+
 // Holds a program back so that it can't reach the end of a file that's still being written.
 data Options {
   file: cli.File,  // the recording
@@ -18,7 +20,8 @@ data Options {
   interval: Interval = 10ms,  // the time between samples while the reader runs
   settle: Settle = 1s,  // how long the file has to stay closed to be finished
   rerun: Bool,  // run the reader again if an early start goes wrong
-}
+  hold: ByteCount?,  // how much of the first run's output --rerun may hold (default: 256M)
+} where rerun or hold is none, "--hold needs --rerun"
 
 Options is cli.Cli {
   file as "-f --file FILE"
@@ -27,6 +30,7 @@ Options is cli.Cli {
   min_gap as "--min-gap SIZE"
   interval as "--interval DURATION"
   settle as "--settle DURATION"
+  hold as "--hold SIZE"
 }
 
 type Interval = Duration where it >= 1ms, "has to be at least 1ms"
@@ -79,7 +83,7 @@ fn main() -> u8 {
       given.min_gap == asked.min_gap.bytes
         and given.interval == asked.interval
         and given.settle == asked.settle
-        and given.may_rerun == asked.rerun
+        and given.hold == if asked.rerun { some(asked.hold?.bytes else (256 << 20)) } else { none }
     }
   }
 
@@ -89,7 +93,7 @@ fn main() -> u8 {
     min_gap: options.min_gap.bytes,
     interval: options.interval,
     settle: options.settle,
-    may_rerun: options.rerun,
+    hold: if options.rerun { options.hold?.bytes else default_hold } else { none },
   }
 
   // The reader may not start for hours, which would be late to hear of a mistyped name.

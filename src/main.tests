@@ -21,10 +21,16 @@ test "each option's range is checked" with scenarios {
   (option, complaint) = each(
     ("--min-gap lots", "has to be a size"),
     ("--min-gap 100P", "has to be a size"),
+    ("--rerun --hold lots", "has to be a size"),
     ("--interval 0s", "has to be at least 1ms"),
     ("--settle=-1s", "--settle"),
   )
   expect refusal("{option} --file day count").contains(complaint)
+}
+
+test "--hold is refused without --rerun" with scenarios {
+  message = refusal("--hold {each("0", "1M", "256M")} --file day count")
+  expect message.contains("--hold") and message.contains("--rerun")
 }
 
 test "a size reads back as it's shown" (bytes: Size) {

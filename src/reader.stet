@@ -6,6 +6,7 @@ import unix { ProcessControl, SignalKind, Terminal }
 import ./family { Family, Member }
 import ./pace { Cursor }
 import ./proc
+import ./streams { Streams }
 
 pub type Ending = exited(Int) | killed(Int)
 
@@ -35,12 +36,21 @@ pub fn Reader.is_gone(edit self) -> Bool {
   not @family.members().any(member => proc.is_alive(member.pid))
 }
 
-pub fn Reader.start(edit self, command: Command) {
+pub fn Reader.start(edit self, command: Command, edit streams: Streams) {
   claim if succeeds { @has_started() }
   claim if succeeds { last Reader.signal(_, kind) returned _ and kind == :cont }
 
-  // It gets the governor's own streams, apart from a terminal's input, so no file is opened for it.
-  claim before exec.start(_, given) { given.output is :inherit and given.error is :inherit }
+  // It gets the governor's own streams, apart from a terminal's input and output that's to be held,
+  // so no file is opened for it.
+  claim before exec.start(_, given) {
+    given.error is :inherit
+      and if (old streams).output.limit is none {
+        given.output is :inherit
+      } else {
+        given.output is :pipe
+      }
+  }
+
   claim before exec.start(_, given) {
     any Terminal.is_terminal(stream) returned is_terminal {
       stream == :input
@@ -51,7 +61,7 @@ pub fn Reader.start(edit self, command: Command) {
   options = exec.Start {
     // Outside the terminal's process group, reading from it would stop the reader for good.
     input: if Terminal.is_terminal(:input) { :discard } else { :inherit },
-    output: :inherit,
+    output: if streams.output.limit is none { :inherit } else { :pipe },
     error: :inherit,
     passes_inherited_fds: true,
     // The reader hasn't exited until all that it started has.
@@ -60,11 +70,14 @@ pub fn Reader.start(edit self, command: Command) {
 
   // The governor may have other children, if a shell started them and then turned into it.
   others = own_children()
-  @child = match exec.start(command, options) {
-    :started(child) => child
+  child = match exec.start(command, options) {
+    :started(started) => started
     :not_runnable => fail error.other("the reader isn't a program, or lacks a #! line")
     :failed(reason) => fail error.other("the reader didn't start: {reason}")
   }
+
+  streams.output.pipe = Exec.stream(child, :output)
+  @child = child
 
   // Going through every process for the first time is slow, so the reader waits meanwhile.
   @signal(:stop)
@@ -203,10 +216,12 @@ pub fn Reader.kill(edit self) { @signal(:kill) }
 
 // Ends the reader before its time. It has `grace` to clean up, between SIGTERM and SIGKILL, and can
 // only do that once it's resumed.
-pub fn Reader.stop(edit self, grace: Duration) {
+pub fn Reader.stop(edit self, grace: Duration, edit streams: Streams) {
   claim before exec.stop(_, _, _) { Reader.resume called }
   claim if @has_started() { Exec.signal(kind: :kill, group: true) called }
 
   @resume() catch _ {}  // It's killed in the end, even if it stays paused.
-  if @child is some(child) { _ = exec.stop(child, :term, grace) }
+  if @child is some(child) {
+    _ = streams.carry_during(() => exec.stop(child, :term, grace))
+  }
 }

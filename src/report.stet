@@ -8,6 +8,8 @@ pub table Outcome | exit_code: u8 | summary: Str {
   reader_failed   | 1             | "FAILED: the reader stayed behind, but didn't succeed"
   incomplete      | 3             | "INCOMPLETE: the reader exited before the recording was finished"
   cut_short       | 3             | "INCOMPLETE: the reader was stopped before it had finished"
+  overflowed      | 3             | "INCOMPLETE: the reader printed more than --hold allows"
+  output_lost     | 3             | "INCOMPLETE: the reader's output wasn't all written"
   not_rerun       | 3             | "INCOMPLETE: the reader's second run never started"
   doubtful        | 4             | "DOUBTFUL: the reader may have reached the end before the recording was finished"
   stopped_short   | 4             | "DOUBTFUL: the reader may have read only a part of the recording"
@@ -80,7 +82,7 @@ pub fn time_gained(time: Duration, how: Outcome) -> Text {
   match how {
     :complete => "time gained: {duration(time)}"
     :doubtful | :stopped_short => "time gained: {duration(time)}, if the result is whole"
-    :incomplete | :cut_short | :not_rerun | :reader_failed =>
+    :incomplete | :cut_short | :overflowed | :output_lost | :not_rerun | :reader_failed =>
       "time gained: none, since the reader has to run again"
   }
 }

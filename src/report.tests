@@ -99,6 +99,7 @@ test calls_for_rerun {
   :reader_failed, false => false
   :reader_failed, true  => true
   :incomplete, true     => true
+  :overflowed, false    => true
   :doubtful, true       => true
   :stopped_short, true  => true
 }

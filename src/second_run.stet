@@ -1,13 +1,42 @@
-// Waits for the recording after a first run that went wrong, and starts the reader again.
+// What follows a first run: either its output is printed, or the reader starts again.
 part of supervisor
+
+// Whoever reads the output may be slow, so signals are heeded meanwhile.
+fn Supervisor.print_output(edit self, signals: SignalQueue) {
+  claim if succeeds { Output.print(old @streams.output) returned _ }
+  claim Output.print.calls.size <= 1
+
+  @stage = :printing
+  logbook.flush(start_delay)
+  (problem, interruption) = tasks.race(
+    () => {
+      @streams.output.print() catch e { return some(e.reason) }
+      none
+    },
+    () => wait_for_interruption(signals),
+  )
+
+  if interruption is some(signal) { fail Interrupted { signal } }
+  if problem is some(reason) { fail error.other("can't write to standard output: {reason}") }
+}
+
+// Returns none if it's canceled.
+fn wait_for_interruption(signals: SignalQueue) -> SignalKind? {
+  loop {
+    signal = try signals.next()
+    if signal is not :tstp { return signal }
+    suspend_self()
+  }
+}
 
 fn Supervisor.start_again(edit self, path: Path, command: Command, signals: SignalQueue) {
   // Rule 14. The file is looked at after the first run has gone, since that may have changed it.
-  claim before Reader.start(_, _) {
+  claim before Reader.start(_, _, _) {
     last Supervisor.step_between_runs(supervisor) returned true
       and supervisor.governor.is_finished()
   }
 
+  claim before Reader.start(_, _, streams) { streams.output.limit is none }
   claim Reader.start.calls.size <= 1
   claim if succeeds { @stage == :last_run and @reader.has_started() }
 
@@ -21,6 +50,7 @@ fn Supervisor.start_again(edit self, path: Path, command: Command, signals: Sign
 
   log("the reader will run again")
   @stage = :between_runs
+  @streams.output.drop()
   @reader.terminate()
   terminated_at = @elapsed()
 
@@ -31,6 +61,7 @@ fn Supervisor.start_again(edit self, path: Path, command: Command, signals: Sign
     if @step_between_runs() { break }
   }
 
+  @streams = Streams(hold: none)
   @start_reader(path, command)
   @stage = :last_run
 }

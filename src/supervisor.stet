@@ -3,18 +3,22 @@ part second_run
 
 import error
 import sockets { SignalQueue }
+import tasks
 import unix { ProcessControl, SignalKind }
 import ./family { Family }
 import ./governor { Event, Governor, Sample }
 import ./logbook { Backlog, Lines, log }
+import ./output { Output }
 import ./reader { Reader }
 import ./recording { Recording }
 import ./report { Outcome }
+import ./streams { Streams }
 import ./trail { Trail }
 
 const status_interval = 1m
 
-// How long the reader's start may wait for the log, so that what it prints comes after those lines.
+// How long the reader's start or its held output may wait for the log, so as to come after its
+// lines.
 const start_delay = 100ms
 
 // How long a reader that's stopped before its time has to clean up.
@@ -27,7 +31,13 @@ const terminal_grace = 1s
 
 const caught_signals: List<SignalKind> = [:term, :int, :hup, :quit, :tstp]
 
-pub data Settings { min_gap: Size, interval: Duration, settle: Duration, may_rerun: Bool }
+pub data Settings {
+  min_gap: Size,
+  interval: Duration,
+  settle: Duration,
+  // How much of the first run's output may be held. With none, there's no second run.
+  hold: Size?,
+}
 
 data Interrupted { signal: SignalKind }
 
@@ -48,6 +58,7 @@ data End { outcome: Outcome, interruption: SignalKind? = none }
 
 table Stage    | if_given_up: Outcome {
   first_run    | :cut_short  // Another may follow.
+  printing     | :output_lost
   between_runs | :not_rerun
   last_run     | :cut_short  // This is the second, or the only one without --rerun.
 }
@@ -57,6 +68,7 @@ type Supervisor {
   recording: Recording,
   governor: Governor,
   reader: Reader = Reader(),
+  streams: Streams,
   trail: Trail = Trail(),
   started_at: MonotonicTime,
   next_status: Duration = 0s,
@@ -73,7 +85,7 @@ pub fn run(path: Path, command: Command, settings: Settings) -> Outcome {
 
   // The runtime only lets the governor live for five seconds once it has asked to end by a signal.
   // So by then, a reader that has started has to be gone and its verdict logged.
-  claim before Reader.stop(_) { not Signals.exit_with_signal called }
+  claim before Reader.stop(_, _, _) { not Signals.exit_with_signal called }
   claim before log(_) { not Signals.exit_with_signal called }
 
   sockets.receive_signals(caught_signals, signals => {
@@ -122,44 +134,68 @@ fn supervise(path: Path, command: Command, settings: Settings, signals: SignalQu
   // There's a second run just if the first calls for one, and never a third.
   claim Supervisor.start_again.calls.size <= 1
   claim before Supervisor.start_again(_, _, _, _) {
-    settings.may_rerun
+    settings.hold is not none
       and last Supervisor.conclude(judge, _) returned outcome
       and report.calls_for_rerun(outcome, judge.governor.has_started_early)
   }
 
-  claim if succeeds and settings.may_rerun and not Supervisor.give_up called {
+  claim if succeeds and settings.hold is not none and not Supervisor.give_up called {
     Supervisor.start_again called
       or every Supervisor.conclude(judge, _) returned outcome {
         not report.calls_for_rerun(outcome, judge.governor.has_started_early)
       }
   }
 
-  claim before Reader.start(_, _) { not Supervisor.give_up called }
+  claim before Reader.start(_, _, _) { not Supervisor.give_up called }
 
   // The last run is never left before its end.
   claim if succeeds and not Supervisor.give_up called {
     last Supervisor.conclude(judge, _) returned _ and judge.governor.verdict is not none
   }
 
+  // Rule 13. A run's output is held just if another may follow it. It's only printed if none does,
+  // and all of it has been before the exit code can be 0.
+  claim before Reader.start(_, _, streams) {
+    Supervisor.conclude called or streams.output.limit == settings.hold
+  }
+
+  claim never uses Stdout except [Supervisor.print_output]
+  claim Supervisor.print_output never called or Supervisor.start_again never called
+  claim before Supervisor.print_output(printer, _) {
+    last Supervisor.conclude(judge, _) returned outcome
+      and (outcome is :complete
+        or (outcome is :reader_failed and not judge.governor.has_started_early))
+      and printer.streams.output == judge.streams.output
+      and not (printer.streams.output.is_dropped or printer.streams.output.has_failed)
+  }
+
+  claim if succeeds and settings.hold is not none and result.outcome.exit_code != 3 {
+    Supervisor.print_output returned _ or Supervisor.start_again returned _
+  }
+
   // Nothing here waits for standard error, since a running reader would be on its own meanwhile.
   claim never uses Log
 
   var supervisor = Supervisor {
-    stage: if settings.may_rerun { :first_run } else { :last_run },
+    stage: if settings.hold is none { :last_run } else { :first_run },
     recording: Recording.open(path),
     governor: Governor(settings.min_gap, settings.settle),
+    streams: Streams(settings.hold),
     started_at: Clock.monotonic(),
   }
 
   end = {
     supervisor.watch(path, command, settings.interval, signals)
     var outcome = supervisor.conclude(signals)
-    if settings.may_rerun
-        and report.calls_for_rerun(outcome, supervisor.governor.has_started_early) {
-      log(outcome.summary)
-      supervisor.start_again(path, command, signals)
-      supervisor.watch(path, command, settings.interval, signals)
-      outcome = supervisor.conclude(signals)
+    if supervisor.stage is :first_run {
+      if report.calls_for_rerun(outcome, supervisor.governor.has_started_early) {
+        log(outcome.summary)
+        supervisor.start_again(path, command, signals)
+        supervisor.watch(path, command, settings.interval, signals)
+        outcome = supervisor.conclude(signals)
+      } else {
+        supervisor.print_output(signals)
+      }
     }
 
     End { outcome }
@@ -185,8 +221,16 @@ fn Supervisor.watch(
   claim if succeeds { @governor.verdict is not none or @is_spoiled() }
   claim @stage == old @stage
   claim before Supervisor.rest(supervisor, _, _) {
-    supervisor.stage is not :first_run or not supervisor.governor.has_had_risk
+    supervisor.stage is not :first_run
+      or not (supervisor.governor.has_had_risk or supervisor.streams.output.is_dropped)
   }
+
+  // What the reader printed just before its exit isn't left in the pipe.
+  claim if succeeds and @governor.verdict is not none {
+    after Supervisor.step returned _ { Output.collect_rest returned _ }
+  }
+
+  claim if succeeds { not @streams.output.has_failed }
 
   // It waits between samples as the governor says.
   claim before Supervisor.rest(_, wait, _) {
@@ -195,12 +239,16 @@ fn Supervisor.watch(
 
   loop {
     @step(path, command)
+    if @governor.verdict is not none { @streams.output.collect_rest() }
+    @streams.check()
     if @governor.verdict is not none or @is_spoiled() { return }
     @rest(@governor.wait(interval), signals)
   }
 }
 
-fn Supervisor.is_spoiled(self) -> Bool { @stage is :first_run and @governor.has_had_risk }
+fn Supervisor.is_spoiled(self) -> Bool {
+  @stage is :first_run and (@governor.has_had_risk or @streams.output.is_dropped)
+}
 
 // Waits until the next sample is due. That may be a long time, so it looks meanwhile whether the
 // reader is waiting for the terminal.
@@ -219,7 +267,8 @@ fn Supervisor.rest(edit self, wait: Duration, signals: SignalQueue) {
   while left > 0s {
     invariant left.micros() == micros_left(wait)
 
-    if is_told_to_suspend(signals, min(left, terminal_interval)) {
+    part = min(left, terminal_interval)
+    if is_ctrl_z(@streams.carry_during(() => signals.next(part))) {
       @suspend()
       return
     }
@@ -237,9 +286,9 @@ spec fn micros_left(wait: Duration) -> Int {
   wait.micros() - terminal_interval.micros() * SignalQueue.next.calls.size
 }
 
-// Waits for Ctrl-Z, and fails on any other signal.
-fn is_told_to_suspend(signals: SignalQueue, wait: Duration) -> Bool {
-  match signals.next(wait) {
+// Fails on any other signal.
+fn is_ctrl_z(received: SignalKind?) -> Bool {
+  match received {
     none => false
     some(:tstp) => true
     some(signal) => fail Interrupted { signal }
@@ -258,7 +307,7 @@ fn Supervisor.step(edit self, path: Path, command: Command) {
   }
 
   // The reader is only started, resumed or paused as the governor has just decided.
-  claim before Reader.start(_, _) { has_decided(may_run: true) }
+  claim before Reader.start(_, _, _) { has_decided(may_run: true) }
   claim before Reader.resume(_) { has_decided(may_run: true) }
   claim before Reader.resume_stragglers(_) { has_decided(may_run: true) }
   claim before Reader.pause(_) { has_decided(may_run: false) }
@@ -347,7 +396,7 @@ fn Supervisor.start_reader(edit self, path: Path, command: Command) {
 
   log(if @stage is :between_runs { "starting the reader again" } else { "starting the reader" })
   logbook.flush(start_delay)
-  @reader.start(command)
+  @reader.start(command, edit @streams)
 }
 
 fn Supervisor.log_events(self, events: [Event]) {
@@ -395,7 +444,7 @@ fn suspend_self() {
 }
 
 fn Supervisor.give_up(edit self, reason: Str, time_to_clean_up: Duration) -> Outcome {
-  @reader.stop(time_to_clean_up)
+  @reader.stop(time_to_clean_up, edit @streams)
   log(reason)
   @stage.if_given_up
 }
@@ -403,8 +452,9 @@ fn Supervisor.give_up(edit self, reason: Str, time_to_clean_up: Duration) -> Out
 fn Supervisor.conclude(self, signals: SignalQueue) -> Outcome {
   // The result is judged by the end that's found. The search can be slow, so it may be left out,
   // but only if every end within the file would give the same outcome.
-  claim if @governor.verdict is none { succeeds and result == :cut_short }
-  claim if succeeds and @governor.verdict is not none {
+  spec is_judged = @governor.verdict is not none and not @streams.output.is_dropped
+  claim if not is_judged { succeeds and result.exit_code == 3 }
+  claim if succeeds and is_judged {
     any Reader.wait returned how {
       (any Recording.find_data_end returned end { result == report.outcome(@governor, how, end) })
         or (not Recording.find_data_end called and every end in 0..=@governor.file.size {
@@ -413,6 +463,7 @@ fn Supervisor.conclude(self, signals: SignalQueue) -> Outcome {
     }
   }
 
+  if @streams.output.is_dropped { return :overflowed }
   if @governor.verdict is none { return :cut_short }
   ending = @reader.wait()
   log(report.ending(ending, @reader.pauses))
@@ -420,7 +471,7 @@ fn Supervisor.conclude(self, signals: SignalQueue) -> Outcome {
   var data_end = @governor.file.size
   if report.outcome(@governor, ending, data_end) is :stopped_short {
     data_end = @recording.find_data_end(() => {
-      if is_told_to_suspend(signals, 0s) { suspend_self() }
+      if is_ctrl_z(signals.next(0s)) { suspend_self() }
     })
   }
 

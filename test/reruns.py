@@ -11,7 +11,7 @@ STAYS_BEHIND = f"exec 3< day; head -c 1 <&3 > /dev/null; {UNTIL_RELEASE}"
 @case
 def an_incomplete_run_is_followed_by_another_once_the_recording_is_finished():
     with recording() as day:
-        governor = rerun(two_runs("exit", "cat day"))
+        governor = rerun(two_runs("echo partial", "cat day"))
         wait_for_first_verdict()
         time.sleep(0.5)
         assert not os.path.exists("second")
@@ -26,7 +26,7 @@ def an_incomplete_run_is_followed_by_another_once_the_recording_is_finished():
 ])
 def an_early_run_that_ends_badly_after_the_release(first, verdict):
     with recording():
-        governor = rerun(two_runs(first, "cat day"))
+        governor = rerun(two_runs(f"echo partial; {first}", "cat day"))
         wait_for(lambda: os.path.exists("first"))
         time.sleep(0.3)
     expect_second_run(governor, verdict, DAY)
@@ -43,7 +43,7 @@ def a_run_on_a_finished_recording_is_the_only_one(own_code, code, verdict):
 @side_by_side([("exit 7", 1, "FAILED"), ("echo coho 5 >> day; sleep 1", 4, "DOUBTFUL")])
 def there_is_never_a_third_run(second, code, verdict):
     with recording():
-        governor = rerun(two_runs("exit", f"echo once; {second}"))
+        governor = rerun(two_runs("echo partial", f"echo once; {second}"))
         wait_for_first_verdict()
     expect_result(governor, code, verdict, "once\n")
 
@@ -92,7 +92,7 @@ def a_recorder_with_only_a_mapping_is_waited_for_though_the_first_run_could_writ
 @side_by_side([(number,) for number in INTERRUPTIONS])
 def an_interruption_between_the_runs(number):
     with recording():
-        governor = rerun(two_runs("exit", "cat day"))
+        governor = rerun(two_runs("echo partial", "cat day"))
         wait_for_first_verdict()
         governor.send_signal(number)
         expect_no_second_run(governor, -number)
@@ -101,7 +101,7 @@ def an_interruption_between_the_runs(number):
 @case
 def an_interruption_of_the_first_run():
     with recording():
-        governor = rerun(two_runs("sleep 60", "cat day"))
+        governor = rerun(two_runs("echo partial; sleep 60", "cat day"))
         wait_for(lambda: os.path.exists("first"))
         governor.terminate()
     expect_no_second_run(governor, -signal.SIGTERM)
@@ -118,7 +118,7 @@ def a_first_run_that_waits_at_the_terminal():
 @case
 def a_suspension_between_the_runs():
     with recording():
-        governor = rerun(two_runs("exit", "cat day"))
+        governor = rerun(two_runs("echo partial", "cat day"))
         wait_for_first_verdict()
         governor.send_signal(signal.SIGTSTP)
         wait_for(lambda: state(f"/proc/{governor.pid}") == "T")
@@ -129,7 +129,7 @@ def a_suspension_between_the_runs():
 @case
 def a_recording_that_is_renamed_between_the_runs():
     with recording():
-        governor = rerun(two_runs("exit", "cat day"))
+        governor = rerun(two_runs("echo partial", "cat day"))
         wait_for_first_verdict()
         os.rename("day", "yesterday")
     expect_no_second_run(governor, 3)

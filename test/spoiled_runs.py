@@ -14,7 +14,7 @@ ALONE = '! grep -qs "^State:.[^Z]" /proc/$(cat pids)/status && cat day'
 
 def spoil(first):
     """Returns the governor, and a time just before the first run was told to stop."""
-    governor = rerun(two_runs(f"{first} & {CLOSES}; wait", ALONE))
+    governor = rerun(two_runs(f"echo partial; {first} & {CLOSES}; wait", ALONE))
     wait_for(lambda: os.path.exists("pids"))
     open("go", "w").close()
     spoiled_at = time.monotonic()

@@ -1,0 +1,121 @@
+#!/usr/bin/env python3
+"""Standard output has all of one run that counts, and nothing from one that was dropped."""
+from second_run import *
+
+NUMBERED = ["sh", "-c", "echo run >> runs; wc -l < runs"]
+
+
+@side_by_side([("2", "1\n"), ("1", "2\n"), ("0", "2\n")])
+def exactly_the_limit_is_held(hold, output):
+    recording().close()
+    expect_result(rerun(NUMBERED, ["--hold", hold]), 0, "COMPLETE", output)
+    assert ("--hold" in log()) == (output == "2\n")
+
+
+@side_by_side([(0, 1), (1, 2)])
+def the_default_limit_is_256_mebibytes(extra, runs):
+    recording().close()
+    reader = ["sh", "-c", f"echo run >> runs; head -c {256 * MIB + extra} /dev/zero"]
+    governor = rerun(reader, stdout=subprocess.PIPE)
+    assert int(subprocess.check_output(["wc", "-c"], stdin=governor.stdout)) == 256 * MIB + extra
+    expect_exit(governor, 0, "COMPLETE")
+    assert open("runs").read() == "run\n" * runs
+
+
+@case
+def nothing_is_printed_until_the_run_is_over_and_then_all_of_it_is():
+    data = os.urandom(3 * MIB)
+    open("data", "wb").write(data)
+    prints = ["sh", "-c", 'cat data; echo calibrated >&2; exec "$@"', "sh", *READER]
+    with create() as day:
+        day.write(sound(GAP + MIB // 4))
+        governor = govern(prints, ["--rerun"])
+        expect_held_behind(GAP + MIB // 4)
+        assert os.path.getsize("result") == 0 and "calibrated" in log()
+    hurry_after_release()
+    expect_exit(governor, 0, "COMPLETE")
+    assert open("result", "rb").read() == data + checksum_of_day().encode()
+    assert "again" not in log() and "time gained: 0s" not in log()
+
+
+@case
+def a_reader_that_prints_without_a_break_is_still_held_back():
+    floods = ["sh", "-c", 'yes & "$@" >&2; kill $!', "sh", *READER]
+    with create() as day:
+        day.write(sound(GAP + 4096))
+        governor = govern(floods, ["--rerun", "--hold=4G"])
+        expect_held_behind(GAP + 4096)
+        governor.terminate()
+        expect_no_second_run(governor, -signal.SIGTERM)
+
+
+@case
+def the_second_run_prints_straight_through():
+    with recording():
+        governor = rerun(two_runs("echo partial", "echo whole; sleep 60"), ["--hold=1K"])
+        wait_for_first_verdict()
+    wait_for(lambda: open("result").read() == "whole\n")
+
+
+@side_by_side([("overflow",), ("interruption",)])
+def a_run_that_is_stopped_can_print_as_it_cleans_up(cause):
+    recording().close()
+    first = "trap 'head -c 4M /dev/zero && : > cleaned; exit' TERM; "
+    first += "yes" if cause == "overflow" else "echo partial; sh -c ': > ready; exec sleep 60'"
+    governor = rerun(two_runs(first, "cat day"), ["--hold=64K"])
+    if cause == "overflow":
+        expect_second_run(governor, "--hold", DAY)
+    else:
+        wait_for(lambda: os.path.exists("ready"))
+        governor.terminate()
+        expect_no_second_run(governor, -signal.SIGTERM)
+    assert os.path.exists("cleaned")
+
+
+def full_disk():
+    return os.open("/dev/full", os.O_WRONLY)
+
+
+def closed_pipe():
+    source, sink = os.pipe()
+    os.close(source)
+    return sink
+
+
+@side_by_side([(full_disk, 0), (full_disk, 7), (closed_pipe, 0)])
+def held_output_that_is_lost(open_output, code):
+    recording().close()
+    expect_no_second_run(rerun(["sh", "-c", f"cat day; exit {code}"], stdout=open_output()), 3)
+    assert "can't write to standard output" in log() and "keep-behind: COMPLETE" not in log()
+
+
+@case
+def held_output_that_only_fits_in_part():
+    recording().close()
+    governor = rerun(["head", "-c", "1M", "/dev/zero"], launcher=["prlimit", "--fsize=65536"])
+    expect_exit(governor, 3, "INCOMPLETE")
+
+
+@case
+def signals_are_heeded_while_nobody_reads_the_output():
+    recording().close()
+
+    # The runtime widens the pipe to a MiB.
+    governor = rerun(["head", "-c", "4M", "/dev/zero"], stdout=subprocess.PIPE)
+    assert governor.stdout.read(1) == b"\0"
+    governor.send_signal(signal.SIGTSTP)
+    wait_for(lambda: state(f"/proc/{governor.pid}") == "T")
+    governor.send_signal(signal.SIGCONT)
+    governor.terminate()
+    expect_no_second_run(governor, -signal.SIGTERM)
+
+
+@case
+def a_program_that_keeps_the_readers_output_open_delays_nothing():
+    recording().close()
+    script = "ln -s /proc/$$ reader; until [ -e go ]; do sleep 0.01; done; cat day"
+    governor = rerun(["sh", "-c", script])
+    wait_for(lambda: os.path.exists("reader"))
+    with open("reader/fd/1", "w"):
+        open("go", "w").close()
+        expect_result(governor, 0, "COMPLETE", DAY)
