@@ -40,8 +40,8 @@ pub fn Reader.start(edit self, command: Command, edit streams: Streams) {
   claim if succeeds { @has_started() }
   claim if succeeds { last Reader.signal(_, kind) returned _ and kind == :cont }
 
-  // It gets the governor's own streams, apart from a terminal's input and output that's to be held,
-  // so no file is opened for it.
+  // It gets the governor's own streams, apart from a terminal's input, and what a second run calls
+  // for. No file is opened for it here.
   claim before exec.start(_, given) {
     given.error is :inherit
       and if (old streams).output.limit is none {
@@ -54,13 +54,25 @@ pub fn Reader.start(edit self, command: Command, edit streams: Streams) {
   claim before exec.start(_, given) {
     any Terminal.is_terminal(stream) returned is_terminal {
       stream == :input
-        and if is_terminal { given.input is :discard } else { given.input is :inherit }
+        and if is_terminal {
+          given.input is :discard
+        } else {
+          match (old streams).input.source {
+            :own => given.input is :inherit
+            :file(_) => if (old streams).input.is_second_run {
+              given.input is :conn(_)
+            } else {
+              given.input is :inherit
+            }
+            :stream(_) => given.input is :pipe
+          }
+        }
     }
   }
 
   options = exec.Start {
     // Outside the terminal's process group, reading from it would stop the reader for good.
-    input: if Terminal.is_terminal(:input) { :discard } else { :inherit },
+    input: if Terminal.is_terminal(:input) { :discard } else { streams.input.for_reader() },
     output: if streams.output.limit is none { :inherit } else { :pipe },
     error: :inherit,
     passes_inherited_fds: true,
@@ -76,6 +88,7 @@ pub fn Reader.start(edit self, command: Command, edit streams: Streams) {
     :failed(reason) => fail error.other("the reader didn't start: {reason}")
   }
 
+  streams.input.pipe = Exec.stream(child, :input)
   streams.output.pipe = Exec.stream(child, :output)
   @child = child
 

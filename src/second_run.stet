@@ -36,7 +36,13 @@ fn Supervisor.start_again(edit self, path: Path, command: Command, signals: Sign
       and supervisor.governor.is_finished()
   }
 
-  claim before Reader.start(_, _, streams) { streams.output.limit is none }
+  claim before Reader.start(_, _, streams) {
+    streams.output.limit is none
+      and streams.input.is_second_run
+      and streams.input.sent == 0
+      and not streams.input.has_failed
+  }
+
   claim Reader.start.calls.size <= 1
   claim if succeeds { @stage == :last_run and @reader.has_started() }
 
@@ -61,7 +67,6 @@ fn Supervisor.start_again(edit self, path: Path, command: Command, signals: Sign
     if @step_between_runs() { break }
   }
 
-  @streams = Streams(hold: none)
   @start_reader(path, command)
   @stage = :last_run
 }
@@ -98,9 +103,11 @@ fn Supervisor.step_between_runs(edit self) -> Bool {
   if is_gone {
     @reader = Reader()
     @trail = Trail()
+    @streams.start_over()
     @recording.forget_reader()
   }
 
+  @streams.check()
   file = @recording.sample(edit @reader.family, @governor.is_finished())
   events = @governor.observe_between_runs(@elapsed(), file)
   @log_events(events)

@@ -2,30 +2,46 @@
 // while the governor waits, so that no sample is late because of it.
 import error
 import tasks
+import ./input { Input }
 import ./output { Output }
 
-pub data Streams { output: Output }
+pub data Streams { input: Input, output: Output }
 
 // With no `hold`, the reader has the governor's own streams.
-pub fn Streams.new(hold: Size?) -> Streams { Streams { output: Output(hold) } }
+pub fn Streams.new(hold: Size?) -> Streams {
+  claim if hold is none { succeeds and result.input.source is :own }
+
+  Streams { input: if hold is none { Input() } else { Input.repeatable() }, output: Output(hold) }
+}
+
+// Call this once the first run has gone.
+pub fn Streams.start_over(edit self) {
+  @input.rewind()
+  @output = Output(none)
+}
 
 pub inline fn Streams.carry_during<R: Owned>(edit self, wait: concurrent fn() -> R) -> R {
-  if @output.pipe is none { wait() } else { tasks.race(() => @carry(), wait).1 }
+  if @input.pipe is none and @output.pipe is none { return wait() }
+  tasks.race(() => @carry(), wait).1
 }
 
 // Goes on until it's canceled.
 fn Streams.carry(edit self) {
   loop {
     _ = @output.collect()
-    if Net.wait_for_any([@output.pipe].filter_map(pipe => pipe), []) is not :ready(_) { return }
+    @input.feed()
+    var (to_read, to_write) = @input.awaited()
+    if @output.pipe is some(pipe) { to_read.push(pipe) }
+    if Net.wait_for_any(to_read, to_write) is not :ready(_) { return }
 
-    // A reader that prints without a break would never make it wait.
+    // A reader that reads or prints without a break would never make it wait.
     if tasks.sleep(0s) is not :woke { return }
   }
 }
 
 pub fn Streams.check(self) {
-  claim fails == @output.has_failed
+  claim fails == (@input.has_failed or @output.has_failed)
 
+  if @input.has_failed { fail error.other("can't read standard input") }
   if @output.has_failed { fail error.other("the reader's output can't be read") }
 }

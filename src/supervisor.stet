@@ -173,6 +173,11 @@ fn supervise(path: Path, command: Command, settings: Settings, signals: SignalQu
     Supervisor.print_output returned _ or Supervisor.start_again returned _
   }
 
+  // Without --rerun, the reader's input is the governor's own too.
+  claim before Reader.start(_, _, streams) {
+    settings.hold is not none or streams.input.source is :own
+  }
+
   // Nothing here waits for standard error, since a running reader would be on its own meanwhile.
   claim never uses Log
 
@@ -230,7 +235,9 @@ fn Supervisor.watch(
     after Supervisor.step returned _ { Output.collect_rest returned _ }
   }
 
-  claim if succeeds { not @streams.output.has_failed }
+  claim if succeeds {
+    not (@streams.input.has_failed or @streams.output.has_failed)
+  }
 
   // It waits between samples as the governor says.
   claim before Supervisor.rest(_, wait, _) {
