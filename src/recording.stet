@@ -7,6 +7,7 @@ import unix { FileInfo }
 import ./family { Family }
 import ./frontier { Frontier, Positions, Writers }
 import ./governor { FileState }
+import ./proc { Opening }
 import ./writers { Search }
 
 // Data seldom ends in this many zeros, and space is seldom reserved in smaller amounts.
@@ -164,6 +165,11 @@ pub fn Recording.sample(edit self, edit reader: Family, is_released: Bool = fals
   @smallest_size = min(@smallest_size, size)
   may_be_old = found is not :at(_) and @frontier.available <= @smallest_size
   FileState { size, available: @frontier.available, is_active, may_be_old }
+}
+
+// Returns the descriptors on the file that a reader may inherit, apart from the standard streams.
+pub fn Recording.shared_openings(self) -> List<Opening> {
+  proc.openings(Process.pid(), @stat).filter(opening => opening.descriptor.number > 2)
 }
 
 // Once the reader has gone, any writer that the kernel tells of is someone else.

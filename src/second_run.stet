@@ -67,6 +67,14 @@ fn Supervisor.start_again(edit self, path: Path, command: Command, signals: Sign
     if @step_between_runs() { break }
   }
 
+  // The second run would go on from where the first left off, and a part would pass for the whole.
+  openings = @recording.shared_openings()
+  if @shared_openings.first_where(was => not openings.has(was)) is some(moved) {
+    fail error.other(
+      "the first run has moved descriptor {moved.descriptor.number} in the recording, and only standard input can be read again"
+    )
+  }
+
   @start_reader(path, command)
   @stage = :last_run
 }

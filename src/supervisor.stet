@@ -9,6 +9,7 @@ import ./family { Family }
 import ./governor { Event, Governor, Sample }
 import ./logbook { Backlog, Lines, log }
 import ./output { Output }
+import ./proc { Opening }
 import ./reader { Reader }
 import ./recording { Recording }
 import ./report { Outcome }
@@ -70,6 +71,8 @@ type Supervisor {
   reader: Reader = Reader(),
   streams: Streams,
   trail: Trail = Trail(),
+  // These are as they were before the first run.
+  shared_openings: List<Opening>,
   started_at: MonotonicTime,
   next_status: Duration = 0s,
   next_terminal_check: MonotonicTime = MonotonicTime.distant_past(),
@@ -181,11 +184,14 @@ fn supervise(path: Path, command: Command, settings: Settings, signals: SignalQu
   // Nothing here waits for standard error, since a running reader would be on its own meanwhile.
   claim never uses Log
 
+  recording = Recording.open(path)
+  streams = Streams(settings.hold)
   var supervisor = Supervisor {
     stage: if settings.hold is none { :last_run } else { :first_run },
-    recording: Recording.open(path),
+    shared_openings: if settings.hold is none { [] } else { recording.shared_openings() },
+    recording,
     governor: Governor(settings.min_gap, settings.settle),
-    streams: Streams(settings.hold),
+    streams,
     started_at: Clock.monotonic(),
   }
 

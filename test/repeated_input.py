@@ -135,3 +135,16 @@ def no_input_stays_no_input(kind):
         governor = rerun(["readlink", "/proc/self/fd/0"], stdin=source)
         wait_for_first_verdict()
     expect_second_run(governor, "INCOMPLETE", "/dev/null\n")
+
+
+@side_by_side([("cat <&4",), ("cat /dev/fd/4",)])
+def another_descriptor_on_the_recording_is_only_passed_on_if_it_has_not_moved(script):
+    with recording():
+        launcher = ["sh", "-c", 'exec "$@" 4< day', "sh"]
+        governor = rerun(two_runs(script, script), launcher=launcher, stdin=open("day"))
+        wait_for_first_verdict()
+    if "<&" in script:
+        expect_no_second_run(governor, 3)
+        assert "descriptor 4" in log()
+    else:
+        expect_second_run(governor, "INCOMPLETE", DAY)
