@@ -1,5 +1,6 @@
 #!/usr/bin/env python3
-"""Readers that are ten times as fast as the recorder, with a gap of a few samples.
+"""Readers that are ten times as fast as the recorder, with a gap of a few samples, and
+second runs that have to be on time.
 
 A governor that's kept off the CPU for 40ms loses such a run, so this needs an idle machine, and
 can't run beside the scripts in test/. Run it in an empty folder, with the built program in PROGRAM.
@@ -10,7 +11,7 @@ import threading
 
 sys.path.insert(0, os.path.join(os.path.dirname(os.path.abspath(__file__)), "../test"))
 from logs import Pipe, Terminal
-from station import *
+from second_run import *
 
 
 def checksum(delay, pause):
@@ -30,8 +31,7 @@ print(digest.hexdigest())
 """
 
 
-def start_recorder(mebibytes):
-    """Writes 20 MiB a second."""
+def start_recorder(mebibytes, per_second=20):
     day, data = create(), sound(mebibytes * MIB)
 
     def record():
@@ -39,7 +39,7 @@ def start_recorder(mebibytes):
         with day:
             for number in range(mebibytes):
                 day.write(data[number * MIB : (number + 1) * MIB])
-                time.sleep(max(started_at + (number + 1) / 20 - time.monotonic(), 0))
+                time.sleep(max(started_at + (number + 1) / per_second - time.monotonic(), 0))
 
     recorder = threading.Thread(target=record)
     recorder.start()
@@ -71,3 +71,46 @@ def a_reader_whose_main_thread_has_ended():
     governor = govern(without_main_thread(checksum(0, 0.0005)), ["--min-gap=16M", "--settle=1s"])
     recorder.join()
     expect_complete(governor)
+
+
+def start_day(reader, stdin="/dev/null"):
+    """Returns a recorder that takes four seconds, and a governor with the default gap and settling."""
+    recorder = start_recorder(120, per_second=30)
+    return recorder, govern(reader, ["--min-gap=16M", "--settle=1s", "--rerun"], stdin=open(stdin))
+
+
+def a_reader_that_takes_its_length_from_the_files_size(name, stdin):
+    recorder, governor = start_day([*SIZED, name], stdin)
+    recorder.join()
+    expect_second_run(governor, "INCOMPLETE", checksum_of_day())
+
+
+case(a_reader_that_takes_its_length_from_the_files_size, "day", "/dev/null")
+case(a_reader_that_takes_its_length_from_the_files_size, "-", "day")
+
+
+@case
+def a_reader_that_stays_behind_runs_once():
+    recorder, governor = start_day([sys.executable, "-c", checksum(0, (64 << 10) / (20 * MIB))])
+    recorder.join()
+    expect_result(governor, 0, "COMPLETE", checksum_of_day())
+    assert "again" not in log() and "time gained: 0s" not in log()
+
+
+def a_reader_that_closes_the_file_and_sleeps(trap):
+    first = f"{trap}; echo partial; exec 3< day; head -c 44 <&3; sleep 0.5; exec 3<&-; sleep 60"
+    recorder, governor = start_day(two_runs(first, "sha256sum day | cut -c -64"))
+    wait_for(lambda: "it has closed the file" in log())
+    stopped_at = time.monotonic()
+    recorder.join()
+    closed_at = time.monotonic()
+    wait_for(lambda: os.path.exists("second"))
+    if trap == ":":
+        governor.wait(closed_at + 3 - time.monotonic())
+    else:
+        assert 4.9 < time.monotonic() - stopped_at < 5.5
+    expect_second_run(governor, "INCOMPLETE", checksum_of_day())
+
+
+for trap in [":", "trap '' TERM"]:
+    case(a_reader_that_closes_the_file_and_sleeps, trap)

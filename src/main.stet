@@ -20,7 +20,7 @@ data Options {
   interval: Interval = 10ms,  // the time between samples while the reader runs
   settle: Settle = 1s,  // how long the file has to stay closed to be finished
   rerun: Bool,  // run the reader again if an early start goes wrong
-  hold: ByteCount?,  // how much of the first run's output --rerun may hold (default: 256M)
+  hold: ByteCount?,  // how much of the first run's output --rerun may hold (256M by default)
 } where rerun or hold is none, "--hold needs --rerun"
 
 Options is cli.Cli {

@@ -145,3 +145,35 @@ def a_reader_that_is_removed_between_the_runs():
         os.remove("count")
     expect_result(governor, 3, "INCOMPLETE", "")
     assert "the reader didn't start" in log()
+
+
+COUNTS = "echo run >> runs; wc -l < runs"
+COMES_BACK = "echo coho 5 >> day; sleep 1"
+
+
+# A reader that adds to the file stands in for a recorder that comes back.
+@side_by_side([
+    (f"if [ -e tried ]; then cat day; else : > tried; echo half a count; {COMES_BACK}; fi",
+     "", 0, "COMPLETE", DAY + "coho 5\n"),
+    ('read kind; if [ -e tried ]; then grep -c "$kind" day; cat; '
+     f"else : > tried; echo 0; {COMES_BACK}; exit 7; fi",
+     "coho\nstation 7\n", 0, "COMPLETE", "2\nstation 7\n"),
+    (f"{COUNTS}; {COMES_BACK}", "", 4, "DOUBTFUL", "2\n"),
+])
+def a_recorder_that_comes_back_during_the_first_run(script, text, code, verdict, output):
+    recording().close()
+    governor = rerun(["sh", "-c", script], stdin=subprocess.PIPE)
+    governor.stdin.write(text.encode())
+    governor.stdin.close()
+    expect_result(governor, code, verdict, output)
+    expect_in_order("DOUBTFUL", "the reader will run again", "starting the reader again")
+
+
+@side_by_side([("day",), ("-",)])
+def a_reader_that_takes_its_length_from_the_files_size(name):
+    with create() as day:
+        day.write(sound(GAP + MIB))
+        governor = govern([*SIZED, name], ["--rerun"], stdin=open("day"))
+        wait_for_first_verdict()
+        day.write(sound(MIB))
+    expect_second_run(governor, "INCOMPLETE", checksum_of_day())

@@ -4,6 +4,13 @@ from station import *
 DAY = "chinook 1\nsockeye 2\nchinook 3\ncoho 4\n"
 SMALL = ["--min-gap=4", "--settle=50ms"]
 
+# Prints the checksum of as much as the file had when it was opened. With `-`, that's standard input.
+SIZED = [sys.executable, "-c", """
+import hashlib, os, sys
+file = sys.stdin.buffer if sys.argv[1] == "-" else open(sys.argv[1], "rb")
+print(hashlib.sha256(file.read(os.fstat(file.fileno()).st_size)).hexdigest())
+"""]
+
 
 def recording():
     day = create()
