@@ -36,6 +36,7 @@ fn Supervisor.start_again(edit self, path: Path, command: Command, signals: Sign
       and supervisor.governor.is_finished()
   }
 
+  claim before Reader.start(_, _, _) { not (old @reader).has_started() or has_seen_first_run_go() }
   claim before Reader.start(_, _, streams) {
     streams.output.limit is none
       and streams.input.is_second_run
@@ -62,6 +63,8 @@ fn Supervisor.start_again(edit self, path: Path, command: Command, signals: Sign
 
   // The samples go on while it cleans up, so that the recording can settle meanwhile.
   loop {
+    invariant @reader.has_started() == (old @reader).has_started() or has_seen_first_run_go()
+
     @see_off(is_overdue: @elapsed() - terminated_at >= grace)
     @rest(governor.paused_interval, signals)
     if @step_between_runs() { break }
@@ -77,6 +80,10 @@ fn Supervisor.start_again(edit self, path: Path, command: Command, signals: Sign
 
   @start_reader(path, command)
   @stage = :last_run
+}
+
+spec fn has_seen_first_run_go() -> Bool {
+  any Reader.is_gone(reader) returned true { reader.has_started() }
 }
 
 // What's left of the first run can only clean up if it isn't paused, as it is after Ctrl-Z.

@@ -135,7 +135,7 @@ fn supervise(path: Path, command: Command, settings: Settings, signals: SignalQu
   claim after Supervisor.announce returned _ { log never called }
 
   // There's a second run just if the first calls for one, and never a third.
-  claim Supervisor.start_again.calls.size <= 1
+  claim Supervisor.start_again.calls.size <= 1 and Reader.start.calls.size <= 2
   claim before Supervisor.start_again(_, _, _, _) {
     settings.hold is not none
       and last Supervisor.conclude(judge, _) returned outcome
@@ -231,6 +231,7 @@ fn Supervisor.watch(
   // It goes on until the reader has exited, unless that's a first run that's of no more use.
   claim if succeeds { @governor.verdict is not none or @is_spoiled() }
   claim @stage == old @stage
+  claim Reader.start.calls.size <= if (old @reader).has_started() { 0 } else { 1 }
   claim before Supervisor.rest(supervisor, _, _) {
     supervisor.stage is not :first_run
       or not (supervisor.governor.has_had_risk or supervisor.streams.output.is_dropped)
@@ -251,6 +252,10 @@ fn Supervisor.watch(
   }
 
   loop {
+    invariant Reader.start.calls.size
+      == if @reader.has_started() and not (old @reader).has_started() { 1 } else { 0 }
+    invariant if (old @reader).has_started() { @reader.has_started() }
+
     @step(path, command)
     if @governor.verdict is not none { @streams.output.collect_rest() }
     @streams.check()
