@@ -9,7 +9,8 @@
 ## Rules that must always hold
 1. Unwritten space reserved at the file's end never counts as available data.
 2. The gap is never less than the largest advance seen between samples.
-3. Until the recording is finished, a reader that's seen within the gap is paused.
+3. Until the recording is finished, a reader that's seen within the gap is paused, unless it's being
+   stopped for good.
 4. Once the recording is finished, the reader isn't held back.
 5. If the reader exits before the recording is finished, its result is flagged as incomplete.
 6. Any moment when the reader may have reached the end is logged, and its result isn't passed as
@@ -17,7 +18,8 @@
 7. The governor never changes the recording, and never leaves a paused reader behind.
 8. A reader that started early, and was never seen within the gap of the end of the finished
    recording's data, never gets exit code 0.
-9. A reader that's seen to stay behind and read the whole recording, and succeeds, gets COMPLETE.
+9. A reader that's seen to stay behind and read the whole recording, and succeeds, gets COMPLETE. With
+   `--rerun`, a first run's output also has to fit in `--hold`, and be written.
 10. When SIGINT, SIGTERM, SIGHUP or SIGQUIT interrupts a reader that has started, and the log can be
     written, its last line is INCOMPLETE, and none of the reader's processes is left.
 11. A log that can't be written never lets the reader reach the end.

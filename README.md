@@ -23,14 +23,38 @@ governed as usual. The lines come out when it flows again, and the governor wait
 | `--min-gap SIZE` | 16M | The smallest gap. Raise it if the reader's first burst can be larger, or lower it for a small file |
 | `--interval DURATION` | 10ms | The time between samples while the reader runs |
 | `--settle DURATION` | 1s | How long the file has to stay closed. Raise it if the recorder closes it between blocks |
+| `--rerun` | | Runs the reader again if an early start goes wrong |
+| `--hold SIZE` | 256M | The most of the first run's output that `--rerun` holds in memory |
 
 | Exit code | The result is |
 |-|-|
 | 0 | COMPLETE |
 | 1 | FAILED: the reader stayed behind, but failed for a reason of its own |
 | 2 | missing, since the reader was never started |
-| 3 | INCOMPLETE: the reader exited before the recording was finished, or had to be stopped |
+| 3 | INCOMPLETE: the reader exited before the recording was finished, or had to be stopped. With `--rerun`, also that held output was lost, or the second run never started |
 | 4 | DOUBTFUL: it exited afterward, but may have reached the end before, or stopped short |
+
+## Running the reader again
+With `--rerun`, a first run that's INCOMPLETE or DOUBTFUL, or started early and FAILED, is followed by
+a second, as soon as the recording is finished and the first has gone. A first run that may have
+reached the end, or prints more than `--hold`, isn't waited for: it gets SIGTERM, and five seconds to
+clean up. The exit code, the time gained and the log's last line are the last run's. There's never a
+third run, and no second after an interruption, a wait at the terminal or a failure of the governor's.
+
+**A reader that writes its own files has to be safe to run twice.** The governor undoes nothing, so
+one that adds to a table would add to it again, and may have been stopped halfway the first time.
+
+Two things are kept in memory:
+- **The first run's standard output,** up to `--hold` bytes. It's printed when the run is over, unless
+  there's to be a second or the run was cut short. The second's goes straight through, and so does
+  standard error in both. So the first run prints to a pipe, even at a terminal.
+- **All that the first run is sent of a pipe on standard input,** with no limit, so that the second
+  gets the same. The pipe is read up to 128 KiB ahead of the reader, whether or not it wants it. A file
+  is opened again instead, and takes no memory. So use `< day` and not `cat day |`, which would give
+  both runs the same part of the recording.
+
+Any other descriptor, such as `3< list` or `<(command)`, reaches the second run as the first left it.
+If that has moved one on the recording itself, there's no second run, and the result is INCOMPLETE.
 
 ## How it works
 Each sample reads the writers' and the reader's positions from /proc. The available data ends at the
@@ -45,7 +69,7 @@ that it stopped short, with both byte positions. A reader that first starts afte
 finished may read as little as it likes.
 
 - A reader that asks for the file's size when it opens it, and reads just that much, can't usefully
-  start early.
+  start early. With `--rerun`, its second run gives the whole result.
 - A reader that stops within the gap of the end isn't noticed.
 - A reader that starts early and means to read only a part is flagged too. So is one that suddenly
   reads all the rest and exits between two samples.
@@ -119,12 +143,26 @@ finished may read as little as it likes.
   The exit code is the outcome's, unless a signal ends the governor.
 - The code that takes the samples and controls the reader never writes to standard error itself. It
   doesn't stop the reader or log anything once the governor has asked to end by a signal.
-- The reader is started with the governor's standard input, unless that's a terminal.
+- Without `--rerun`, the reader is started with the governor's standard output, and its standard input
+  unless that's a terminal.
 - The result is judged by the end that's found in the finished file. The search is only skipped if
   no end within the file could change the outcome.
 - If the file stays as it was at the last sample, that end is its last byte that isn't zero, short of
   any space that NOTES.md's rule takes to be reserved. It leaves out no data that has been available.
 - The governor itself changes no file. The limits in package.stet check that at run time too.
+
+**With `--rerun`:**
+- The reader is started again just if the first run is INCOMPLETE or DOUBTFUL, or started early and
+  FAILED, unless the governor gives up. It's never started a third time.
+- The second run only starts after the first was found to have gone, and a later sample showed that the
+  recording was finished. It begins with the first's gap, and none of its risks, positions or time.
+- A first run isn't waited for once it has a risk or has printed too much. The last run is never left
+  before its end, unless the governor gives up.
+- The first run's output goes to a pipe, and the second's straight through. What's held is dropped just
+  when it would exceed `--hold`. It's only printed if the run is COMPLETE, or started late and FAILED,
+  and never if there's a second run. Without one, the exit code is 3 unless that write succeeded.
+- What's said above of a good reader is about the judging of a first or only run. Its result is still
+  INCOMPLETE if it prints more than `--hold`, or its output can't be written.
 
 **Where the proofs stop.** They're about what the samples show, and not what happens between them.
 If a call to the system fails, the governor gives up in place of the above. These are only tested:
@@ -135,6 +173,8 @@ If a call to the system fails, the governor gives up in place of the above. Thes
 - Noticing that data was recorded over.
 - That a signal has its effect, that a failure or an interruption leads to giving up, that the reader
   then gets its five seconds, and that it dies with the governor.
+- That the held output is all that the first run printed, that the second run gets the same input, and
+  that a pipe isn't read far ahead. That a first run has its five seconds, and when it has really gone.
 - The log's wording and writing, that the samples go on while it's held up, and that no line is lost.
 - How far apart the samples are, and that a suspension gains no time. Nothing checks that the line of
   progress comes once a minute.
