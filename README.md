@@ -158,8 +158,8 @@ finished may read as little as it likes.
   recording was finished. It begins with the first's gap, and none of its risks, positions or time.
 - A first run isn't waited for once it has a risk or has printed too much. The last run is never left
   before its end, unless the governor gives up.
-- The first run's output goes to a pipe, and the second's straight through. What's held is dropped just
-  when it would exceed `--hold`. It's only printed if the run is COMPLETE, or started late and FAILED,
+- The first run's output goes to a pipe, and the second's straight through. Exactly `--hold` bytes can be
+  held, and no more. They're only printed if the run is COMPLETE, or started late and FAILED,
   and never if there's a second run. Without one, the exit code is 3 unless that write succeeded.
 - What's said above of a good reader is about the judging of a first or only run. Its result is still
   INCOMPLETE if it prints more than `--hold`, or its output can't be written.

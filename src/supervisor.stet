@@ -131,6 +131,11 @@ fn supervise(path: Path, command: Command, settings: Settings, signals: SignalQu
     any Supervisor.announce(_, outcome) returned _ { outcome == result.outcome }
   }
 
+  claim before Supervisor.announce(announcer, _) {
+    Supervisor.give_up called
+      or (last Supervisor.conclude(judge, _) returned _ and announcer.governor == judge.governor)
+  }
+
   claim Supervisor.announce.calls.size <= 1
   claim after Supervisor.announce returned _ { log never called }
 
