@@ -67,16 +67,22 @@ def the_second_run_is_held_by_the_gap_that_the_first_has_taught():
     expect_result(governor, 0, "COMPLETE", checksum_of_day())
 
 
-@case
-def a_recorder_with_only_a_mapping_is_waited_for_though_the_first_run_could_write():
+# A process closes its files just before its exit can be seen. So one that exits with the file open
+# to read may be found to have exited, or to have closed it, and then it's stopped.
+@side_by_side([
+    ("<>", "exit", "INCOMPLETE"),
+    ("<>", "exec 3<&-; sleep 60", "INCOMPLETE: the reader was stopped"),
+    (">>", "exit", "INCOMPLETE: the reader exited"),
+])
+def a_recorder_with_only_a_mapping_is_waited_for_though_the_first_run_could_write(mode, end, verdict):
     maps = "import ctypes, os, time\nfile = os.open('day', os.O_RDWR)\n"
     maps += "ctypes.CDLL(None).mmap(None, 4096, 3, 1, file, ctypes.c_long(0))\nos.close(file)\n"
     maps += "open('mapped', 'w')\ntime.sleep(60)"
     with recording():
         recorder = subprocess.Popen([sys.executable, "-c", maps])
         wait_for(lambda: os.path.exists("mapped"))
-        first = "exec 3<> day; : > opened; until [ -e go ]; do sleep 0.01; done; sleep 0.3"
-        governor = rerun(two_runs(first, "cat day"), ["--settle=1s"])
+        first = f"exec 3{mode} day; : > opened; until [ -e go ]; do sleep 0.01; done; sleep 0.3"
+        governor = rerun(two_runs(f"{first}; {end}", "cat day"), ["--settle=1s"])
         wait_for(lambda: os.path.exists("opened"))
     try:
         open("go", "w").close()
@@ -86,7 +92,7 @@ def a_recorder_with_only_a_mapping_is_waited_for_though_the_first_run_could_writ
     finally:
         recorder.kill()
         recorder.wait()
-    expect_second_run(governor, "the reader exited", DAY)
+    expect_second_run(governor, verdict, DAY)
 
 
 @side_by_side([(number,) for number in INTERRUPTIONS])
