@@ -82,7 +82,7 @@
   that the governor was started with.
 - SIGINT, SIGTERM, SIGHUP and SIGQUIT give the reader's processes SIGTERM, and kill what's left of
   the reader five seconds later. The governor then ends by the same signal, and a second one doesn't
-  hurry it. Under `nohup`, SIGHUP changes nothing.
+  hurry it. Under `nohup`, SIGHUP changes nothing. README.md gives a known fault with SIGQUIT.
 - A reader that's waiting for the terminal is found within half a second, and killed a second after
   SIGTERM. After `stty tostop`, writing to the terminal counts too.
 - Linux won't say why a process is stopped once its parent has collected that news, or if it's

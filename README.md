@@ -103,6 +103,9 @@ finished may read as little as it likes.
 - At a terminal, a process that someone else stops can be taken to be waiting for it, which ends the
   run in the same way. That's one that's set-user-ID, or has /dev/tty open and a parent that heard of
   the stop.
+- If the governor was started with SIGQUIT ignored, as after a script's `&`, SIGQUIT still interrupts
+  it. But it then sometimes exits with code 131, when it should end by the signal. A shell reports 131
+  for both.
 
 ## What's proved
 **The decisions,** for any samples:

@@ -52,6 +52,16 @@ def a_hangup_changes_nothing_under_nohup():
 
 
 @case
+def sigquit_interrupts_a_scripts_background_job_which_starts_with_it_ignored():
+    create().close()
+    reader = "trap ': > cleaned; exit 0' TERM; sh -c ': > ready; exec sleep 9' & wait"
+    script = '"$@" & until [ -e ready ]; do sleep 0.01; done; kill -QUIT $!; wait $! 2> /dev/null'
+    shell = govern(["sh", "-c", reader], launcher=["sh", "-c", script, "sh"])
+    expect_exit(shell, 128 + signal.SIGQUIT, "INCOMPLETE")
+    assert "interrupted by SIGQUIT" in log() and os.path.exists("cleaned")
+
+
+@case
 def a_paused_reader_dies_with_the_governor():
     interrupt(signal.SIGKILL)
 

@@ -50,8 +50,9 @@ AT_TERMINAL = ["setsid", "--ctty"]
 
 INTERRUPTIONS = [signal.SIGTERM, signal.SIGINT, signal.SIGHUP, signal.SIGQUIT]
 
-# The scripts may be run under nohup themselves, and SIGQUIT mustn't leave a core file.
+# The scripts may be run under nohup or after `&` themselves, and SIGQUIT mustn't leave a core file.
 signal.signal(signal.SIGHUP, signal.SIG_DFL)
+signal.signal(signal.SIGQUIT, signal.SIG_DFL)
 resource.setrlimit(resource.RLIMIT_CORE, (0, 0))
 
 governors = []
