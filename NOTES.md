@@ -1,10 +1,9 @@
 # Notes
 
 ## Open questions
-- **Should the second run get its other descriptors from the same starting point too?** The ticket only
-  says so of standard input, so the others are passed on as the first run left them. But if the first
-  has moved one that's open on the recording, as after `3< day`, a part would pass for the whole. The
-  second run then doesn't start, and the result is INCOMPLETE.
+- **Should `--max-gap` hold even after an advance that's larger than it?** The ticket calls it a ceiling,
+  but SPEC.md says that the gap is never less than the largest advance, which is rule 2. The rule wins:
+  after an advance of 100 MiB, `--max-gap 80M` gives a gap of 100 MiB.
 
 ## Rules that must always hold
 1. Unwritten space reserved at the file's end never counts as available data.
@@ -28,6 +27,7 @@
     that it has all the output of one COMPLETE run.
 14. The second run never starts before the recording is finished, or while any of the first is left.
     There's never a third.
+15. A ceiling never makes the gap wider than it would have been, or narrower than `--min-gap`.
 
 ## Other rules
 - The recording is finished once it has stayed closed and unchanged for `--settle`.
@@ -58,6 +58,10 @@
   old recording: a writer has been found, or data has been added at its end. Failing that, the file has
   to settle first.
 - A seek forward is an advance like any other, so a long one makes the gap wide for the whole run.
+  `--max-gap` can bring that down to the seek's own length, but no further.
+- The log names `--max-gap` once, at the first sample of an unfinished recording at which the gap is
+  narrower than it would be without it. The gap needn't have grown. If the advance came after the
+  release, the line only comes if the recording is reopened.
 - Samples start a millisecond apart, and spread out to `--interval`. For a reader that started early,
   that goes on after the release. While the reader is held they're at least 100ms apart. The log has a
   line of progress each minute.
@@ -106,9 +110,13 @@
   nothing as read.
 - The second run keeps only the first's gap. It runs to its own end, and the exit code, the last line
   and the time gained are its own. If it can't start, the result is INCOMPLETE.
+- `--max-gap` applies to both runs, and rule 2 counts the advances of both. The log's line about it comes
+  once in all, which may be between the runs, or in the second for an advance of the first's.
 - Held output is printed after the reader has exited and before the verdict. If that fails or is
   interrupted, the result is INCOMPLETE, and the part that was written stays.
 - A file on standard input is opened again for the second run, to read only, where the first began.
   Any other input but a terminal or /dev/null reaches both runs through a pipe, as does a file that this
   user can't open. That's read up to 128 KiB ahead of the reader, even one that never reads it. If it
   can't be read, the result is INCOMPLETE.
+- Other descriptors reach the second run as the first left them. If the first has moved one that's open
+  on the recording, as after `3< day`, the second doesn't start, and the result is INCOMPLETE.

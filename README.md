@@ -54,7 +54,8 @@ Two things are kept in memory:
   both runs the same part of the recording.
 
 Any other descriptor, such as `3< list` or `<(command)`, reaches the second run as the first left it.
-If that has moved one on the recording itself, there's no second run, and the result is INCOMPLETE.
+So the second only gets what the first hasn't read of it, and that isn't flagged. But if the first has
+moved one on the recording itself, there's no second run, and the result is INCOMPLETE.
 
 ## How it works
 Each sample reads the writers' and the reader's positions from /proc. The available data ends at the
