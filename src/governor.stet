@@ -65,8 +65,8 @@ pub type Governor {
   pub readonly verdict: Verdict? = none,
 }
 
-pub fn Governor.new(min_gap: Size, settle: Duration) -> Governor {
-  Governor { settle, pace: Pace(min_gap) }
+pub fn Governor.new(min_gap: Size, settle: Duration, max_gap: Size? = none) -> Governor {
+  Governor { settle, pace: Pace(min_gap, max_gap) }
 }
 
 pub fn Governor.is_finished(self) -> Bool {
@@ -230,7 +230,7 @@ pub fn Governor.observe(edit self, sample: Sample) -> List<Event> {
 // Takes a sample between two runs. It forgets the first run, apart from the gap that it has taught.
 pub fn Governor.observe_between_runs(edit self, elapsed: Duration, file: FileState) -> List<Event> {
   // The second run is judged afresh, with the gap already learned.
-  claim @pace == Pace((old @pace).gap())
+  claim @pace == (old @pace).for_next_run() and @pace.gap() == (old @pace).gap()
   claim not (@has_started or @has_run_early or @has_started_early or @has_opened_file)
   claim @risk is none and not @has_had_risk and @verdict is none and @time_gained == 0s
 
@@ -245,7 +245,7 @@ pub fn Governor.observe_between_runs(edit self, elapsed: Duration, file: FileSta
   events = @observe(Sample { elapsed, file, cursors: [] })
   self = Governor {
     settle: @settle,
-    pace: Pace(@pace.gap()),
+    pace: @pace.for_next_run(),
     elapsed,
     file,
     inactive_since: @inactive_since,

@@ -214,6 +214,24 @@ test "the gap that's learned from the longest seek is kept" {
   expect governor.pace.gap() == (4 << 56) - 4
 }
 
+test "a ceiling lets the reader run sooner" {
+  var governor = Governor(min_gap: 10, settle: 0s, max_gap: 80)
+  _ = governor.next(recording(90), [])
+  _ = governor.next(recording(140), at(60))
+  expect not governor.may_run()
+  _ = governor.next(recording(141), at(60))
+  expect governor.may_run()
+}
+
+test "the ceiling applies to the second run, but not below an advance of the first's" {
+  (first, second, gap) = each((5, 60, 80), (60, 5, 80), (100, 60, 100), (100, 120, 120))
+  var governor = Governor(min_gap: 10, settle: 0s, max_gap: 80)
+  _ = governor.next(recording(900), at(first))
+  _ = governor.observe_between_runs(10s, closed(900))
+  _ = governor.next(recording(900), at(second))
+  expect governor.pace.gap() == gap
+}
+
 test "a reader that's never seen to move is doubtful, unless it started after the finish" {
   is_early = each(true, false)
   var governor = Governor(min_gap: 10, settle: 0s)

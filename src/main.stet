@@ -17,17 +17,22 @@ data Options {
   reader: cli.Setting,  // the program that reads it
   arguments: cli.Rest,  // the program's own arguments
   min_gap: ByteCount = ByteCount { bytes: 16 << 20 },  // the gap until a burst calls for more
+  max_gap: ByteCount?,  // a ceiling on the gap, which only a larger advance can pass
   interval: Interval = 10ms,  // the time between samples while the reader runs
   settle: Settle = 1s,  // how long the file has to stay closed to be finished
   rerun: Bool,  // run the reader again if an early start goes wrong
   hold: ByteCount?,  // how much of the first run's output --rerun may hold (256M by default)
-} where rerun or hold is none, "--hold needs --rerun"
+}
+  where rerun or hold is none, "--hold needs --rerun",
+    max_gap is not some(ceiling) or ceiling.bytes >= min_gap.bytes,
+    "--max-gap can't be less than --min-gap"
 
 Options is cli.Cli {
   file as "-f --file FILE"
   reader as "READER"
   arguments as "ARGUMENT"
   min_gap as "--min-gap SIZE"
+  max_gap as "--max-gap SIZE"
   interval as "--interval DURATION"
   settle as "--settle DURATION"
   hold as "--hold SIZE"
@@ -81,6 +86,7 @@ fn main() -> u8 {
   claim before supervisor.run(_, _, given) {
     any cli.read<Options>(_, _, _, _, _) returned asked {
       given.min_gap == asked.min_gap.bytes
+        and given.max_gap == asked.max_gap?.bytes
         and given.interval == asked.interval
         and given.settle == asked.settle
         and given.hold == if asked.rerun { some(asked.hold?.bytes else (256 << 20)) } else { none }
@@ -91,6 +97,7 @@ fn main() -> u8 {
   command = exec.any_program(options.reader.setting(), options.arguments.texts())
   chosen = Settings {
     min_gap: options.min_gap.bytes,
+    max_gap: options.max_gap?.bytes,
     interval: options.interval,
     settle: options.settle,
     hold: if options.rerun { options.hold?.bytes else default_hold } else { none },

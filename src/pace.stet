@@ -13,7 +13,10 @@ pub data Cursor { descriptor: Descriptor, position: Size }
 pub type Gap = Int where 0 <= it <= margin << 56
 
 pub type Pace {
-  pub readonly min_gap: Gap,
+  pub readonly min_gap: Size,
+  pub readonly max_gap: Size?,
+  // The largest advance of the run before this one.
+  pub readonly earlier_advance: Size = 0,
   pub readonly cursors: List<Cursor> = [],
   // The furthest cursor, at the last sample that had any.
   pub readonly position: Size = 0,
@@ -26,15 +29,42 @@ pub type Pace {
   claim @position <= @furthest
   claim (@largest_advance == 0) == (@furthest == 0)
 
-pub fn Pace.new(min_gap: Gap) -> Pace { Pace { min_gap } }
+pub fn Pace.new(min_gap: Size, max_gap: Size? = none) -> Pace { Pace { min_gap, max_gap } }
 
+// Returns the pace that a second run begins with.
+pub fn Pace.for_next_run(self) -> Pace {
+  // It keeps what makes the gap, and nothing else.
+  claim result.min_gap == @min_gap and result.max_gap == @max_gap
+  claim result.earlier_advance == max(@earlier_advance, @largest_advance)
+  claim result.cursors.is_empty() and result.furthest == 0 and result.advances == 0
+
+  Pace { min_gap: @min_gap, max_gap: @max_gap, earlier_advance: @fastest_burst() }
+}
+
+pub fn Pace.fastest_burst(self) -> Size { max(@earlier_advance, @largest_advance) }
+
+// Returns what the gap would be without a ceiling.
+pub fn Pace.full_gap(self) -> Gap {
+  claim result == max(@min_gap, 4 * max(@earlier_advance, @largest_advance))
+
+  max(@min_gap, margin * @fastest_burst())
+}
+
+// The ceiling only takes from the margin. A gap that's less than an advance would let the reader
+// reach the end just by doing that again.
 pub fn Pace.gap(self) -> Gap {
-  claim result >= @largest_advance and result >= @min_gap
+  claim result >= @largest_advance and result >= @earlier_advance and result >= @min_gap
 
   // A gap that's too wide does harm too, since a reader may stop that far short of the end.
-  claim result == max(@min_gap, 4 * @largest_advance)
+  claim result <= @full_gap()
+  claim if @max_gap is some(ceiling) and ceiling < @full_gap() {
+    result == max(ceiling, max(@min_gap, max(@earlier_advance, @largest_advance)))
+  } else {
+    result == @full_gap()
+  }
 
-  max(@min_gap, margin * @largest_advance)
+  ceiling = @max_gap else return @full_gap()
+  max(min(@full_gap(), ceiling), max(@min_gap, @fastest_burst()))
 }
 
 // Takes a sample of the reader's cursors, and returns the largest advance since the previous one.
@@ -57,7 +87,8 @@ pub fn Pace.observe(edit self, cursors: [Cursor]) -> Size {
 
   // No advance is forgotten.
   claim @largest_advance == max(old @largest_advance, result)
-  claim @cursors == cursors and @min_gap == old @min_gap
+  claim @cursors == cursors and @earlier_advance == old @earlier_advance
+  claim @min_gap == old @min_gap and @max_gap == old @max_gap
   claim every cursor in cursors { cursor.position <= @position }
   claim if cursors.is_empty() {
     @position == old @position

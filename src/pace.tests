@@ -2,8 +2,8 @@ fn cursor(number: Int, position: Size) -> Cursor {
   Cursor { descriptor: Descriptor { pid: 100, number }, position }
 }
 
-fn gap_after(samples: [List<Cursor>]) -> Int {
-  var pace = Pace(min_gap: 10)
+fn gap_after(samples: [List<Cursor>], max_gap: Size? = none) -> Int {
+  var pace = Pace(min_gap: 10, max_gap: max_gap)
   for cursors in samples { _ = pace.observe(cursors) }
   pace.gap()
 }
@@ -34,4 +34,15 @@ test "a burst counts even behind another descriptor" {
 test "copying a descriptor, or reopening the file where it left off, isn't a burst" {
   expect gap_after([[cursor(3, 5)], [cursor(3, 10)], [cursor(3, 10), cursor(4, 10)]]) == 20
   expect gap_after([[cursor(3, 5)], [cursor(3, 10)], [], [cursor(4, 12)]]) == 20
+}
+
+test "a ceiling stops the widening, and leaves a gap that's under it alone" {
+  (max_gap, gap) = each((80, 80), (239, 239), (240, 240), (1000, 240))
+  expect gap_after([[cursor(3, 60)]], max_gap) == gap
+  expect gap_after([[cursor(3, 2)]], max_gap) == 10
+}
+
+test "a ceiling doesn't take the gap below the largest advance" {
+  expect gap_after([[cursor(3, 80)]], max_gap: 80) == 80
+  expect gap_after([[cursor(3, 81)], [cursor(3, 82)]], max_gap: 80) == 81
 }

@@ -25,8 +25,11 @@ test "whatever a reader does, its result passes just if it started late or got n
   first: Amount,
   steps: List<Step>,
   last_steps: List<Amount>,
+  headroom: Amount?,
 ) {
-  var state = Governor(min_gap: 10, settle: 0s), size = 10 + first, is_active = true
+  max_gap: Size? = headroom.map(bytes => 10 + bytes)
+  var state = Governor(min_gap: 10, settle: 0s, max_gap: max_gap)
+  var size = 10 + first, is_active = true
   var position: Size? = none, furthest = 0, gap = 10, is_early = false
   for step in steps + [Step.close, Step.close] + last_steps.map(count => Step.read(count)) {
     if state.may_run() {
@@ -40,7 +43,8 @@ test "whatever a reader does, its result passes just if it started late or got n
 
       position = to
       furthest = max(furthest, to)
-      gap = max(gap, 4 * (to - from))
+      widened = 4 * (to - from)
+      gap = max(gap, max(to - from, min(widened, max_gap else widened)))
     }
 
     if step is :write(count) {
@@ -64,8 +68,8 @@ test "whatever a reader does, its result passes just if it started late or got n
 }
 
 // Returns a governor whose reader started early, and was seen at these places after the finish.
-fn seen_at(size: Size, positions: [Size]) -> Governor {
-  var state = Governor(min_gap: 10, settle: 0s)
+fn seen_at(size: Size, positions: [Size], max_gap: Size? = none) -> Governor {
+  var state = Governor(min_gap: 10, settle: 0s, max_gap: max_gap)
   look(edit state, 11, true, none)
   look(edit state, size, false, 1)
   for position in positions { look(edit state, size, false, position) }
@@ -80,6 +84,11 @@ test "exactly a gap short is within it" {
 test "the gap is the one at the exit" {
   expect exit_code(seen_at(51, [11])) == 0
   expect exit_code(seen_at(52, [11])) == 4
+}
+
+test "a gap that a ceiling keeps narrow is the one that the reader has to get within" {
+  expect exit_code(seen_at(31, [11], max_gap: 20)) == 0
+  expect exit_code(seen_at(32, [11], max_gap: 20)) == 4
 }
 
 test "a reader that gets near the end may go back to the header" {

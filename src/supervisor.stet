@@ -34,6 +34,7 @@ const caught_signals: List<SignalKind> = [:term, :int, :hup, :quit, :tstp]
 
 pub data Settings {
   min_gap: Size,
+  max_gap: Size?,
   interval: Duration,
   settle: Duration,
   // How much of the first run's output may be held. With none, there's no second run.
@@ -112,7 +113,7 @@ fn supervise(path: Path, command: Command, settings: Settings, signals: SignalQu
           watcher.governor == starter.governor
         }
       } else {
-        watcher.governor == Governor(settings.min_gap, settings.settle)
+        watcher.governor == Governor(settings.min_gap, settings.settle, settings.max_gap)
       }
   }
 
@@ -195,7 +196,7 @@ fn supervise(path: Path, command: Command, settings: Settings, signals: SignalQu
     stage: if settings.hold is none { :last_run } else { :first_run },
     shared_openings: if settings.hold is none { [] } else { recording.shared_openings() },
     recording,
-    governor: Governor(settings.min_gap, settings.settle),
+    governor: Governor(settings.min_gap, settings.settle, settings.max_gap),
     streams,
     started_at: Clock.monotonic(),
   }
