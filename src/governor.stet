@@ -35,7 +35,7 @@ pub type Risk =
 pub type Verdict = complete | doubtful | incomplete
 
 // What a sample showed that's worth a line in the log.
-pub type Event = gap_grew | finished | reopened | risk(Risk)
+pub type Event = gap_grew | gap_capped | finished | reopened | risk(Risk)
 
 pub type Governor {
   // How long the file has to be inactive for the recording to be finished.
@@ -61,6 +61,8 @@ pub type Governor {
   // What the latest sample showed, so that a risk that lasts is only reported once.
   pub readonly risk: Risk? = none,
   pub readonly has_had_risk: Bool = false,
+  // Whether it has been reported, in either run, that the ceiling keeps the gap narrower.
+  pub readonly has_reported_cap: Bool = false,
   // This is none until the reader has exited.
   pub readonly verdict: Verdict? = none,
 }
@@ -197,6 +199,11 @@ pub fn Governor.observe(edit self, sample: Sample) -> List<Event> {
   claim result.has(:finished) == (is_finished and not had_finished)
   claim result.has(:reopened) == (had_finished and not is_finished)
 
+  // The ceiling is reported just the first time that it narrows the gap on an unfinished recording.
+  claim result.count(event => event is :gap_capped)
+    == if @is_capped() and not (old @has_reported_cap) { 1 } else { 0 }
+  claim @has_reported_cap == ((old @has_reported_cap) or @is_capped())
+
   was_finished = @is_finished()
   old_gap = @pace.gap()
   @pass_time(sample.elapsed)
@@ -224,6 +231,11 @@ pub fn Governor.observe(edit self, sample: Sample) -> List<Event> {
   }
 
   if @pace.gap() > old_gap and not @is_finished() { events.push(:gap_grew) }
+  if @is_capped() and not @has_reported_cap {
+    events.push(:gap_capped)
+    @has_reported_cap = true
+  }
+
   events
 }
 
@@ -242,6 +254,10 @@ pub fn Governor.observe_between_runs(edit self, elapsed: Duration, file: FileSta
   claim result.has(:finished) == (@is_finished() and not (old self).is_finished())
   claim result.has(:reopened) == ((old self).is_finished() and not @is_finished())
 
+  // The ceiling is only reported once for both runs.
+  claim result.has(:gap_capped) == (@is_capped() and not (old @has_reported_cap))
+  claim @has_reported_cap == ((old @has_reported_cap) or @is_capped())
+
   events = @observe(Sample { elapsed, file, cursors: [] })
   self = Governor {
     settle: @settle,
@@ -251,9 +267,10 @@ pub fn Governor.observe_between_runs(edit self, elapsed: Duration, file: FileSta
     inactive_since: @inactive_since,
     has_had_new_data: @has_had_new_data,
     known_end: @known_end,
+    has_reported_cap: @has_reported_cap,
   }
 
-  events.filter(event => event is :finished | :reopened)
+  events.filter(event => event is :finished | :reopened | :gap_capped)
 }
 
 // Accounts for what the reader was allowed to do since the previous sample.
@@ -268,6 +285,8 @@ fn Governor.pass_time(edit self, elapsed: Duration) {
 
   @elapsed = elapsed
 }
+
+fn Governor.is_capped(self) -> Bool { not @is_finished() and @pace.gap() < @pace.full_gap() }
 
 // The recorder may have written all that's new only just now, so the reader is compared with where
 // the data ended before, or with the file's size if it has been cut short.

@@ -232,6 +232,39 @@ test "the ceiling applies to the second run, but not below an advance of the fir
   expect governor.pace.gap() == gap
 }
 
+test "the ceiling is reported once, when it first keeps the gap narrower" {
+  var governor = Governor(min_gap: 10, settle: 0s, max_gap: 80)
+  _ = governor.next(recording(900), [])
+  expect governor.next(recording(900), at(20)) == [:gap_grew]
+  expect governor.next(recording(900), at(41)) == [:gap_capped]
+  expect governor.next(recording(900), at(100)) == []
+  expect governor.next(recording(900), at(200)) == [:gap_grew]
+  expect governor.observe_between_runs(10s, recording(900)) == []
+  expect governor.observe_between_runs(20s, closed(900)) == [:finished]
+  expect governor.next(recording(900), at(60)) == [:reopened]
+}
+
+// Returns a governor whose ceiling has only narrowed the gap after the release.
+fn capped_after_release() -> Governor {
+  var governor = Governor(min_gap: 10, settle: 0s, max_gap: 80)
+  _ = governor.next(closed(900), [])
+  expect governor.next(closed(900), at(60)) == []
+  governor
+}
+
+test "a ceiling that's reached after the release is reported if the recording is reopened" {
+  var first = capped_after_release()
+  expect first.next(recording(900), at(60)) == [:reopened, :gap_capped]
+
+  var between = capped_after_release()
+  expect between.observe_between_runs(10s, recording(900)) == [:reopened, :gap_capped]
+  expect between.observe_between_runs(20s, recording(900)) == []
+
+  var second = capped_after_release()
+  expect second.observe_between_runs(10s, closed(900)) == []
+  expect second.next(recording(900), at(1)) == [:reopened, :gap_capped]
+}
+
 test "a reader that's never seen to move is doubtful, unless it started after the finish" {
   is_early = each(true, false)
   var governor = Governor(min_gap: 10, settle: 0s)

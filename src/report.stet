@@ -1,6 +1,7 @@
 // Words the log, and chooses the exit code.
 import printf
 import ./governor { Event, Governor }
+import ./pace { Pace }
 import ./reader { Ending }
 
 pub table Outcome | exit_code: u8 | summary: Str {
@@ -45,12 +46,22 @@ pub fn event(happened: Event, state: Governor) -> Text {
   position = state.pace.position.with_commas()
   match happened {
     :gap_grew => "the gap is now {size(state.pace.gap())}, after an advance of {size(state.pace.largest_advance)}"
+    :gap_capped => cap(state.pace)
     :finished => "the recording is finished at {size(state.file.size)}, so the reader is released"
     :reopened => "the recording is being written again, so the reader is held back again"
     :risk(:caught_up(end)) => "the reader may have reached the end: it's at byte {position}, and the data was known to reach byte {end.with_commas()}"
     :risk(:closed_file) => "the reader may have reached the end: it has closed the file, and was last seen at byte {position}"
     :risk(:overwritten) => "the reader may have reached the end: it's at byte {position}, and some of what it had passed has since been recorded over"
     :risk(:never_moved) => "the reader may have reached the end: it was never seen to move, so it's too quick or reads by mmap or pread"
+  }
+}
+
+fn cap(pace: Pace) -> Text {
+  kept = "--max-gap has kept the gap at {size(pace.gap())}, where it would have been {size(pace.full_gap())}"
+  if pace.max_gap is some(ceiling) and ceiling < pace.gap() {
+    "{kept}, but can't take it below the largest advance"
+  } else {
+    kept
   }
 }
 

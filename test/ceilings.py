@@ -51,6 +51,8 @@ def the_narrower_gap_decides_whether_the_reader_stopped_short(ceiling, code, ver
     governor = govern_fish(f"--min-gap 4 --max-gap {ceiling}", ["sh", "-c", READS_A_PART])
     expect_result(governor, code, verdict, FISH[:20])
     assert ("stopped short" in log()) == (code == 4)
+    assert log().count("--max-gap") == 1
+    expect_in_order("being written again", f"--max-gap has kept the gap at {ceiling} B")
 
 
 @case
@@ -60,8 +62,16 @@ def a_first_run_that_stops_short_of_the_narrower_gap_is_followed_by_another():
     expect_second_run(governor, "DOUBTFUL", "second run\n")
 
 
+@case
+def the_ceiling_applies_to_the_second_run_too_and_is_only_logged_once():
+    reader = two_runs(READS_A_PART, READS_A_PART)
+    governor = govern_fish("--min-gap 4 --max-gap 59 --rerun", reader)
+    expect_result(governor, 4, "DOUBTFUL", FISH[:20])
+    assert log().count("stopped short") == 2 and log().count("--max-gap") == 1
+
+
 # The reader skips 6 MiB, which is more than the lowest of these ceilings.
-@side_by_side([("8M", 8), ("5M", 6), ("1G", 24)])
+@side_by_side([("8M", 8), ("6M", 6), ("5M", 6), ("24M", 24), ("1G", 24)])
 def a_reader_that_skips_ahead_is_held_at_the_gap_that_is_logged(ceiling, gap):
     with create() as day:
         day.write(sound((gap + 7) * MIB))
@@ -71,3 +81,8 @@ def a_reader_that_skips_ahead_is_held_at_the_gap_that_is_logged(ceiling, gap):
     hurry_after_release()
     expect_result(governor, 0, "COMPLETE", f"{(gap + 1) * MIB}\n")
     assert f"the gap is now {gap}.0 MiB" in log()
+    lines = [line.split("keep-behind: ")[1] for line in log().splitlines() if "--max-gap" in line]
+    capped = f"--max-gap has kept the gap at {gap}.0 MiB, where it would have been 24.0 MiB"
+    if ceiling == "5M":
+        capped += ", but can't take it below the largest advance"
+    assert lines == ([capped] if gap < 24 else [])
