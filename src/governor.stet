@@ -286,7 +286,16 @@ fn Governor.pass_time(edit self, elapsed: Duration) {
   @elapsed = elapsed
 }
 
-fn Governor.is_capped(self) -> Bool { not @is_finished() and @pace.gap() < @pace.full_gap() }
+// Says whether the ceiling keeps the gap narrower on an unfinished recording.
+fn Governor.is_capped(self) -> Bool {
+  spec widened = 4 * max(@pace.earlier_advance, @pace.largest_advance)
+  claim result
+    == (not @is_finished()
+      and @pace.max_gap is some(ceiling)
+      and widened > max(ceiling, @pace.min_gap))
+
+  not @is_finished() and @pace.gap() < @pace.full_gap()
+}
 
 // The recorder may have written all that's new only just now, so the reader is compared with where
 // the data ended before, or with the file's size if it has been cut short.

@@ -277,12 +277,23 @@ test "a reader that's never seen to move is doubtful, unless it started after th
 type Amount = Int where 0 <= it <= 40
 data Interval { written: Amount, burst: Amount }
 
-test "a reader whose bursts stay within the gap never reaches the end" (intervals: List<Interval>) {
-  var governor = new_governor(), written = 0, position = 0, largest = 0
+// This is the gap as README.md gives it, for a `--min-gap` of 10.
+fn modeled_gap(largest_advance: Int, max_gap: Size?) -> Int {
+  gap = max(10, 4 * largest_advance)
+  if max_gap is some(ceiling) and ceiling < gap { max(ceiling, largest_advance) } else { gap }
+}
+
+test "a reader whose bursts stay within the gap never reaches the end" (
+  intervals: List<Interval>,
+  headroom: Amount?,
+) {
+  max_gap: Size? = headroom.map(bytes => 10 + bytes)
+  var governor = Governor(min_gap: 10, settle: 2s, max_gap: max_gap)
+  var written = 0, position = 0, largest = 0
   for interval in intervals {
     // The worst order is for the reader to go first.
     if governor.may_run() {
-      advance = min(interval.burst, max(10, 4 * largest))
+      advance = min(interval.burst, modeled_gap(largest, max_gap))
       largest = max(largest, advance)
       position += advance
       expect position < written
@@ -290,7 +301,40 @@ test "a reader whose bursts stay within the gap never reaches the end" (interval
 
     written += interval.written
     _ = governor.next(recording(written), at(position))
-    expect governor.may_run() == (written - position > max(10, 4 * largest))
+    expect governor.may_run() == (written - position > modeled_gap(largest, max_gap))
+  }
+}
+
+// With no burst, the sample is between two runs.
+data Look { is_active: Bool, burst: Amount? }
+
+test "a ceiling only ever narrows the gap, in any run, and is reported once" (
+  looks: List<Look>,
+  headroom: Amount,
+) {
+  var capped = Governor(min_gap: 10, settle: 0s, max_gap: 10 + headroom)
+  var free = Governor(min_gap: 10, settle: 0s)
+  var position = 0, largest = 0, reports = 0, was_narrower = false
+  for look in looks {
+    file = if look.is_active { recording(900) } else { closed(900) }
+    position = look.burst.map(burst => position + burst) else 0
+    largest = max(largest, look.burst else 0)
+    (events, free_events) = if look.burst is none {
+      (
+        capped.observe_between_runs(capped.elapsed, file),
+        free.observe_between_runs(free.elapsed, file),
+      )
+    } else {
+      (capped.next(file, at(position)), free.next(file, at(position)))
+    }
+
+    expect free.pace.gap() == modeled_gap(largest, none) and not free_events.has(:gap_capped)
+    expect capped.pace.gap() == modeled_gap(largest, 10 + headroom)
+    expect max(10, largest) <= capped.pace.gap() <= free.pace.gap()
+
+    if look.is_active and capped.pace.gap() < free.pace.gap() { was_narrower = true }
+    reports += events.count(event => event is :gap_capped)
+    expect reports == if was_narrower { 1 } else { 0 }
   }
 }
 
@@ -298,8 +342,11 @@ test "a reader whose bursts stay within the gap never reaches the end" (interval
 test "a result that lacks some of the recording is never complete" (
   intervals: List<Interval>,
   exit_delay: Amount,
+  headroom: Amount?,
 ) {
-  var governor = Governor(min_gap: 10, settle: 0s), written = 0, position = 0, delay: Int? = none
+  max_gap: Size? = headroom.map(bytes => 10 + bytes)
+  var governor = Governor(min_gap: 10, settle: 0s, max_gap: max_gap)
+  var written = 0, position = 0, delay: Int? = none
   var cursors = List<Cursor>(), was_warned = false
   for step in 0..intervals.size + 50 {
     interval = intervals.get(step)

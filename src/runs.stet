@@ -6,6 +6,7 @@ import ./report
 // The samples of a run whose recording gets finished.
 pub data Run {
   min_gap: Size,
+  max_gap: Size? = none,
   settle: Duration,
   samples: List<Sample>,
   closed: Size,   // The file is closed and unchanged from this sample on.
@@ -84,13 +85,13 @@ pub fn replay(run: Run) -> Governor {
   spec is_safe = run.keeps_its_data() and run.stays_behind() and run.exits_after_settling()
   claim if is_safe and result.pace.furthest > 0 { result.verdict == :complete }
   claim if is_old and run.exits_after_settling() { result.verdict == :complete }
-  claim result.pace.min_gap == run.min_gap
+  claim result.pace.min_gap == run.min_gap and result.pace.max_gap == run.max_gap
   claim every sample in run.samples {
     every cursor in sample.cursors { cursor.position <= result.pace.furthest }
   }
 
-  Run { min_gap, settle, samples, closed, settled } = run
-  var state = Governor(min_gap, settle)
+  Run { min_gap, max_gap, settle, samples, closed, settled } = run
+  var state = Governor(min_gap, settle, max_gap)
   for at, sample in samples {
     // The governor follows the samples, and has released the reader by the time they've settled.
     invariant state.elapsed == if at == 0 { 0s } else { samples[at - 1].elapsed }
