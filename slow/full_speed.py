@@ -1,11 +1,12 @@
 #!/usr/bin/env python3
-"""Readers that are ten times as fast as the recorder, with a gap of a few samples, and
-second runs that have to be on time.
+"""Readers that are ten times as fast as the recorder, with a gap of a few samples,
+second runs that have to be on time, and the time that a ceiling on the gap gains.
 
 A governor that's kept off the CPU for 40ms loses such a run, so this needs an idle machine, and
 can't run beside the scripts in test/. Run it in an empty folder, with the built program in PROGRAM.
 """
 import os
+import re
 import sys
 import threading
 
@@ -14,12 +15,13 @@ from logs import Pipe, Terminal
 from second_run import *
 
 
-def checksum(delay, pause):
+def checksum(delay, pause, start=0):
     """Returns a program that waits for `delay`, and then reads 64 KiB in each `pause`."""
     return f"""
 import hashlib, os, time
 time.sleep({delay})
 file = os.open("day", os.O_RDONLY)
+os.lseek(file, {start}, os.SEEK_SET)
 digest = hashlib.sha256()
 while True:
     due = time.monotonic() + {pause}
@@ -114,3 +116,27 @@ def a_reader_that_closes_the_file_and_sleeps(trap):
 
 for trap in [":", "trap '' TERM"]:
     case(a_reader_that_closes_the_file_and_sleeps, trap)
+
+
+def skip_ahead(ceiling):
+    """Records 300 MiB for a reader that skips 60 of them, and returns the last gap in MiB."""
+    recorder = start_recorder(300, per_second=30)
+    time.sleep(3)
+    skips = checksum(0, (64 << 10) / (40 * MIB), start=60 * MIB)
+    options = ["--min-gap=16M", "--settle=1s", f"--max-gap={ceiling}"]
+    governor = govern([sys.executable, "-c", skips], options)
+    recorder.join()
+    rest = open("day", "rb").read()[60 * MIB :]
+    expect_result(governor, 0, "COMPLETE", hashlib.sha256(rest).hexdigest() + "\n")
+    return float(re.findall(r"the gap is now ([\d.]+) MiB", log())[-1])
+
+
+@case
+def a_ceiling_gains_time_for_a_reader_that_skips_ahead():
+    assert skip_ahead("80M") == 80 and log().count("--max-gap") == 1
+    assert float(re.search(r"time gained: ([\d.]+)s", log())[1]) > 2
+
+
+@case
+def a_ceiling_above_the_gap_changes_nothing():
+    assert 240 <= skip_ahead("1G") < 245 and "--max-gap" not in log()
