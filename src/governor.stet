@@ -68,6 +68,8 @@ pub type Governor {
 }
 
 pub fn Governor.new(min_gap: Size, settle: Duration, max_gap: Size? = none) -> Governor {
+  claim not result.has_reported_cap
+
   Governor { settle, pace: Pace(min_gap, max_gap) }
 }
 
