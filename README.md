@@ -21,6 +21,7 @@ governed as usual. The lines come out when it flows again, and the governor wait
 | Option | Default | |
 |-|-|-|
 | `--min-gap SIZE` | 16M | The smallest gap. Raise it if the reader's first burst can be larger, or lower it for a small file |
+| `--max-gap SIZE` | none | A ceiling on the gap, which only a larger advance can pass. It can't be less than `--min-gap` |
 | `--interval DURATION` | 10ms | The time between samples while the reader runs |
 | `--settle DURATION` | 1s | How long the file has to stay closed. Raise it if the recorder closes it between blocks |
 | `--rerun` | | Runs the reader again if an early start goes wrong |
@@ -33,6 +34,21 @@ governed as usual. The lines come out when it flows again, and the governor wait
 | 2 | missing, since the reader was never started |
 | 3 | INCOMPLETE: the reader exited before the recording was finished, or had to be stopped. With `--rerun`, also that held output was lost, or the second run never started |
 | 4 | DOUBTFUL: it exited afterward, but may have reached the end before, or stopped short |
+
+## Putting a ceiling on the gap
+One large advance, such as a seek past the start, makes the gap four times that for the rest of the day.
+After an advance of 60 MiB it's 240 MiB, and `--max-gap 80M` keeps it to 80. The log says so once, the
+first time that the ceiling keeps the gap narrower on an unfinished recording. With `--rerun`, it applies
+to both runs.
+
+**The gap is still never less than the largest advance.** So after an advance of 100 MiB, `--max-gap 80M`
+gives a gap of 100 MiB.
+
+A low ceiling costs safety, so only use it for a reader that you know:
+- The margin is what allows for a late sample, or a burst that's faster than any before. With less of
+  it, the reader is likelier to reach the end. Its result is then flagged, and it has to run again.
+- The same gap decides whether the reader stopped short. So a quick one that reads the rest and exits
+  between two samples is likelier to be DOUBTFUL, though its result is whole.
 
 ## Running the reader again
 With `--rerun`, a first run that's INCOMPLETE or DOUBTFUL, or started early and FAILED, is followed by
@@ -60,8 +76,8 @@ moved one on the recording itself, there's no second run, and the result is INCO
 ## How it works
 Each sample reads the writers' and the reader's positions from /proc. The available data ends at the
 slowest writer, less any zeros just before it, so reserved space doesn't count. The gap is four
-times the reader's largest advance between two samples. A reader that's within the gap gets SIGSTOP,
-along with all that it started, and SIGCONT when the recorder has moved on.
+times the reader's largest advance between two samples, unless `--max-gap` narrows it. A reader that's
+within the gap gets SIGSTOP, along with all that it started, and SIGCONT when the recorder has moved on.
 
 A reader that ran at all before the recording was finished also has to get to the end. The furthest
 that it was seen has to be within the gap of the end of the finished recording's data. That's the gap
@@ -77,7 +93,8 @@ finished may read as little as it likes.
 - If the recorder leaves reserved space behind and the reader doesn't read it, the governor may have
   to, to find the data's end. That delays the exit by a second or two for each GiB.
 - Run it as the file's owner and the recorder's user, or as root. The file has to be on a local disk.
-- A burst far beyond any before it can still cross the gap. The result is then flagged.
+- A burst far beyond any before it can still cross the gap, and under a low `--max-gap`, so can one
+  that's just beyond. The result is then flagged.
 - If the recorder starts again behind the reader, the result is flagged. That's a spot check of the
   4 KiB after the first 64 KiB, and the last 4 KiB that were read, so a change anywhere else isn't
   noticed. A header of up to 64 KiB may be updated freely, but updating a larger one can be flagged.
@@ -111,7 +128,10 @@ finished may read as little as it likes.
 ## What's proved
 **The decisions,** for any samples:
 - The gap is four times the largest advance between two samples, or `--min-gap` if that's more. It
-  never shrinks.
+  never shrinks. A lower `--max-gap` brings it down to the ceiling, but never below `--min-gap` or the
+  largest advance of either run. A ceiling never widens it.
+- The ceiling is reported at just one sample in all: the first of an unfinished recording at which it
+  keeps the gap narrower.
 - The available data never passes the file's size or any writer that's seen, and never ends in a zero.
   Space that the writers were last seen short of doesn't count while they're out of sight, or once
   they've closed the file, unless it has been cut shorter.
@@ -159,7 +179,8 @@ finished may read as little as it likes.
 - The reader is started again just if the first run is INCOMPLETE or DOUBTFUL, or started early and
   FAILED, unless the governor gives up. It's never started a third time.
 - The second run only starts after the first was found to have gone, and a later sample showed that the
-  recording was finished. It begins with the first's gap, and none of its risks, positions or time.
+  recording was finished. It begins with the first's gap and ceiling, and none of its risks, positions
+  or time.
 - A first run isn't waited for once it has a risk or has printed too much. The last run is never left
   before its end, unless the governor gives up.
 - The first run's output goes to a pipe, and the second's straight through. Exactly `--hold` bytes can be
@@ -175,6 +196,7 @@ If a call to the system fails, the governor gives up in place of the above. Thes
 - Noticing that the reader is waiting for the terminal, and how soon.
 - That space which is taken to be reserved really is. NOTES.md has the cases where it may not be.
 - Noticing that data was recorded over.
+- That a `--max-gap` below `--min-gap` is refused.
 - That a signal has its effect, that a failure or an interruption leads to giving up, that the reader
   then gets its five seconds, and that it dies with the governor.
 - That the held output is all that the first run printed, that the second run gets the same input, and
