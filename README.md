@@ -86,8 +86,9 @@ that it stopped short, with both byte positions. A reader that first starts afte
 finished may read as little as it likes.
 
 - A reader that asks for the file's size when it opens it, and reads just that much, can't usefully
-  start early. With `--rerun`, its second run gives the whole result.
-- A reader that stops within the gap of the end isn't noticed.
+  start early. If it's flagged, `--rerun` gives the whole result in a second run.
+- A reader that stops within the gap of the end isn't noticed. The gap can be as wide as the recording:
+  one that reads the first quarter in a single call, and stops there, can pass.
 - A reader that starts early and means to read only a part is flagged too. So is one that suddenly
   reads all the rest and exits between two samples.
 - If the recorder leaves reserved space behind and the reader doesn't read it, the governor may have
@@ -126,31 +127,38 @@ finished may read as little as it likes.
   for both.
 
 ## What's proved
+Here the recording is *finished* once the samples have shown it closed and unchanged for `--settle`.
+**That it really is closed is only tested,** and REVIEWS.md has cases where it isn't.
+
 **The decisions,** for any samples:
 - The gap is four times the largest advance between two samples, or `--min-gap` if that's more. It
-  never shrinks. A lower `--max-gap` brings it down to the ceiling, but never below `--min-gap` or the
-  largest advance of either run. A ceiling never widens it.
+  never shrinks during a run, or between the runs.
+- With `--max-gap`, the gap stops growing at the ceiling, unless an advance of either run is larger. The
+  gap is then that advance. A ceiling never widens the gap, or takes it below `--min-gap`.
 - The ceiling is reported at just one sample in all: the first of an unfinished recording at which it
   keeps the gap narrower.
 - The available data never passes the file's size or any writer that's seen, and never ends in a zero.
-  Space that the writers were last seen short of doesn't count while they're out of sight, or once
-  they've closed the file, unless it has been cut shorter.
+  Space that the writers were last seen short of doesn't count while they're out of sight. Nor does it
+  once they've closed the file, unless the file has been cut shorter.
 - The reader isn't let run on an unfinished recording until a writer's position has been seen, or
   there's data beyond the smallest size that the file has had.
 - Until the recording is finished, the decision for a reader within the gap is to pause it. Once the
-  file has been closed and unchanged for the settling time, the decision is to let it run.
+  recording is finished, the decision is to let it run.
 - An exit gets code 3, unless the recording was finished at the samples both before and after it.
-- A risk is raised in just four cases, and the exit then can't get code 0. A reader that isn't
-  released is seen at or past the furthest that the data was known to reach, or with the file no
-  longer open, or to have had data recorded over behind it. Or it ran early, and exits without having
-  been seen to move.
-- A reader that started before the recording was finished can't get code 0 unless it was seen within
-  the gap of the data's end.
-- A good reader's result is COMPLETE. That's one that keeps the file open and is only seen inside
-  data that was already available until the recording has settled, is seen to move to within
-  `--min-gap` of the data's end, and then succeeds. This supposes that the recorder cuts off no data
-  and records over none, and that some is available whenever the file is closed. Any reader that
-  succeeds on a recording that was finished all along gets COMPLETE too.
+- There are just four *risks*, or signs that the reader may have reached the end. A run that shows one
+  can't get code 0. The first three only count until the reader is released:
+  - It's seen at or past the furthest that the data was known to reach.
+  - It was seen with the file open, and has closed it.
+  - Data behind it is found to have been recorded over.
+  - It was let run on a recording that was known to be unfinished, and exits without being seen to move.
+- A reader that started before the recording was finished can't get code 0 if the furthest that it was
+  seen is more than the gap short of the data's end. One that's never seen counts as being at byte 0.
+  So code 0 doesn't prove that it read everything, and proves little if the gap is wide or the file small.
+- A good reader's result is COMPLETE. Until the recording is finished, a good reader keeps the file open,
+  and is only seen inside data that was already available. It's seen to move to within `--min-gap` of
+  the data's end, and it exits with success after the release. This supposes that the recorder cuts off
+  no data and records over none, and that some is available whenever the file is closed.
+- Any reader that succeeds on a recording that was closed and unchanged all along gets COMPLETE too.
 - The time gained is the sum of the times between samples for which the reader was let run on an
   unfinished recording. It's never more than the recording took to finish.
 
@@ -158,15 +166,16 @@ finished may read as little as it likes.
 - A sample looks at the file's size, then its writers, then the reader's positions, and then whether
   the reader has exited. The size is read again if no writer is left.
 - Each decision to pause or resume is carried out. The signal is sent to the reader's group, and to
-  each of its processes that's found. Otherwise it's only paused as it starts and for Ctrl-Z, and
-  resumed to be stopped. Giving up on the reader resumes and then kills it.
+  each of its processes that's found. The only other pauses are as it starts, and for Ctrl-Z.
+  When the governor gives up on the reader, it resumes it and then kills it.
 - While the reader may run, each of its processes that's newly found is sent SIGCONT too, since one
   that's forked across a pause can be born stopped. So is a wrapper that's found to have stopped
   itself, as `script` does.
 - Each new risk, the release and the time gained are passed to the log, and the outcome comes last.
-  The exit code is the outcome's, unless a signal ends the governor.
-- The code that takes the samples and controls the reader never writes to standard error itself. It
-  doesn't stop the reader or log anything once the governor has asked to end by a signal.
+  What's logged between two runs is only tested.
+- The exit code is the outcome's, unless a signal ends the governor. In that case, stopping the reader
+  and logging are never left until after the governor has begun to end.
+- The code that takes the samples and controls the reader never writes to standard error itself.
 - Without `--rerun`, the reader is started with the governor's standard output, and its standard input
   unless that's a terminal.
 - The result is judged by the end that's found in the finished file. The search is only skipped if
@@ -185,17 +194,20 @@ finished may read as little as it likes.
   before its end, unless the governor gives up.
 - The first run's output goes to a pipe, and the second's straight through. Exactly `--hold` bytes can be
   held, and no more. They're only printed if the run is COMPLETE, or started late and FAILED,
-  and never if there's a second run. Without one, the exit code is 3 unless that write succeeded.
+  and never if there's a second run. If there's no second run and they weren't printed, the exit code is 3.
 - What's said above of a good reader is about the judging of a first or only run. Its result is still
   INCOMPLETE if it prints more than `--hold`, or its output can't be written.
 
 **Where the proofs stop.** They're about what the samples show, and not what happens between them.
 If a call to the system fails, the governor gives up in place of the above. These are only tested:
 - Finding the writers and the reader's processes, telling them apart, and reading their positions and
-  states, through whichever threads they have left.
+  states, through whichever threads they have left. That includes telling that no writer is left.
+- That what the recorder writes becomes available, and how soon. So it isn't proved that any time is
+  gained. After a long run of zeros, the reader can be held for minutes.
 - Noticing that the reader is waiting for the terminal, and how soon.
 - That space which is taken to be reserved really is. NOTES.md has the cases where it may not be.
-- Noticing that data was recorded over.
+- Noticing that data was recorded over. A new file that takes the recording's name while the reader
+  runs isn't noticed at all, so the result can be COMPLETE for the old one.
 - That a `--max-gap` below `--min-gap` is refused.
 - That a signal has its effect, that a failure or an interruption leads to giving up, that the reader
   then gets its five seconds, and that it dies with the governor.
