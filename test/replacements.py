@@ -1,0 +1,43 @@
+#!/usr/bin/env python3
+"""A result doesn't pass if another file has taken the recording's name, and may be what counts."""
+from second_run import *
+
+OPENS = "exec 3< day; sleep 0.3"
+REMAKES = "rm day; echo pink 1 > day; sleep 0.3"
+
+
+@side_by_side([
+    (f"{OPENS}; {REMAKES}; cat <&3", 4, "DOUBTFUL", DAY),
+    ("mv day old; echo pink 1 > day; sleep 0.3; cat day", 4, "DOUBTFUL", "pink 1\n"),
+    (f"{OPENS}; echo pink 1 > new; mv new day; cat <&3", 4, "DOUBTFUL", DAY),
+    (f"{OPENS}; mv day old; echo pink 1 > day; sleep 0.3; cat <&3", 0, "COMPLETE", DAY),
+    (f"{OPENS}; rm day; sleep 0.3; cat <&3", 0, "COMPLETE", DAY),
+    (f"{OPENS}; {REMAKES}; cat <&3; exit 7", 1, "FAILED", DAY),
+])
+def the_reader_changes_the_name_itself(script, code, verdict, output):
+    recording().close()
+    expect_result(govern(["sh", "-c", script]), code, verdict, output)
+    assert log().count("replaced") == (code != 0)
+
+
+@case
+def there_is_no_second_run_on_another_file():
+    recording().close()
+    expect_no_second_run(rerun(["sh", "-c", f"{OPENS}; {REMAKES}; cat <&3"]), 3)
+    expect_in_order("replaced", "DOUBTFUL", "moved or replaced")
+
+
+@side_by_side([("remove", 4), ("remove", 3, "--rerun"), ("rename", 0)])
+def the_recorder_starts_again_in_a_new_file(how, code, *options):
+    with create() as day:
+        day.write(sound(GAP + MIB // 4))
+        governor = govern(options=options)
+        expect_held_behind(GAP + MIB // 4)
+    first_take = checksum_of_day()
+    os.remove("day") if how == "remove" else os.rename("day", "old")
+    with create() as day:
+        day.write(sound(MIB))
+        hurry_after_release()
+        assert governor.wait(60) == code
+    assert open("result").read() == ("" if options else first_take)
+    assert ("replaced" in log()) == (code != 0)
