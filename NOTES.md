@@ -1,13 +1,14 @@
 # Notes
 
 ## Open questions
-- **Should `--max-gap` hold even after an advance that's larger than it?** The ticket calls it a ceiling,
-  but SPEC.md says that the gap is never less than the largest advance, which is rule 2. The rule wins:
-  after an advance of 100 MiB, `--max-gap 80M` gives a gap of 100 MiB.
+- **What if a recording is renamed and replaced, and only later removed, all while the reader runs?** It
+  had another name when it was replaced, but has none by the exit. That's flagged, since a sample can't
+  always tell it from a recorder that starts again by removing the file.
 
 ## Rules that must always hold
 1. Unwritten space reserved at the file's end never counts as available data.
-2. The gap is never less than the largest advance seen between samples.
+2. The gap is never less than the largest advance seen between samples, even if that's more than
+   `--max-gap`.
 3. Until the recording is finished, a reader that's seen within the gap is paused, unless it's being
    stopped for good.
 4. Once the recording is finished, the reader isn't held back.
@@ -17,8 +18,8 @@
 7. The governor never changes the recording, and never leaves a paused reader behind.
 8. A reader that started early, and was never seen within the gap of the end of the finished
    recording's data, never gets exit code 0.
-9. A reader that's seen to stay behind and read the whole recording, and succeeds, gets COMPLETE. With
-   `--rerun`, a first run's output also has to fit in `--hold`, and be written.
+9. A reader that's seen to stay behind and read the whole recording, and succeeds, gets COMPLETE, except
+   under rule 16. With `--rerun`, a first run's output also has to fit in `--hold`, and be written.
 10. When SIGINT, SIGTERM, SIGHUP or SIGQUIT interrupts a reader that has started, and the log can be
     written, its last line is INCOMPLETE, and none of the reader's processes is left.
 11. A log that can't be written never lets the reader reach the end.
@@ -28,6 +29,9 @@
 14. The second run never starts before the recording is finished, or while any of the first is left.
     There's never a third.
 15. A ceiling never makes the gap wider than it would have been, or narrower than `--min-gap`.
+16. If another file takes the recording's name between the reader's start and its exit, the log says
+    "replaced", and the result isn't COMPLETE. That's unless the recording still has another name, and the
+    reader was already seen to have it open.
 
 ## Other rules
 - The recording is finished once it has stayed closed and unchanged for `--settle`.
@@ -54,6 +58,8 @@
 - A reader that stops short and fails is FAILED. Only a run that would be COMPLETE is flagged as short.
 - The file has to exist when the governor starts. It's followed if it's renamed, but if its name no
   longer leads to it when the reader is due to start, the run is refused.
+- A replacement is logged once in a run, and stands even if the name is given back. It only changes a
+  result that would be COMPLETE, and doesn't stop a first run.
 - The reader starts once more than a gap of data is available, and the file can't just be holding an
   old recording: a writer has been found, or data has been added at its end. Failing that, the file has
   to settle first.

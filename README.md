@@ -33,7 +33,7 @@ governed as usual. The lines come out when it flows again, and the governor wait
 | 1 | FAILED: the reader stayed behind, but failed for a reason of its own |
 | 2 | missing, since the reader was never started |
 | 3 | INCOMPLETE: the reader exited before the recording was finished, or had to be stopped. With `--rerun`, also that held output was lost, or the second run never started |
-| 4 | DOUBTFUL: it exited afterward, but may have reached the end before, or stopped short |
+| 4 | DOUBTFUL: it exited afterward, but may have reached the end before, or stopped short, or the file was replaced |
 
 ## Putting a ceiling on the gap
 One large advance, such as a seek past the start, makes the gap four times that for the rest of the day.
@@ -99,6 +99,11 @@ finished may read as little as it likes.
 - If the recorder starts again behind the reader, the result is flagged. That's a spot check of the
   4 KiB after the first 64 KiB, and the last 4 KiB that were read, so a change anywhere else isn't
   noticed. A header of up to 64 KiB may be updated freely, but updating a larger one can be flagged.
+- If another file takes the recording's name while the reader runs, the log says "replaced", and a result
+  that would be COMPLETE is DOUBTFUL, even if the reader did it. `--rerun` then refuses a second run, with
+  code 3. Just removing the file changes nothing. Nor does replacing a recording that still has another
+  name, once the reader has been seen to have it open. A file that has the name only between two samples
+  isn't noticed.
 - If the recorder writes over yesterday's file and doesn't cut it short, the old bytes that are left may
   count as data. A reader that leaves them unread is then flagged, though its result may be whole. When
   they don't count, a last write can be missed too, if it's still under way when the recorder is last
@@ -154,17 +159,21 @@ Here the recording is *finished* once the samples have shown it closed and uncha
 - A reader that started before the recording was finished can't get code 0 if the furthest that it was
   seen is more than the gap short of the data's end. One that's never seen counts as being at byte 0.
   So code 0 doesn't prove that it read everything, and proves little if the gap is wide or the file small.
+- Once the reader has started, a sample that shows another file under the name is reported once, and
+  rules out code 0. That's unless the recording has another name, and an earlier sample showed it open.
 - A good reader's result is COMPLETE. Until the recording is finished, a good reader keeps the file open,
   and is only seen inside data that was already available. It's seen to move to within `--min-gap` of
   the data's end, and it exits with success after the release. This supposes that the recorder cuts off
-  no data and records over none, and that some is available whenever the file is closed.
-- Any reader that succeeds on a recording that was closed and unchanged all along gets COMPLETE too.
+  no data and records over none, that some is available whenever the file is closed, and that it isn't
+  replaced.
+- Any reader that succeeds on a recording that was closed and unchanged all along gets COMPLETE too,
+  unless it's replaced.
 - The time gained is the sum of the times between samples for which the reader was let run on an
   unfinished recording. It's never more than the recording took to finish.
 
 **What's done with them:**
-- A sample looks at the file's size, then its writers, then the reader's positions, and then whether
-  the reader has exited. The size is read again if no writer is left.
+- A sample looks at the file's size, then its writers, then the reader's positions, then whether
+  the reader has exited, and then the file's name. The size is read again if no writer is left.
 - Each decision to pause or resume is carried out. The signal is sent to the reader's group, and to
   each of its processes that's found. The only other pauses are as it starts, and for Ctrl-Z.
   When the governor gives up on the reader, it resumes it and then kills it.
@@ -206,8 +215,7 @@ If a call to the system fails, the governor gives up in place of the above. Thes
   gained. After a long run of zeros, the reader can be held for minutes.
 - Noticing that the reader is waiting for the terminal, and how soon.
 - That space which is taken to be reserved really is. NOTES.md has the cases where it may not be.
-- Noticing that data was recorded over. A new file that takes the recording's name while the reader
-  runs isn't noticed at all, so the result can be COMPLETE for the old one.
+- Noticing that data was recorded over, or that another file has the recording's name.
 - That a `--max-gap` below `--min-gap` is refused.
 - That a signal has its effect, that a failure or an interruption leads to giving up, that the reader
   then gets its five seconds, and that it dies with the governor.

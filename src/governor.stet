@@ -14,6 +14,12 @@ pub data FileState {
   may_be_old: Bool = false,
 }
 
+// Whether another file has taken the recording's name.
+pub type Name =
+  | not_taken  // It leads to the recording, or to nothing.
+  | rotated    // It's taken, but the recording has another.
+  | lost       // It's taken, and the recording has none.
+
 // The file has to be looked at before the reader. A reader that's short of the sample's data has
 // then been short of it all along, and one that hasn't exited has outlived the file's state.
 pub data Sample {
@@ -23,6 +29,8 @@ pub data Sample {
   // Whether bytes that the reader had passed have changed since the previous sample.
   is_overwritten: Bool = false,
   has_exited: Bool = false,
+  // This is looked at last, so that it follows all that the reader was seen to do.
+  name: Name = :not_taken,
 }
 
 // A reason to think that the reader may have reached the end before the recording was finished.
@@ -35,7 +43,7 @@ pub type Risk =
 pub type Verdict = complete | doubtful | incomplete
 
 // What a sample showed that's worth a line in the log.
-pub type Event = gap_grew | gap_capped | finished | reopened | risk(Risk)
+pub type Event = gap_grew | gap_capped | finished | reopened | replaced | risk(Risk)
 
 pub type Governor {
   // How long the file has to be inactive for the recording to be finished.
@@ -58,6 +66,8 @@ pub type Governor {
   // That, or it was started on a recording that seemed finished and was then reopened.
   pub readonly has_started_early: Bool = false,
   pub readonly has_opened_file: Bool = false,
+  // Whether a file has taken the recording's name that the reader may have read, or should have.
+  pub readonly is_replaced: Bool = false,
   // What the latest sample showed, so that a risk that lasts is only reported once.
   pub readonly risk: Risk? = none,
   pub readonly has_had_risk: Bool = false,
@@ -182,6 +192,11 @@ pub fn Governor.observe(edit self, sample: Sample) -> List<Event> {
 
   claim @has_had_risk == ((old @has_had_risk) or @risk is not none)
 
+  // A new file only goes unreported if the reader already had the recording, and that still exists.
+  spec is_harmless = sample.name is :not_taken or (sample.name is :rotated and old @has_opened_file)
+  claim @is_replaced == ((old @is_replaced) or (has_started and not is_harmless))
+  claim result.has(:replaced) == (@is_replaced and not (old @is_replaced))
+
   // An early start is never forgotten, and the reader's reach is just what has been seen of it.
   claim @has_started_early == ((old @has_started_early) or is_early)
   claim @pace.furthest >= old @pace.furthest
@@ -213,9 +228,14 @@ pub fn Governor.observe(edit self, sample: Sample) -> List<Event> {
   @inactive_since = if sample.file.is_active { none } else { @inactive_since else sample.elapsed }
   if sample.file.is_active and not sample.file.may_be_old { @has_had_new_data = true }
   advance = @pace.observe(sample.cursors)
-  if not sample.cursors.is_empty() { @has_opened_file = true }
 
   var events = List<Event>()
+  if @has_started and not @is_replaced and casts_doubt(sample.name, @has_opened_file) {
+    events.push(:replaced)
+    @is_replaced = true
+  }
+
+  if not sample.cursors.is_empty() { @has_opened_file = true }
   is_released = was_finished and @is_finished()
   if @has_started and not is_released { @has_started_early = true }
   risk = @find_risk(is_released, sample)
@@ -247,6 +267,7 @@ pub fn Governor.observe_between_runs(edit self, elapsed: Duration, file: FileSta
   claim @pace == (old @pace).for_next_run() and @pace.gap() == (old @pace).gap()
   claim not (@has_started or @has_run_early or @has_started_early or @has_opened_file)
   claim @risk is none and not @has_had_risk and @verdict is none and @time_gained == 0s
+  claim not @is_replaced
 
   // The recording is followed as ever.
   spec since = (old @inactive_since) else elapsed
@@ -315,6 +336,13 @@ fn Governor.find_risk(self, is_released: Bool, sample: Sample) -> Risk? {
   } else {
     none
   }
+}
+
+table casts_doubt(name: Name, had_opened_file: Bool) -> Bool {
+  :not_taken | _     => false
+  :rotated   | true  => false
+  :rotated   | false => true
+  :lost      | _     => true
 }
 
 table judge(is_released: Bool, has_had_risk: Bool) -> Verdict {

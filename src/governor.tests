@@ -182,6 +182,14 @@ test "a reader that got to the end while released is at risk if the recording is
   expect governor.next(recording(200), at(100)) == [:risk(:caught_up(100)), :reopened]
 }
 
+test "a reader that's first seen with the file as it's rotated may have opened the new one too" {
+  var governor = new_governor()
+  _ = governor.next(recording(100), [])
+  sample = Sample { elapsed: 2s, file: recording(100), cursors: at(1), name: :rotated }
+  expect governor.observe(sample) == [:replaced]
+  expect governor.observe(sample) == [] and governor.is_replaced
+}
+
 // Returns a governor that's ready for the second run. The first caught up, and left a gap of 396.
 fn after_a_bad_start() -> Governor {
   var governor = under_way()

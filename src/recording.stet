@@ -6,7 +6,7 @@ import system { Stat }
 import unix { FileInfo }
 import ./family { Family }
 import ./frontier { Frontier, Positions, Writers }
-import ./governor { FileState }
+import ./governor { FileState, Name }
 import ./proc { Opening }
 import ./writers { Search }
 
@@ -283,6 +283,14 @@ pub fn Recording.is_at(self, path: Path) -> Bool {
   io.stat(path) is some(named) and named.is_same_file(@stat)
 }
 
+// The file is kept open, so no other can get its identity.
+pub fn Recording.check_name(self, path: Path) -> Name {
+  // A name that can't be followed can't lead the reader to another file either.
+  named = io.stat(path) catch io.Error { reason: :denied | :link, .. } { none }
+  if named is not some(other) or other.is_same_file(@stat) { return :not_taken }
+  if file_details.metadata_of(@file).links > 0 { :rotated } else { :lost }
+}
+
 fn size_of(file: io.File, stat: Stat) -> Size {
   Size.of(stat.size) else fail file.error(:too_large)
 }
@@ -375,7 +383,7 @@ fn Recording.has_unseen_writer(edit self, edit reader: Family, is_released: Bool
 fn Recording.ask_kernel(self) -> Bool? {
   name = match FileInfo.real_path_of(@file.handle) {
     :ok(name) => name
-    :failed(:missing) => return none
+    :failed(:missing | :not_folder) => return none
     :failed(reason) => fail @file.error(reason)
   }
 

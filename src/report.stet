@@ -14,13 +14,15 @@ pub table Outcome | exit_code: u8 | summary: Str {
   not_rerun       | 3             | "INCOMPLETE: the reader's second run never started"
   doubtful        | 4             | "DOUBTFUL: the reader may have reached the end before the recording was finished"
   stopped_short   | 4             | "DOUBTFUL: the reader may have read only a part of the recording"
+  replaced        | 4             | "DOUBTFUL: another file took the recording's name while the reader ran"
 }
 
 // A reader that meets the end often fails, so the verdict comes before its own exit code.
 pub fn outcome(state: Governor, ending: Ending, data_end: Size) -> Outcome {
-  // A result only passes if the reader started on the whole recording, or was seen near its end.
+  // A result only passes if the reader started on the whole recording, or was seen near its end,
+  // and no other file has taken its place.
   spec has_reached_end = data_end - state.pace.furthest <= state.pace.gap()
-  spec is_whole = has_reached_end or not state.has_started_early
+  spec is_whole = (has_reached_end or not state.has_started_early) and not state.is_replaced
   spec has_succeeded = state.verdict == :complete and ending == :exited(0)
   claim (result.exit_code == 0) == (has_succeeded and is_whole)
   claim (result.exit_code == 3) == (state.verdict == :incomplete)
@@ -31,7 +33,8 @@ pub fn outcome(state: Governor, ending: Ending, data_end: Size) -> Outcome {
     :incomplete => :incomplete
     :doubtful => :doubtful
     :complete if ending is not :exited(0) => :reader_failed
-    :complete => if state.is_short_of(data_end) { :stopped_short } else { :complete }
+    :complete if state.is_short_of(data_end) => :stopped_short
+    :complete => if state.is_replaced { :replaced } else { :complete }
   }
 }
 
@@ -49,6 +52,7 @@ pub fn event(happened: Event, state: Governor) -> Text {
     :gap_capped => cap(state.pace)
     :finished => "the recording is finished at {size(state.file.size)}, so the reader is released"
     :reopened => "the recording is being written again, so the reader is held back again"
+    :replaced => "the recording has been replaced: its name now leads to another file"
     :risk(:caught_up(end)) => "the reader may have reached the end: it's at byte {position}, and the data was known to reach byte {end.with_commas()}"
     :risk(:closed_file) => "the reader may have reached the end: it has closed the file, and was last seen at byte {position}"
     :risk(:overwritten) => "the reader may have reached the end: it's at byte {position}, and some of what it had passed has since been recorded over"
@@ -92,7 +96,8 @@ pub fn time_gained(time: Duration, how: Outcome) -> Text {
 
   match how {
     :complete => "time gained: {duration(time)}"
-    :doubtful | :stopped_short => "time gained: {duration(time)}, if the result is whole"
+    :doubtful | :stopped_short | :replaced =>
+      "time gained: {duration(time)}, if the result is whole"
     :incomplete | :cut_short | :overflowed | :output_lost | :not_rerun | :reader_failed =>
       "time gained: none, since the reader has to run again"
   }

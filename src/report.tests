@@ -111,4 +111,5 @@ test calls_for_rerun {
   :overflowed, false    => true
   :doubtful, true       => true
   :stopped_short, true  => true
+  :replaced, false      => true
 }

@@ -15,7 +15,7 @@ pub data Run {
 
 // Rule 9: a reader that's seen to stay behind and get to the end, and succeeds, gets COMPLETE.
 pub proof fn a_good_reader_is_never_flagged(run: Run, data_end: Size) {
-  require run.is_valid() and run.keeps_its_data()
+  require run.is_valid() and run.keeps_its_data() and run.keeps_its_name()
   require run.stays_behind() and run.gets_near(data_end) and run.exits_after_settling()
 
   claim report.outcome(replay(run), :exited(0), data_end) == :complete
@@ -23,7 +23,7 @@ pub proof fn a_good_reader_is_never_flagged(run: Run, data_end: Size) {
 
 // A reader of a recording that was finished all along may do as it likes.
 pub proof fn a_late_reader_is_never_flagged(run: Run, data_end: Size) {
-  require run.is_valid() and run.exits_after_settling()
+  require run.is_valid() and run.keeps_its_name() and run.exits_after_settling()
   require every sample in run.samples { not sample.file.is_active }
 
   claim report.outcome(replay(run), :exited(0), data_end) == :complete
@@ -45,6 +45,16 @@ spec fn Run.keeps_its_data(self) -> Bool {
     (sample.file.is_active or sample.file.available > 0)
       and not sample.is_overwritten
       and every earlier in 0..later { @samples[earlier].file.available <= sample.file.size }
+  }
+}
+
+// No other file takes the name, unless the recording has another and the reader already had it
+// open.
+spec fn Run.keeps_its_name(self) -> Bool {
+  every later, sample in @samples {
+    sample.name is :not_taken
+      or (sample.name is :rotated
+        and any earlier in 0..later { not @samples[earlier].cursors.is_empty() })
   }
 }
 
@@ -85,6 +95,7 @@ pub fn replay(run: Run) -> Governor {
   spec is_safe = run.keeps_its_data() and run.stays_behind() and run.exits_after_settling()
   claim if is_safe and result.pace.furthest > 0 { result.verdict == :complete }
   claim if is_old and run.exits_after_settling() { result.verdict == :complete }
+  claim if run.keeps_its_name() { not result.is_replaced }
   claim result.pace.min_gap == run.min_gap and result.pace.max_gap == run.max_gap
   claim every sample in run.samples {
     every cursor in sample.cursors { cursor.position <= result.pace.furthest }
@@ -113,6 +124,8 @@ pub fn replay(run: Run) -> Governor {
     }
 
     invariant state.file.available <= state.known_end
+    invariant every index in 0..at { samples[index].cursors.is_empty() or state.has_opened_file }
+    invariant if run.keeps_its_name() { not state.is_replaced }
 
     // An old recording's reader only starts once it's released.
     invariant if is_old {

@@ -20,7 +20,7 @@ test "an ordinary run meets rule 9's conditions, even if the recorder goes back 
     Sample { ..sample(7s, 90, false, []), has_exited: true },
   ]
   run = Run { min_gap: 10, settle: 1s, samples, closed: 4, settled: 5 }
-  claim run.is_valid() and run.keeps_its_data()
+  claim run.is_valid() and run.keeps_its_data() and run.keeps_its_name()
   claim run.stays_behind() and run.gets_near(90) and run.exits_after_settling()
   expect report.outcome(replay(run), :exited(0), 90) == :complete
   expect replay(run).time_gained == 3s

@@ -353,7 +353,7 @@ fn Supervisor.step(edit self, path: Path, command: Command) {
     last Governor.observe returned found and events == found
   }
 
-  events = @governor.observe(@sample())
+  events = @governor.observe(@sample(path))
   if @governor.verdict is none {
     if @governor.may_run() {
       @reader.resume()
@@ -372,7 +372,7 @@ spec fn has_decided(may_run: Bool) -> Bool {
   any Governor.observe(state, _) returned _ { state.may_run() == may_run }
 }
 
-fn Supervisor.sample(edit self) -> Sample {
+fn Supervisor.sample(edit self, path: Path) -> Sample {
   // The file is looked at before the reader, as Sample requires.
   claim Recording.sample.calls.size <= 1
   claim before Recording.sample(_, _, is_released) { is_released == (old @governor).is_finished() }
@@ -381,6 +381,12 @@ fn Supervisor.sample(edit self) -> Sample {
   }
 
   claim before Reader.has_exited(_) { Reader.cursors returned _ }
+
+  // A file that takes the name just before the reader exits isn't missed.
+  claim before Recording.check_name(_, _) { Reader.has_exited returned _ }
+  claim if succeeds {
+    last Recording.check_name returned name and result.name == name
+  }
 
   // The sample has just what was seen.
   claim if succeeds { last Recording.sample returned file and result.file == file }
@@ -407,7 +413,8 @@ fn Supervisor.sample(edit self) -> Sample {
   cursors = @reader.cursors(@recording.stat)
   is_overwritten = @trail.follow(@recording, file.is_active, cursors)
   has_exited = @reader.has_exited()
-  Sample { elapsed: @elapsed(), file, cursors, is_overwritten, has_exited }
+  name = @recording.check_name(path)
+  Sample { elapsed: @elapsed(), file, cursors, is_overwritten, has_exited, name }
 }
 
 fn Supervisor.elapsed(self) -> Duration { Clock.monotonic() - @started_at }
