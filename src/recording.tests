@@ -1,4 +1,5 @@
 import io
+import sim
 import system { FakeDisk }
 import tasks
 import unix { FakeMachine, FakeProcess, Machine }
@@ -347,4 +348,47 @@ test "whatever the file held before, the reader is only let into what has been r
       }
     }
   }
+}
+
+// Why the kernel can't say whether a recorder has the file open.
+type Obstacle = reader_can_write | has_no_name
+type Hold = descriptor | mapping | nothing
+type Samples = Int where 0 <= it <= 30
+data Turn { writes: Bool, hold: Hold, samples: Samples }
+type Turns = List<Turn> where it.size <= 5
+
+test "whatever hides a recorder from the kernel, the release waits for it, and no more than three seconds" (
+  obstacle: Obstacle,
+  is_busy: Bool,
+  turns: Turns,
+) {
+  sim.set_max_delay(0ms)  // Each sample takes just 100ms.
+  var recording = open_day("fish", []), reader = Family(20)
+  var governor = Governor(min_gap: 10, settle: 1s), opened_at: Duration? = none
+  day = io.open_to_write("day")
+  _ = new_file("other", "")
+  for number in 0..(if is_busy { 400 } else { 0 }) { open(60, number, "other", reading, 0) }
+  Machine.processes[21] = process(21, 20)
+  open(21, 3, "day", if obstacle is :reader_can_write { updating } else { reading }, 1)
+  for turn in turns + [Turn { writes: false, hold: :nothing, samples: 30 }] {
+    if turn.writes { day.add("eel") }
+    io.remove_tree("/proc/70")
+    if turn.hold is :descriptor { open(70, 3, "day", appending, 0) }
+    if turn.hold is :mapping { map(70, recording.stat, 0o600) }
+    opened_at = if turn.hold is :nothing { none } else { governor.elapsed }
+    for _ in 0..turn.samples {
+      _ = tasks.sleep(100ms)
+      if obstacle is :has_no_name { FileInfo.real_path_of.answer_next(:failed(:missing)) }
+      file = recording.sample(edit reader, governor.is_finished())
+      _ = governor.observe(Sample { elapsed: governor.elapsed + 100ms, file, cursors: [] })
+
+      // A recorder that was away for the whole settling time has come back, and has yet to be
+      // found.
+      if governor.is_finished() and opened_at is some(time) {
+        expect governor.inactive_since is some(since) and time - since >= 1s
+      }
+    }
+  }
+
+  expect governor.is_finished()
 }

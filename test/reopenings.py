@@ -1,5 +1,6 @@
 #!/usr/bin/env python3
 """The recording isn't finished while a recorder has it open, even if the kernel can't say who has."""
+import itertools
 from station import *
 
 FIRST = GAP + MIB // 4
@@ -24,7 +25,7 @@ def hold_reader(obstacle):
     return governor
 
 
-@side_by_side([(obstacle, blocks) for obstacle in ["read-write", "removed"] for blocks in [10, 30, 50]])
+@side_by_side(itertools.product(["read-write", "removed"], [10, 30, 50]))
 def a_recorder_that_opens_the_file_for_each_block_and_waits_before_the_last(obstacle, blocks):
     governor = hold_reader(obstacle)
     append_blocks(blocks)
@@ -33,3 +34,38 @@ def a_recorder_that_opens_the_file_for_each_block_and_waits_before_the_last(obst
         assert "released" not in log()
         day.write(sound(MIB))
     expect_complete(governor, "link")
+
+
+MAPS = "ctypes.CDLL(None).mmap(None, 4096, 3, 1, file, ctypes.c_long(0)); os.close(file)"
+HOLDS = {"descriptor": "", "mapping": MAPS}
+KINDS = list(itertools.product(["read-only", "read-write", "removed"], HOLDS))
+
+
+def start_idle_recorder(hold):
+    """Returns a process that makes `opened`, and keeps the file open until its input is closed."""
+    script = f"import ctypes, os\nfile = os.open('link', os.O_RDWR)\n{HOLDS[hold]}\n"
+    script += "open('opened', 'w')\nos.read(0, 1)"
+    return subprocess.Popen([sys.executable, "-c", script], stdin=subprocess.PIPE)
+
+
+@side_by_side(KINDS)
+def any_recorder_that_has_the_file_open_delays_the_release(obstacle, hold):
+    governor = hold_reader(obstacle)
+    with start_idle_recorder(hold):
+        wait_for(lambda: append_blocks(1) or os.path.exists("opened"))
+        time.sleep(4)
+        assert "released" not in log()
+    expect_complete(governor, "link")
+
+
+@side_by_side(KINDS)
+def any_recorder_that_is_back_by_the_exit_makes_the_result_incomplete(obstacle, hold):
+    with create() as day:
+        day.write(sound(2 * GAP))
+    os.link("day", "link")
+    opens = {"read-only": "exec 3< day", "read-write": "exec 3<> day", "removed": "rm day"}[obstacle]
+    script = f"{opens}; sleep 0.3; : > ready; until [ -e opened ]; do sleep 0.01; done"
+    governor = govern(["sh", "-c", script])
+    wait_for(lambda: os.path.exists("ready"))
+    with start_idle_recorder(hold):
+        expect_exit(governor, 3, "INCOMPLETE")
