@@ -32,6 +32,8 @@
 16. If another file takes the recording's name between the reader's start and its exit, the log says
     "replaced", and the result isn't COMPLETE. That's unless the recording still has another name, and the
     reader was already seen to have it open.
+17. While a recorder keeps the file open for writing, the recording isn't finished, however the reader
+    opened it.
 
 ## Other rules
 - The recording is finished once it has stayed closed and unchanged for `--settle`.
@@ -78,6 +80,10 @@
   while it fills its space with another pattern, or that skips ahead, is taken at its word.
 - While no writer is in sight, the kernel is asked by taking a lease for an instant. A recorder that
   reopens the file with O_NONBLOCK just then is told to try again.
+- The kernel can't say whether a recorder has the file open if the reader has opened it for writing, or
+  its name was removed. The release then also waits for a quick search of every process's descriptors
+  and mappings, which begins once `--settle` is over. A recorder that comes back after that may take a
+  while to be found, but it's looked for again at the reader's exit.
 - If the file is written again after the release, the reader is held back again, and counts as having
   started early. Just opening it for writing does that too, though while the reader lives it may take
   100ms to count, since it could be the reader itself.

@@ -115,6 +115,9 @@ finished may read as little as it likes.
   was seen there. A reader that leaves it unread passes.
 - On a machine with thousands of open files, a recorder that starts after the governor takes a while to
   be found: about three seconds for each thousand. No time is gained until then.
+- If the reader opens the file for writing too, or the file's name is removed, only a search of /proc can
+  show that the recorder has gone. That delays the release by a few tenths of a second, or longer among
+  tens of thousands of open files. It can't see another user's recorder, unless it's run as root.
 - A recorder that writes by mmap or pwrite has no position, so the reader waits until it's finished.
 - A reader that reads by mmap or pread has none either, and can't be held back. If it starts
   early, it's flagged unless its position is seen near the end all the same.
@@ -132,8 +135,9 @@ finished may read as little as it likes.
   for both.
 
 ## What's proved
-Here the recording is *finished* once the samples have shown it closed and unchanged for `--settle`.
-**That it really is closed is only tested,** and REVIEWS.md has cases where it isn't.
+Here the recording is *finished* once the samples have shown it closed and unchanged for `--settle`, and
+the kernel or a search has found no writer at the end of that time. **That it really is closed is only
+tested.**
 
 **The decisions,** for any samples:
 - The gap is four times the largest advance between two samples, or `--min-gap` if that's more. It
@@ -174,6 +178,7 @@ Here the recording is *finished* once the samples have shown it closed and uncha
 **What's done with them:**
 - A sample looks at the file's size, then its writers, then the reader's positions, then whether
   the reader has exited, and then the file's name. The size is read again if no writer is left.
+  If only an earlier search says that the file is closed, an exit doesn't pass without a fresh look.
 - Each decision to pause or resume is carried out. The signal is sent to the reader's group, and to
   each of its processes that's found. The only other pauses are as it starts, and for Ctrl-Z.
   When the governor gives up on the reader, it resumes it and then kills it.

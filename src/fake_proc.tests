@@ -23,10 +23,10 @@ pub fn close(pid: Int, number: Int) {
   io.remove("/proc/{pid}/fdinfo/{number}")
 }
 
-// Gives a process a mapping of the file, whose link has this mode.
-pub fn map(pid: Int, file: Stat, mode: Int) {
+// Gives a process a mapping of the file /here/NAME, whose link has this mode.
+pub fn map(pid: Int, name: Str, file: Stat, mode: Int) {
   io.make_folders("/proc/{pid}/map_files")
-  io.save("/proc/{pid}/maps", "00400000-00401000 r--s 00000000 fe:00 {file.inode}   /here/a day\n")
+  io.save("/proc/{pid}/maps", "00400000-00401000 r--s 00000000 fe:00 {file.inode}   /here/{name}\n")
   io.save("/proc/{pid}/map_files/400000-401000", "")
   file_details.chmod("/proc/{pid}/map_files/400000-401000", mode)
 }

@@ -12,6 +12,9 @@ pub data FileState {
   is_active: Bool,
   // Whether the available data may be an old recording, which an unseen writer is replacing.
   may_be_old: Bool = false,
+  // If the kernel can't say who has the file open, a writer that opened it up to this long ago may
+  // have yet to be found.
+  unchecked_for: Duration = 0s,
 }
 
 // Whether another file has taken the recording's name.
@@ -52,6 +55,8 @@ pub type Governor {
   pub readonly elapsed: Duration = 0s,
   pub readonly file: FileState = FileState { size: 0, available: 0, is_active: true },
   pub readonly inactive_since: Duration? = none,
+  // A writer that has had the file open since this time would have been found by now.
+  pub readonly checked_until: Duration = 0s,
   // Whether the file has been active with data that's known to be new. Until then it may hold an
   // old recording, which is either about to be replaced or is finished and just has to settle.
   pub readonly has_had_new_data: Bool = false,
@@ -84,7 +89,14 @@ pub fn Governor.new(min_gap: Size, settle: Duration, max_gap: Size? = none) -> G
 }
 
 pub fn Governor.is_finished(self) -> Bool {
-  @inactive_since is some(since) and @elapsed - since >= @settle
+  @inactive_since is some(since) and @checked_until - since >= @settle
+}
+
+// Returns how long the next sample may search for writers, if that's all that the release waits
+// for. It has to be brief while the reader runs, or the sample would be late.
+pub fn Governor.search_time(self) -> Duration {
+  has_settled = @inactive_since is some(since) and @elapsed - since >= @settle
+  if @is_finished() or not has_settled { 0s } else if @may_run() { 2ms } else { paused_interval }
 }
 
 // Says whether the reader may run until the next sample.
@@ -132,11 +144,14 @@ pub fn Governor.observe(edit self, sample: Sample) -> List<Event> {
 
   claim @pace.gap() >= @pace.position - old @pace.position
 
-  // The recording is finished just when it has been inactive for the whole settling time.
+  // The recording is finished just when it has been inactive for the whole settling time, and no
+  // writer that opened it in that time can have been overlooked.
   spec since = (old @inactive_since) else sample.elapsed
   claim @inactive_since == if sample.file.is_active { none } else { some(since) }
   claim @settle == old @settle and @elapsed == sample.elapsed
-  spec is_finished = not sample.file.is_active and sample.elapsed - since >= old @settle
+  spec checked_until = max(old @checked_until, sample.elapsed - sample.file.unchecked_for)
+  claim @checked_until == checked_until
+  spec is_finished = not sample.file.is_active and checked_until - since >= old @settle
   claim @is_finished() == is_finished
 
   // An exit is only in time if the recording was finished at the samples on both sides of it.
@@ -226,6 +241,7 @@ pub fn Governor.observe(edit self, sample: Sample) -> List<Event> {
   @pass_time(sample.elapsed)
   @file = sample.file
   @inactive_since = if sample.file.is_active { none } else { @inactive_since else sample.elapsed }
+  @checked_until = max(@checked_until, sample.elapsed - sample.file.unchecked_for)
   if sample.file.is_active and not sample.file.may_be_old { @has_had_new_data = true }
   advance = @pace.observe(sample.cursors)
 
@@ -272,6 +288,7 @@ pub fn Governor.observe_between_runs(edit self, elapsed: Duration, file: FileSta
   // The recording is followed as ever.
   spec since = (old @inactive_since) else elapsed
   claim @inactive_since == if file.is_active { none } else { some(since) }
+  claim @checked_until == max(old @checked_until, elapsed - file.unchecked_for)
   claim @file == file and @elapsed == elapsed and @settle == old @settle
   claim @known_end == max(min(old @known_end, file.size), file.available)
   claim result.has(:finished) == (@is_finished() and not (old self).is_finished())
@@ -288,6 +305,7 @@ pub fn Governor.observe_between_runs(edit self, elapsed: Duration, file: FileSta
     elapsed,
     file,
     inactive_since: @inactive_since,
+    checked_until: @checked_until,
     has_had_new_data: @has_had_new_data,
     known_end: @known_end,
     has_reported_cap: @has_reported_cap,

@@ -140,9 +140,11 @@ pub fn keeps_open_by_mapping(pid: Int, file: Stat) -> Bool {
 fn has_mapping_that_writes(thread: Int, file: Stat) -> Bool {
   maps = read_if_in_sight("/proc/{thread}/maps") else return false
   for line in maps.split('\n') {
-    // The device isn't compared, since on Btrfs it isn't the one that stat gives.
-    [addresses, _, _, _, inode, ..] = line.words().list() else continue
+    [addresses, _, _, device, inode, ..] = line.words().list() else continue
     if inode.to_int() != file.inode { continue }
+
+    // Another disk may have that inode too. On Btrfs, the device isn't the one that stat gives.
+    if device != device_name(file) and not names_file(line, file) { continue }
 
     // The link's own mode says how the file was opened.
     name = mapping_name(addresses) else fail io.error("/proc/{thread}/maps", :invalid)
@@ -155,6 +157,21 @@ fn has_mapping_that_writes(thread: Int, file: Stat) -> Bool {
   }
 
   false
+}
+
+// Writes the file's device as maps does, from the bits that makedev(3) packs it into.
+fn device_name(file: Stat) -> Text {
+  major = (file.device >> 8) & 0xfff
+  minor = (file.device & 0xff) | ((file.device >> 12) & 0xfff00)
+  "{major.hex(2)}:{minor.hex(2)}"
+}
+
+// A line of maps ends with the name of what's mapped.
+fn names_file(line: [u8], file: Stat) -> Bool {
+  start = line.find('/') else return false
+  name = line[start..].utf8() else return false
+  found = io.stat(system.any_path(name)) catch _ { none }  // It may be any other program's file.
+  found?.is_same_file(file) == true
 }
 
 // The addresses are padded with zeros in maps, but not in map_files.

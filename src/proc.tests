@@ -1,5 +1,5 @@
 import system { FakeDisk }
-import ./fake_proc { appending, new_file, open, reading, thread, updating, writing }
+import ./fake_proc { appending, map, new_file, open, reading, thread, updating, writing }
 
 with Fs, Disk, FileInfo, FileControl = FakeDisk.new()
 
@@ -66,4 +66,13 @@ test "what's seen through a thread that's ending may be only a part, and doesn't
   open(70, 3, "day", reading, 1)
   for number in [3, 4] { open(71, number, "day", reading, number) }
   expect openings(70, file).map(opening => opening.position) == [3, 4]
+}
+
+test "a mapping isn't taken for this file's because it has the same inode on another disk" {
+  file = new_file("a day", "fish")
+  map(70, "a day", file, 0o600)
+  expect keeps_open_by_mapping(70, file)
+  map(70, "gone", file, 0o600)
+  expect keeps_open_by_mapping(70, Stat { ..file, device: 0xfe00 })
+  expect not keeps_open_by_mapping(70, Stat { ..file, device: 0x801 })
 }

@@ -33,8 +33,8 @@ pub type Recording {
   pub readonly stat: Stat,
   search: Search,
   frontier: Frontier = Frontier(),
-  // Where the kernel can't say, the file is closed once the search has made this many passes.
-  closed_at_pass: Int = 0,
+  // When the kernel last said that nobody had the file open for writing.
+  closed_at: MonotonicTime = MonotonicTime.distant_past(),
   // Whether the reader has had the file open for writing, which the kernel would count too.
   is_shared_with_reader: Bool = false,
   // Since when the kernel has told of a writer after the release, with none to be seen.
@@ -75,7 +75,13 @@ pub fn Recording.open(path: Path) -> Recording {
   recording
 }
 
-pub fn Recording.sample(edit self, edit reader: Family, is_released: Bool = false) -> FileState {
+// `search_time` is how long it may spend on a thorough search for writers.
+pub fn Recording.sample(
+  edit self,
+  edit reader: Family,
+  is_released: Bool = false,
+  search_time: Duration = 0s,
+) -> FileState {
   // The size is read before the writers' positions. It's only read again if they've all gone, and
   // then it has to be.
   claim Recording.find_writers.calls.size <= 1
@@ -148,6 +154,8 @@ pub fn Recording.sample(edit self, edit reader: Family, is_released: Bool = fals
     io.File.stat.calls.size == 1 and last io.File.stat returned first and before == first
   }
 
+  if search_time > 0s { @search.hurry(@stat, search_time) }
+  started_at = Clock.monotonic()
   var stat = @file.stat()
   found = @find_writers(size_of(@file, stat), edit reader, is_released)
   if found is :at(positions) { @note_writers(positions, stat) }
@@ -164,7 +172,16 @@ pub fn Recording.sample(edit self, edit reader: Family, is_released: Bool = fals
   @most_available = max(min(@most_available, size), @frontier.available)
   @smallest_size = min(@smallest_size, size)
   may_be_old = found is not :at(_) and @frontier.available <= @smallest_size
-  FileState { size, available: @frontier.available, is_active, may_be_old }
+  unchecked_for = max(started_at - max(@closed_at, @search.covers), 0s)
+  FileState { size, available: @frontier.available, is_active, may_be_old, unchecked_for }
+}
+
+// Says whether anyone has the file open for writing just now. Call it once the reader has gone.
+pub fn Recording.has_writer(edit self) -> Bool {
+  if @ask_kernel() is some(answer) { return answer }
+  var nobody = Family(none)
+  @search = Search(@stat, is_thorough: true)
+  not @search.writers(@stat, edit nobody).is_empty() or @search.has_mapper(@stat, edit nobody)
 }
 
 // Returns the descriptors on the file that a reader may inherit, apart from the standard streams.
@@ -315,23 +332,18 @@ fn Recording.find_writers(
 
   claim if succeeds and result is not :at(_) {
     last Recording.has_unseen_writer returned answer
-      and (answer is none or answer == (result is :hidden))
+      and (result is :hidden) == (answer else (Search.has_mapper returned true))
   }
+
+  // Nothing but the kernel's own word counts as that.
+  claim @closed_at == old @closed_at or Recording.has_unseen_writer returned some(false)
 
   openings = @search.writers(@stat, edit reader)
   positions = openings.map(writer => if writer.appends { size } else { writer.position })
-  if Positions.of(positions) is some(known) {
-    @note_open()
-    return :at(known)
-  }
-
-  match @has_unseen_writer(edit reader, is_released) {
-    some(true) => @note_open()
-    some(false) => @closed_at_pass = 0
-    none => {}
-  }
-
-  if @search.passes >= @closed_at_pass { :closed } else { :hidden }
+  if Positions.of(positions) is some(known) { return :at(known) }
+  answer = @has_unseen_writer(edit reader, is_released)
+  if answer == false { @closed_at = Clock.monotonic() }
+  if answer else @search.has_mapper(@stat, edit reader) { :hidden } else { :closed }
 }
 
 spec fn Sighting.fits(self, positions: [Size], stat: Stat) -> Bool {
@@ -358,9 +370,6 @@ fn Recording.note_writers(edit self, positions: Positions, before: Stat) {
   if sighting.position == position and sighting.stat == before { sighting.is_confirmed = true }
   @furthest = sighting
 }
-
-// The pass that's under way may have missed a writer, so it takes the whole of the next one too.
-fn Recording.note_open(edit self) { @closed_at_pass = @search.passes + 2 }
 
 // The kernel knows of writers that the search has yet to find, or never will, such as one that has
 // only a mapping of the file. Returns none if it can't tell.

@@ -108,7 +108,7 @@ test "a reader's mapping explains the kernel's answer just if it's of this file,
     each(("day", 0o600, false), ("day", 0o400, true), ("other", 0o600, true))
   Machine.processes[21] = process(21, 20)
   var recording = open_day("fish", [])
-  map(21, if name == "day" { recording.stat } else { new_file(name, "") }, mode)
+  map(21, name, if name == "day" { recording.stat } else { new_file(name, "") }, mode)
   FileInfo.has_writer_in.answer_next(:yes)
   expect recording.look().1 == is_active
 }
@@ -134,14 +134,22 @@ test "after the release, a writer that only the kernel knows of has to stay, wri
   expect recording.sample(edit reader, is_released: true).is_active
 }
 
+// Returns whether a sample shows that the file is closed, and has no doubt of it.
+fn Recording.is_surely_closed(edit self, search_time: Duration) -> Bool {
+  _ = tasks.sleep(1s)
+  var reader = Family(20)
+  state = @sample(edit reader, search_time: search_time)
+  not state.is_active and state.unchecked_for < 1s
+}
+
 test "if the reader can write too, the file is closed once a whole pass has found no writer" {
   Machine.processes[21] = process(21, 20)
   var recording = open_day("fish", [(21, updating, 1), (70, writing, 4)])
   _ = recording.look()
   close(70, 3)
-  for is_active in [true, false] {
+  for search_time in [0s, 1s, 0s] {
     FileInfo.has_writer_in.answer_next(:yes)
-    expect recording.look() == (4, is_active)
+    expect recording.is_surely_closed(search_time) == (search_time > 0s)
   }
 }
 
@@ -151,15 +159,16 @@ test "the kernel isn't believed if the file's name has just gone to another file
   close(70, 3)
   _ = new_file("other", "")
   FileInfo.real_path_of.answer_next(:ok("/here/other"))
-  expect recording.look() == (4, true)
+  expect not recording.is_surely_closed(0s)
+  expect recording.is_surely_closed(0s)
 }
 
 test "a file with no name is closed once a whole pass has found no writer" {
   var recording = open_day("fish", [(70, writing, 4)])
   expect recording.look() == (4, true)
   io.remove("day")
-  expect recording.look() == (4, true)
-  expect recording.look() == (4, false)
+  expect not recording.is_surely_closed(0s)
+  expect recording.is_surely_closed(1s)
 }
 
 test "a file is refused if the kernel can't tell who writes it" {
@@ -374,12 +383,12 @@ test "whatever hides a recorder from the kernel, the release waits for it, and n
     if turn.writes { day.add("eel") }
     io.remove_tree("/proc/70")
     if turn.hold is :descriptor { open(70, 3, "day", appending, 0) }
-    if turn.hold is :mapping { map(70, recording.stat, 0o600) }
+    if turn.hold is :mapping { map(70, "day", recording.stat, 0o600) }
     opened_at = if turn.hold is :nothing { none } else { governor.elapsed }
     for _ in 0..turn.samples {
       _ = tasks.sleep(100ms)
       if obstacle is :has_no_name { FileInfo.real_path_of.answer_next(:failed(:missing)) }
-      file = recording.sample(edit reader, governor.is_finished())
+      file = recording.sample(edit reader, governor.is_finished(), governor.search_time())
       _ = governor.observe(Sample { elapsed: governor.elapsed + 100ms, file, cursors: [] })
 
       // A recorder that was away for the whole settling time has come back, and has yet to be

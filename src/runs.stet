@@ -9,8 +9,9 @@ pub data Run {
   max_gap: Size? = none,
   settle: Duration,
   samples: List<Sample>,
-  closed: Size,   // The file is closed and unchanged from this sample on.
-  settled: Size,  // This sample comes at least the settling time after that one.
+  closed: Size,  // The file is closed and unchanged from this sample on.
+  // This sample has been checked for writers up to the settling time after that one.
+  settled: Size,
 }
 
 // Rule 9: a reader that's seen to stay behind and get to the end, and succeeds, gets COMPLETE.
@@ -31,7 +32,10 @@ pub proof fn a_late_reader_is_never_flagged(run: Run, data_end: Size) {
 
 spec fn Run.is_valid(self) -> Bool {
   @closed <= @settled < @samples.size
-    and @samples[@settled].elapsed - @samples[@closed].elapsed >= @settle
+    and @samples[@settled].elapsed
+        - @samples[@settled].file.unchecked_for
+        - @samples[@closed].elapsed
+      >= @settle
     and (every index in @closed..@samples.size { not @samples[index].file.is_active })
     and every later, sample in @samples {
       every earlier in 0..=later { 0s <= @samples[earlier].elapsed <= sample.elapsed }
@@ -117,6 +121,7 @@ pub fn replay(run: Run) -> Governor {
       state.inactive_since is some(since) and since <= samples[closed].elapsed
     }
 
+    invariant if at > settled { state.checked_until - samples[closed].elapsed >= settle }
     invariant if at > settled { state.is_finished() }
     invariant 0s <= state.time_gained <= min(state.elapsed, samples[settled].elapsed)
     invariant every index in 0..at {

@@ -100,7 +100,7 @@ fn Supervisor.see_off(edit self, is_overdue: Bool) {
 
 // Takes a sample, and returns whether the second run may start.
 fn Supervisor.step_between_runs(edit self) -> Bool {
-  claim before Recording.sample(_, _, _) { Reader.is_gone returned _ }
+  claim before Recording.sample(_, _, _, _) { Reader.is_gone returned _ }
   claim Reader.is_gone.calls.size <= 1
   claim before Governor.observe_between_runs(state, _, file) {
     state == old @governor and last Recording.sample returned found and file == found
@@ -123,7 +123,7 @@ fn Supervisor.step_between_runs(edit self) -> Bool {
   }
 
   @streams.check()
-  file = @recording.sample(edit @reader.family, @governor.is_finished())
+  file = @recording.sample(edit @reader.family, @governor.is_finished(), @governor.search_time())
   events = @governor.observe_between_runs(@elapsed(), file)
   @log_events(events)
   @log_progress()

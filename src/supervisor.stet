@@ -6,7 +6,7 @@ import sockets { SignalQueue }
 import tasks
 import unix { ProcessControl, SignalKind }
 import ./family { Family }
-import ./governor { Event, Governor, Sample }
+import ./governor { Event, FileState, Governor, Sample }
 import ./logbook { Backlog, Lines, log }
 import ./output { Output }
 import ./proc { Opening }
@@ -375,9 +375,12 @@ spec fn has_decided(may_run: Bool) -> Bool {
 fn Supervisor.sample(edit self, path: Path) -> Sample {
   // The file is looked at before the reader, as Sample requires.
   claim Recording.sample.calls.size <= 1
-  claim before Recording.sample(_, _, is_released) { is_released == (old @governor).is_finished() }
+  claim before Recording.sample(_, _, is_released, _) {
+    is_released == (old @governor).is_finished()
+  }
+
   claim before Reader.cursors(_, file) {
-    any Recording.sample(recording, _, _) returned _ { file == recording.stat }
+    any Recording.sample(recording, _, _, _) returned _ { file == recording.stat }
   }
 
   claim before Reader.has_exited(_) { Reader.cursors returned _ }
@@ -389,14 +392,27 @@ fn Supervisor.sample(edit self, path: Path) -> Sample {
   }
 
   // The sample has just what was seen.
-  claim if succeeds { last Recording.sample returned file and result.file == file }
+  claim if succeeds {
+    last Recording.sample returned file
+      and result.file
+        == FileState { ..file, is_active: file.is_active or Recording.has_writer returned true }
+  }
+
+  // No exit is in time on the word of a search that's out of date.
+  claim if succeeds
+      and result.has_exited
+      and result.file.unchecked_for > 0s
+      and not result.file.is_active {
+    Recording.has_writer returned false
+  }
+
   claim if succeeds {
     last Reader.cursors returned cursors and result.cursors == cursors
   }
 
   claim if succeeds {
     last Trail.follow(_, _, is_active, cursors) returned answer
-      and is_active == result.file.is_active
+      and (last Recording.sample returned file and is_active == file.is_active)
       and cursors == result.cursors
       and result.is_overwritten == answer
   }
@@ -409,11 +425,13 @@ fn Supervisor.sample(edit self, path: Path) -> Sample {
     last Clock.monotonic returned now and result.elapsed == now - @started_at
   }
 
-  file = @recording.sample(edit @reader.family, @governor.is_finished())
+  var file =
+    @recording.sample(edit @reader.family, @governor.is_finished(), @governor.search_time())
   cursors = @reader.cursors(@recording.stat)
   is_overwritten = @trail.follow(@recording, file.is_active, cursors)
   has_exited = @reader.has_exited()
   name = @recording.check_name(path)
+  if has_exited and file.unchecked_for > 0s and @recording.has_writer() { file.is_active = true }
   Sample { elapsed: @elapsed(), file, cursors, is_overwritten, has_exited, name }
 }
 
