@@ -1,0 +1,37 @@
+#!/usr/bin/env python3
+"""Output that goes to a file is whole, even if the reader is paused in the middle of a write."""
+from station import *
+
+BLOCK = 4096
+
+# It prints each of the first blocks many times over, and doesn't check how much was taken.
+PRINTS = """
+import os, sys, time
+day, times = os.open("day", os.O_RDONLY), int(sys.argv[1])
+for _ in range(64):
+    data = os.read(day, 4096) * times
+    os.write(1, data)
+while os.read(day, 4096):
+    if not os.path.exists("hurry"):
+        time.sleep(0.002)
+"""
+
+
+def expect_whole_output(program, times, options):
+    with create() as day:
+        day.write(sound(GAP))
+        governor = govern([sys.executable, "-c", program, str(times)], options)
+        for _ in range(16):
+            day.write(sound(4 * BLOCK))
+            time.sleep(0.15)
+    hurry_after_release()
+    expect_exit(governor, 0, "COMPLETE")
+    assert "again" not in log()
+    with open("day", "rb") as day, open("result", "rb") as result:
+        assert all(result.read(BLOCK * times) == day.read(BLOCK) * times for _ in range(64))
+        assert not result.read()
+
+
+@case
+def a_first_run_that_prints_a_mebibyte_at_a_time():
+    expect_whole_output(PRINTS, MIB // BLOCK, ["--rerun"])
