@@ -124,6 +124,10 @@
   and the time gained are its own. If it can't start, the result is INCOMPLETE.
 - `--max-gap` applies to both runs, and rule 2 counts the advances of both. The log's line about it comes
   once in all, which may be between the runs, or in the second for an advance of the first's.
+- If the governor's standard output is a file, the first run prints to a nameless one in /dev/shm, which
+  is opened to append just if that is. Otherwise it prints to a pipe. If no file can be made there, the
+  run is refused. If /dev/shm fills up, that's like printing more than `--hold`. If the output reaches
+  `ulimit -f`, the result is INCOMPLETE, with no second run.
 - Held output is printed after the reader has exited and before the verdict. If that fails or is
   interrupted, the result is INCOMPLETE, and the part that was written stays.
 - A file on standard input is opened again for the second run, to read only, where the first began.

@@ -2,7 +2,7 @@
 
 `keep-behind` runs a program on a file that's still being written, and pauses it whenever it gets
 near the end, so that it doesn't mistake the current end for the real one. Once the writers have
-closed the file, the program runs freely. It's for Linux, and changes no file.
+closed the file, the program runs freely. It's for Linux, and changes none of your files.
 
     stet build -o tmp/keep-behind
 
@@ -35,6 +35,10 @@ governed as usual. The lines come out when it flows again, and the governor wait
 | 3 | INCOMPLETE: the reader exited before the recording was finished, or had to be stopped. With `--rerun`, also that held output was lost, or the second run never started |
 | 4 | DOUBTFUL: it exited afterward, but may have reached the end before, or stopped short, or the file was replaced |
 
+**A pause can cut short a write to a pipe,** a socket or a terminal. Most programs then write the rest.
+One that doesn't check how much was taken, as with Python's `os.write`, loses it, and that isn't flagged.
+This happens with or without `--rerun`. Send such a reader's output to a file, with `> out`.
+
 ## Putting a ceiling on the gap
 One large advance, such as a seek past the start, makes the gap four times that for the rest of the day.
 After an advance of 60 MiB it's 240 MiB, and `--max-gap 80M` keeps it to 80. The log says so once, the
@@ -63,7 +67,9 @@ one that adds to a table would add to it again, and may have been stopped halfwa
 Two things are kept in memory:
 - **The first run's standard output,** up to `--hold` bytes. It's printed when the run is over, unless
   there's to be a second or the run was cut short. The second's goes straight through, and so does
-  standard error in both. So the first run prints to a pipe, even at a terminal.
+  standard error in both. After `> out`, the first run prints to a nameless file in /dev/shm, which
+  needs room for it, and for a moment the output takes twice its size. Otherwise it prints to a pipe,
+  even at a terminal.
 - **All that the first run is sent of a pipe on standard input,** with no limit, so that the second
   gets the same. The pipe is read up to 128 KiB ahead of the reader, whether or not it wants it. A file
   is opened again instead, and takes no memory. So use `< day` and not `cat day |`, which would give
@@ -196,7 +202,8 @@ tested.**
   no end within the file could change the outcome.
 - If the file stays as it was at the last sample, that end is its last byte that isn't zero, short of
   any space that NOTES.md's rule takes to be reserved. It leaves out no data that has been available.
-- The governor itself changes no file. The limits in package.stet check that at run time too.
+- The governor itself changes no file, apart from making and emptying one for held output. The limits in
+  package.stet check at run time that it changes nothing outside /dev/shm.
 
 **With `--rerun`:**
 - The reader is started again just if the first run is INCOMPLETE or DOUBTFUL, or started early and
@@ -206,7 +213,7 @@ tested.**
   or time.
 - A first run isn't waited for once it has a risk or has printed too much. The last run is never left
   before its end, unless the governor gives up.
-- The first run's output goes to a pipe, and the second's straight through. Exactly `--hold` bytes can be
+- The first run's output goes to a pipe or a file of the governor's, and the second's straight through. Exactly `--hold` bytes can be
   held, and no more. They're only printed if the run is COMPLETE, or started late and FAILED,
   and never if there's a second run. If there's no second run and they weren't printed, the exit code is 3.
 - What's said above of a good reader is about the judging of a first or only run. Its result is still
@@ -224,7 +231,7 @@ If a call to the system fails, the governor gives up in place of the above. Thes
 - That a `--max-gap` below `--min-gap` is refused.
 - That a signal has its effect, that a failure or an interruption leads to giving up, that the reader
   then gets its five seconds, and that it dies with the governor.
-- That the held output is all that the first run printed, that the second run gets the same input, and
+- That the held output is all that the first run printed, that it goes to a file after `> out`, that the second run gets the same input, and
   that a pipe isn't read far ahead. That a first run has its five seconds, and when it has really gone.
 - The log's wording and writing, that the samples go on while it's held up, and that no line is lost.
 - How far apart the samples are, and that a suspension gains no time. Nothing checks that the line of

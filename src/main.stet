@@ -7,6 +7,7 @@ import io
 import settings
 import ./governor { Governor }
 import ./reader { Reader }
+import ./spool { Spool }
 import ./supervisor { Settings }
 
 const default_hold = 256 << 20
@@ -56,8 +57,9 @@ ByteCount is FromText {
   }
 }
 
-// Rule 7: the governor changes no file. What the reader does is its own affair.
-claim never uses files except [files.read, exec.start]
+// Rule 7: the governor changes no file but the nameless one that it makes for held output. What the
+// reader does is its own affair.
+claim never uses files except [files.read, exec.start, Spool.new, Spool.clear]
 
 // Nothing goes around the functions whose claims say when the reader may run.
 claim never uses Governor.observe except [supervisor.Supervisor.step, Governor.observe_between_runs]

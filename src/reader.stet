@@ -46,8 +46,10 @@ pub fn Reader.start(edit self, command: Command, edit streams: Streams) {
     given.error is :inherit
       and if (old streams).output.limit is none {
         given.output is :inherit
-      } else {
+      } else if (old streams).output.spool is none {
         given.output is :pipe
+      } else {
+        given.output is :conn(_)
       }
   }
 
@@ -73,7 +75,7 @@ pub fn Reader.start(edit self, command: Command, edit streams: Streams) {
   options = exec.Start {
     // Outside the terminal's process group, reading from it would stop the reader for good.
     input: if Terminal.is_terminal(:input) { :discard } else { streams.input.for_reader() },
-    output: if streams.output.limit is none { :inherit } else { :pipe },
+    output: streams.output.for_reader(),
     error: :inherit,
     passes_inherited_fds: true,
     // The reader hasn't exited until all that it started has.

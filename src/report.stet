@@ -9,7 +9,7 @@ pub table Outcome | exit_code: u8 | summary: Str {
   reader_failed   | 1             | "FAILED: the reader stayed behind, but didn't succeed"
   incomplete      | 3             | "INCOMPLETE: the reader exited before the recording was finished"
   cut_short       | 3             | "INCOMPLETE: the reader was stopped before it had finished"
-  overflowed      | 3             | "INCOMPLETE: the reader printed more than --hold allows"
+  overflowed      | 3             | "INCOMPLETE: the reader printed more than --hold allows, or than there was room for"
   output_lost     | 3             | "INCOMPLETE: the reader's output wasn't all written"
   not_rerun       | 3             | "INCOMPLETE: the reader's second run never started"
   doubtful        | 4             | "DOUBTFUL: the reader may have reached the end before the recording was finished"

@@ -5,13 +5,17 @@ import tasks
 import ./input { Input }
 import ./output { Output }
 
+// A reader can print tens of megabytes to a spool in this time.
+const spool_interval = 20ms
+
 pub data Streams { input: Input, output: Output }
 
 // With no `hold`, the reader has the governor's own streams.
 pub fn Streams.new(hold: Size?) -> Streams {
   claim if hold is none { succeeds and result.input.source is :own }
 
-  Streams { input: if hold is none { Input() } else { Input.repeatable() }, output: Output(hold) }
+  limit = hold else return Streams { input: Input(), output: Output(none) }
+  Streams { input: Input.repeatable(), output: Output.holding(limit) }
 }
 
 // Call this once the first run has gone.
@@ -21,7 +25,7 @@ pub fn Streams.start_over(edit self) {
 }
 
 pub inline fn Streams.carry_during<R: Owned>(edit self, wait: concurrent fn() -> R) -> R {
-  if @input.pipe is none and @output.pipe is none { return wait() }
+  if @input.pipe is none and @output.pipe is none and @output.spool is none { return wait() }
   tasks.race(() => @carry(), wait).1
 }
 
@@ -29,12 +33,13 @@ pub inline fn Streams.carry_during<R: Owned>(edit self, wait: concurrent fn() ->
 fn Streams.carry(edit self) {
   loop {
     _ = @output.collect()
+    @output.check_spool()
     @input.feed()
     var (to_read, to_write) = @input.awaited()
     if @output.pipe is some(pipe) { to_read.push(pipe) }
-    if Net.wait_for_any(to_read, to_write) is not :ready(_) { return }
+    _ = tasks.limit_waits(spool_interval, () => Net.wait_for_any(to_read, to_write))
 
-    // A reader that reads or prints without a break would never make it wait.
+    // This sees the cancel, even if the reader reads or prints without a break.
     if tasks.sleep(0s) is not :woke { return }
   }
 }
@@ -43,5 +48,5 @@ pub fn Streams.check(self) {
   claim fails == (@input.has_failed or @output.has_failed)
 
   if @input.has_failed { fail error.other("can't read standard input") }
-  if @output.has_failed { fail error.other("the reader's output can't be read") }
+  if @output.has_failed { fail error.other("the reader's output can't be held") }
 }

@@ -4,11 +4,21 @@ from second_run import *
 
 NUMBERED = ["sh", "-c", "echo run >> runs; wc -l < runs"]
 
+# The first run prints to the same kind of thing as the governor.
+SINKS = {"file": {}, "pipe": {"stdout": subprocess.PIPE}}
 
-@side_by_side([("2", "1\n"), ("1", "2\n"), ("0", "2\n")])
-def exactly_the_limit_is_held(hold, output):
+
+def with_output_saved(governor):
+    if governor.stdout:
+        open("result", "wb").write(governor.communicate(timeout=60)[0])
+    return governor
+
+
+@side_by_side([(sink, *limit) for sink in SINKS for limit in [("2", "1\n"), ("1", "2\n"), ("0", "2\n")]])
+def exactly_the_limit_is_held(sink, hold, output):
     recording().close()
-    expect_result(rerun(NUMBERED, ["--hold", hold]), 0, "COMPLETE", output)
+    governor = rerun(NUMBERED, ["--hold", hold], **SINKS[sink])
+    expect_result(with_output_saved(governor), 0, "COMPLETE", output)
     assert ("--hold" in log()) == (output == "2\n")
 
 
@@ -38,15 +48,15 @@ def nothing_is_printed_until_the_run_is_over_and_then_all_of_it_is():
     assert "again" not in log() and "time gained: 0s" not in log()
 
 
-@case
-def a_reader_that_prints_without_a_break_is_still_held_back():
+@side_by_side([(sink,) for sink in SINKS])
+def a_reader_that_prints_without_a_break_is_still_held_back(sink):
     floods = ["sh", "-c", 'yes & "$@" >&2; kill $!', "sh", *READER]
     with create() as day:
         day.write(sound(GAP + 4096))
-        governor = govern(floods, ["--rerun", "--hold=4G"])
+        governor = govern(floods, ["--rerun", "--hold=4G"], **SINKS[sink])
         expect_held_behind(GAP + 4096)
         governor.terminate()
-        expect_no_second_run(governor, -signal.SIGTERM)
+        expect_no_second_run(with_output_saved(governor), -signal.SIGTERM)
 
 
 @case
@@ -57,18 +67,18 @@ def the_second_run_prints_straight_through():
     wait_for(lambda: open("result").read() == "whole\n")
 
 
-@side_by_side([("overflow",), ("interruption",)])
-def a_run_that_is_stopped_can_print_as_it_cleans_up(cause):
+@side_by_side([(sink, cause) for sink in SINKS for cause in ["overflow", "interruption"]])
+def a_run_that_is_stopped_can_print_as_it_cleans_up(sink, cause):
     recording().close()
     first = "trap 'head -c 4M /dev/zero && : > cleaned; exit' TERM; "
     first += "yes" if cause == "overflow" else "echo partial; sh -c ': > ready; exec sleep 60'"
-    governor = rerun(two_runs(first, "cat day"), ["--hold=64K"])
+    governor = rerun(two_runs(first, "cat day"), ["--hold=64K"], **SINKS[sink])
     if cause == "overflow":
-        expect_second_run(governor, "--hold", DAY)
+        expect_second_run(with_output_saved(governor), "--hold", DAY)
     else:
         wait_for(lambda: os.path.exists("ready"))
         governor.terminate()
-        expect_no_second_run(governor, -signal.SIGTERM)
+        expect_no_second_run(with_output_saved(governor), -signal.SIGTERM)
     assert os.path.exists("cleaned")
 
 
@@ -87,6 +97,29 @@ def held_output_that_is_lost(open_output, code):
     recording().close()
     expect_no_second_run(rerun(["sh", "-c", f"cat day; exit {code}"], stdout=open_output()), 3)
     assert "can't write to standard output" in log() and "keep-behind: COMPLETE" not in log()
+
+
+@case
+def a_first_run_can_use_its_output_as_it_could_the_governors():
+    recording().close()
+    governor = rerun(["sh", "-c", "echo coho; echo pink > /dev/stdout"], stdout=subprocess.PIPE)
+    assert governor.stdout.read() == b"coho\npink\n"
+    expect_exit(governor, 0, "COMPLETE")
+    seeks = "import os\nos.write(1, b'? fish')\nos.pwrite(1, b'7', 0)"
+    expect_result(rerun([sys.executable, "-c", seeks]), 0, "COMPLETE", "7 fish")
+    appends = ["sh", "-c", "echo coho; echo pink >> /dev/stdout; echo chum"]
+    expect_result(rerun(appends, stdout=open("result", "a")), 0, "COMPLETE", "coho\npink\nchum\n")
+
+
+@case
+def a_flood_is_thrown_away_though_samples_are_far_apart():
+    recording().close()
+    first = "trap '' TERM; ln -s /proc/$$ reader; while head -c 1M /dev/zero; do sleep 0.01; done"
+    governor = rerun(two_runs(first, "cat day"), ["--hold=1M", "--interval=3s"])
+    wait_for_first_verdict()
+    time.sleep(2)
+    assert os.stat("reader/fd/1").st_blocks * 512 < 32 * MIB
+    expect_second_run(governor, "--hold", DAY)
 
 
 @case
@@ -110,12 +143,12 @@ def signals_are_heeded_while_nobody_reads_the_output():
     expect_no_second_run(governor, -signal.SIGTERM)
 
 
-@case
-def a_program_that_keeps_the_readers_output_open_delays_nothing():
+@side_by_side([(sink,) for sink in SINKS])
+def a_program_that_keeps_the_readers_output_open_delays_nothing(sink):
     recording().close()
     script = "ln -s /proc/$$ reader; until [ -e go ]; do sleep 0.01; done; cat day"
-    governor = rerun(["sh", "-c", script])
+    governor = rerun(["sh", "-c", script], **SINKS[sink])
     wait_for(lambda: os.path.exists("reader"))
     with open("reader/fd/1", "w"):
         open("go", "w").close()
-        expect_result(governor, 0, "COMPLETE", DAY)
+        expect_result(with_output_saved(governor), 0, "COMPLETE", DAY)

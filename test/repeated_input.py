@@ -111,6 +111,7 @@ def input_and_output_flow_at_the_same_time():
     recording().close()
     expect_exit(rerun(["cat"], stdin=pipe()), 0, "COMPLETE")
     assert open("result", "rb").read() == DATA
+    assert rerun(["cat"], stdin=pipe(), stdout=subprocess.PIPE).communicate(timeout=60)[0] == DATA
 
 
 @case
