@@ -401,3 +401,43 @@ test "whatever hides a recorder from the kernel, the release waits for it, and n
 
   expect governor.is_finished()
 }
+
+const unit = 64 << 10
+
+type Units = Int where 1 <= it <= 8
+type Place = Int where 0 <= it <= 7
+type Move = append(Units) | reserve(Units, ends_in_space: Bool) | fill(Place) | sample
+type Moves = List<Move> where it.size <= 16
+
+// This recorder's position is always at the end, and it fills what it has reserved before it goes
+// on.
+test "in whatever order a recorder fills the space behind it, none is available before that" (
+  moves: Moves,
+) {
+  var recording = open_day("H".repeat(unit), [(70, writing, unit)])
+  var size: Size = unit, unwritten = List<Size>(), has_reserved = false
+  for move in moves + [Move.sample, Move.sample] {
+    match move {
+      :append(count) if unwritten.is_empty() => {
+        write(size, "T".repeat(count * unit))
+        size += count * unit
+      }
+      :reserve(count, ends_in_space) if unwritten.is_empty() => {
+        write(size + count * unit - 1, if ends_in_space { " " } else { "\0" })
+        for index in 0..count { unwritten.push(size + index * unit) }
+        size += count * unit
+        has_reserved = true
+      }
+      :fill(place) if not unwritten.is_empty() =>
+        io.open_to_write("day").write_at(unwritten.remove(place % unwritten.size), "T".repeat(unit))
+      :sample => {
+        available = recording.look().0
+        expect available <= (unwritten.first() else size)
+
+        // A recorder that only writes in order isn't waited for.
+        if not has_reserved { expect available == size }
+      }
+      else => {}
+    }
+  }
+}

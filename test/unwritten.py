@@ -1,5 +1,6 @@
 #!/usr/bin/env python3
 """Unwritten space isn't read as data, even if it's behind the recorder's position."""
+import itertools
 import mmap
 from station import *
 
@@ -39,3 +40,61 @@ def fill(reserve, last_byte, write, channels):
 @side_by_side([(b"\0", by_mapping, 2), (b" ", by_mapping, 1), (b"\0", by_pwrite, 2), (b" ", by_pwrite, 1)])
 def a_recorder_that_sizes_its_file_by_seeking(last_byte, write, channels):
     fill(by_seeking, last_byte, write, channels)
+
+
+def by_fallocate(day, last_byte):
+    os.posix_fallocate(day.fileno(), 0, SIZE)
+    by_seeking(day, last_byte)
+
+
+def by_writing_zeros(day, last_byte):
+    day.write(bytes(SIZE - 1) + last_byte)
+
+
+def by_seek_and_write(day, at):
+    day.seek(at)
+    day.write(sound(BLOCK))
+
+
+RESERVES = [by_seeking, by_fallocate, by_writing_zeros]
+
+
+@side_by_side(itertools.product(RESERVES, [by_mapping, by_pwrite, by_seek_and_write], [1, 3]))
+def however_the_space_is_reserved_and_filled(reserve, write, channels):
+    fill(reserve, b" ", write, channels)
+
+
+def record_for_a_while(day):
+    for _ in range(24):
+        day.write(sound(BLOCK))
+        time.sleep(0.1)
+
+
+@case
+def a_hole_is_waited_for_though_the_recorder_goes_on_in_order_beyond_it():
+    with create() as day:
+        day.write(sound(BLOCK))
+        day.seek(2 * BLOCK)
+        governor = govern()
+        record_for_a_while(day)
+        time.sleep(1)
+        assert position() <= BLOCK
+        by_pwrite(day, BLOCK)
+    expect_complete(governor)
+
+
+@side_by_side(itertools.product([0, 2 * SIZE], ["before", "after"]))
+def a_silence_is_data_once_the_recorder_has_gone_on(reserved, start):
+    with create() as day:
+        day.truncate(reserved)
+        if start == "before":
+            governor = govern()
+        day.write(sound(BLOCK) + bytes(2 * BLOCK))
+        if start == "after":
+            day.write(sound(BLOCK))
+            governor = govern()
+        wait_for(lambda: "available" in log())
+        record_for_a_while(day)
+        expect_held_behind(day.tell())
+        day.truncate()
+    expect_complete(governor)
