@@ -4,9 +4,13 @@
 - **What if a recording is renamed and replaced, and only later removed, all while the reader runs?** It
   had another name when it was replaced, but has none by the exit. That's flagged, since a sample can't
   always tell it from a recorder that starts again by removing the file.
+- **Is a recorder that seeks over its silences an ordinary one?** It leaves holes, which are unwritten space
+  that it may yet fill. So the reader waits at the first until the recording is finished, and gains less
+  time than it used to.
 
 ## Rules that must always hold
-1. Unwritten space reserved at the file's end never counts as available data.
+1. Unwritten space never counts as available data, whether it's at the file's end or behind the recorder,
+   within the limit that README.md gives.
 2. The gap is never less than the largest advance seen between samples, even if that's more than
    `--max-gap`.
 3. Until the recording is finished, a reader that's seen within the gap is paused, unless it's being
@@ -37,6 +41,9 @@
 
 ## Other rules
 - The recording is finished once it has stayed closed and unchanged for `--settle`.
+- No more data counts once a blank has been found behind the writers, until README.md's rule for a
+  silence is met, or the slowest writer goes back. That includes what came before the blank in the same
+  sample. If the blank was in over 256 MiB of new data, the recorder has to go on by a 256th of that.
 - Zeros at the end only count as data once something else follows them. A recording of nothing but
   zeros is safe, but gains no time.
 - If the recorder leaves reserved space behind, the reader is released, and the log warns of the zeros.
@@ -76,8 +83,9 @@
 - The search for new writers rests for a second between passes. A writer counts once it's found, and
   until the first one is, no more data counts. While the reader is held, a pass takes about 3 seconds
   for each thousand descriptors that are open on the machine.
-- Bytes other than zeros count as data once every writer has passed them. So a recorder that's seen
-  while it fills its space with another pattern, or that skips ahead, is taken at its word.
+- Bytes other than zeros count as data once every writer has passed them, unless a blank is in the way.
+  So a recorder that's seen while it fills its space with another pattern, or that skips ahead over an
+  old recording, is taken at its word.
 - While no writer is in sight, the kernel is asked by taking a lease for an instant. A recorder that
   reopens the file with O_NONBLOCK just then is told to try again.
 - The kernel can't say whether a recorder has the file open if the reader has opened it for writing, or

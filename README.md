@@ -79,6 +79,23 @@ Any other descriptor, such as `3< list` or `<(command)`, reaches the second run 
 So the second only gets what the first hasn't read of it, and that isn't flagged. But if the first has
 moved one on the recording itself, there's no second run, and the result is INCOMPLETE.
 
+## Unwritten space
+A recorder may reserve space behind its own position, as by seeking to the file's last byte, and fill it
+later by mmap or pwrite. Until then that's zeros, and looks just like a silence. So there's one rule:
+**the reader is kept out of a blank, 4 KiB of zeros, until the recorder has gone on for another MiB and
+left it blank.** If the blank gets filled in, or the file has holes, the reader waits until the recording
+is finished. So a silence that's written out only delays the reader briefly. One that's skipped by a seek
+gains no more time that day, and nor does any silence on a disk that compresses.
+
+These are the rule's limits. In each case unwritten space can be read as data, and pass as COMPLETE:
+- It's only looked for in spots. A run of zeros can be missed if it's shorter than 64 KiB, or than a
+  five-hundredth of the recording so far. The first 64 KiB are a header, and aren't looked at.
+- Space that holds anything but zeros, such as padding or an old recording, counts once the recorder's
+  position has passed it.
+- Space that the disk has allocated, as by fallocate or by writing zeros, is taken for a silence if the
+  recorder goes on for a MiB beyond it before it starts to fill it. So is a hole, if it's smaller than
+  64 KiB or the file has as much allocated beyond the data.
+
 ## How it works
 Each sample reads the writers' and the reader's positions from /proc. The available data ends at the
 slowest writer, less any zeros just before it, so reserved space doesn't count. The gap is four
@@ -124,7 +141,8 @@ finished may read as little as it likes.
 - If the reader opens the file for writing too, or the file's name is removed, only a search of /proc can
   show that the recorder has gone. That delays the release by a few tenths of a second, or longer among
   tens of thousands of open files. It can't see another user's recorder, unless it's run as root.
-- A recorder that writes by mmap or pwrite has no position, so the reader waits until it's finished.
+- A recorder that writes by mmap or pwrite doesn't move its position, so the reader usually waits until
+  it's finished.
 - A reader that reads by mmap or pread has none either, and can't be held back. If it starts
   early, it's flagged unless its position is seen near the end all the same.
 - Nor can samples see a reader that visits the end and comes back between two of them.
@@ -155,6 +173,8 @@ tested.**
 - The available data never passes the file's size or any writer that's seen, and never ends in a zero.
   Space that the writers were last seen short of doesn't count while they're out of sight. Nor does it
   once they've closed the file, unless the file has been cut shorter.
+- A long run of zeros, as under "Unwritten space", is only let through once the recording is finished, or
+  the data has gone on since a blank was found. This supposes that the file holds still during a sample.
 - The reader isn't let run on an unfinished recording until a writer's position has been seen, or
   there's data beyond the smallest size that the file has had.
 - Until the recording is finished, the decision for a reader within the gap is to pause it. Once the
@@ -226,6 +246,7 @@ If a call to the system fails, the governor gives up in place of the above. Thes
 - That what the recorder writes becomes available, and how soon. So it isn't proved that any time is
   gained. After a long run of zeros, the reader can be held for minutes.
 - Noticing that the reader is waiting for the terminal, and how soon.
+- That a blank which is filled in, or a file with holes, keeps the reader waiting.
 - That space which is taken to be reserved really is. NOTES.md has the cases where it may not be.
 - Noticing that data was recorded over, or that another file has the recording's name.
 - That a `--max-gap` below `--min-gap` is refused.

@@ -2,7 +2,7 @@
 //
 // Data ends at the writer's position, whatever the file's size. That isn't enough, since a writer
 // may move through its reserved space to fill it with zeros, or append beyond it. So zeros only
-// count once some other byte follows them.
+// count once some other byte follows them. blanks.stet then looks at the zeros in between.
 
 // The most that one sample reads. A longer run of zeros is crossed over several samples, so that
 // none of them is late.

@@ -4,14 +4,12 @@ import file_details
 import io
 import system { Stat }
 import unix { FileInfo }
+import ./blanks { Blanks, is_zero, suspicious_zeros }
 import ./family { Family }
 import ./frontier { Frontier, Positions, Writers }
 import ./governor { FileState, Name }
 import ./proc { Opening }
 import ./writers { Search }
-
-// Data seldom ends in this many zeros, and space is seldom reserved in smaller amounts.
-const suspicious_zeros = 4096
 
 // How much of the file is read at a time, in the search for the end of its data.
 const block_size = 1 << 20
@@ -33,6 +31,7 @@ pub type Recording {
   pub readonly stat: Stat,
   search: Search,
   frontier: Frontier = Frontier(),
+  blanks: Blanks = Blanks(),
   // When the kernel last said that nobody had the file open for writing.
   closed_at: MonotonicTime = MonotonicTime.distant_past(),
   // Whether the reader has had the file open for writing, which the kernel would count too.
@@ -41,7 +40,7 @@ pub type Recording {
   unexplained_since: MonotonicTime? = none,
   // The first sighting of a writer at the furthest that any has been.
   furthest: Sighting? = none,
-  // The most that has been available, less what has since been cut off.
+  // The most that the frontier has had available, less what has since been cut off.
   most_available: Size = 0,
   // The file's size at the start, unless it ended in zeros. Reserved space within it may hold
   // anything, such as an old recording.
@@ -103,7 +102,8 @@ pub fn Recording.sample(
     }
   }
 
-  // The file is active just if it has a writer or has changed, and the frontier says what's data.
+  // The file is active just if it has a writer or has changed. The frontier says what may be data,
+  // and the blanks in it how much is.
   claim if succeeds {
     any Frontier.observe(_, size, writers) returned _ {
       result.size == size
@@ -113,7 +113,15 @@ pub fn Recording.sample(
   }
 
   claim if succeeds {
-    any Frontier.confirm(frontier, _) returned _ { result.available == frontier.available }
+    any Frontier.confirm(frontier, _) returned _ {
+      any Blanks.screen(_, _, end, position, is_finished) returned available {
+        result.available == available
+          and available <= end
+          and end == frontier.available
+          and position == frontier.limit
+          and is_finished == (is_released and not result.is_active)
+      }
+    }
   }
 
   claim before Frontier.confirm(frontier, window) {
@@ -140,7 +148,8 @@ pub fn Recording.sample(
 
   // What the search for the data's end goes by is kept up to date.
   claim if succeeds {
-    @most_available == max(min(old @most_available, result.size), result.available)
+    @most_available == max(min(old @most_available, result.size), @frontier.available)
+      and result.available <= @frontier.available
   }
 
   claim @old_size == old @old_size
@@ -171,9 +180,11 @@ pub fn Recording.sample(
   @frontier.confirm(@read(@frontier.window_start(), @frontier.window_end))
   @most_available = max(min(@most_available, size), @frontier.available)
   @smallest_size = min(@smallest_size, size)
-  may_be_old = found is not :at(_) and @frontier.available <= @smallest_size
+  available =
+    @blanks.screen(@file, @frontier.available, @frontier.limit, is_released and not is_active)
+  may_be_old = found is not :at(_) and available <= @smallest_size
   unchecked_for = max(started_at - max(@closed_at, @search.covers), 0s)
-  FileState { size, available: @frontier.available, is_active, may_be_old, unchecked_for }
+  FileState { size, available, is_active, may_be_old, unchecked_for }
 }
 
 // Says whether anyone has the file open for writing just now. Call it once the reader has gone.
@@ -199,7 +210,7 @@ pub fn Recording.ends_in_zeros(self) -> Bool {
   }
 
   size = size_of(@file, @stat)
-  size >= suspicious_zeros and @is_blank(size - suspicious_zeros, size)
+  size >= suspicious_zeros and blanks.is_blank(@file, size - suspicious_zeros, suspicious_zeros)
 }
 
 // Returns where a finished recording's data ends. That can be well beyond what's available, since
@@ -251,12 +262,6 @@ spec fn Recording.holds(self, contents: [u8]) -> Bool {
   io.holds(@file.name, contents) and contents.size == @stat.size
 }
 
-spec fn is_zero(contents: [u8], start: Int, end: Int) -> Bool {
-  every index, byte in contents {
-    if start <= index < end { byte == 0 }
-  }
-}
-
 spec fn is_end_of_data(contents: [u8], end: Int, limit: Int) -> Bool {
   0 <= end <= limit <= contents.size
     and (end == 0 or contents[end - 1] != 0)
@@ -291,7 +296,7 @@ fn Recording.untouched_from(self) -> Size? {
 
   // A write changes the file's time as it starts, but the position only as it ends. So bytes that
   // follow may be from a write that was under way, unless they can have been there from the start.
-  is_blank = @is_blank(position, min(position + block_size, size))
+  is_blank = blanks.is_blank(@file, position, min(block_size, size - position))
   is_old = is_confirmed and @old_size == size
   if is_old or (is_blank and @ends_in_zeros()) { position } else { none }
 }
@@ -401,14 +406,6 @@ fn Recording.ask_kernel(self) -> Bool? {
 
   // The answer was about another file, or none, if this one has just been renamed.
   if @is_at(path) { answer } else { none }
-}
-
-fn Recording.is_blank(self, start: Size, end: Size) -> Bool {
-  claim every contents: List<u8> {
-    if succeeds and @holds(contents) { result == is_zero(contents, start, end) }
-  }
-
-  @read(start, end).all(byte => byte == 0)
 }
 
 // Returns fewer bytes if the file has been cut short.

@@ -441,3 +441,28 @@ test "in whatever order a recorder fills the space behind it, none is available 
     }
   }
 }
+
+test "a silence counts once a mebibyte follows it, or the recording is finished" {
+  silence = "H".repeat(unit) + "\0".repeat(unit) + "T"
+  var recording = open_day(silence, [(70, writing, silence.size)]), nobody = Family(none)
+  expect recording.look() == (0, true)
+  write(silence.size, "T".repeat((1 << 20) - 1))
+  expect recording.look() == (0, true)
+  is_finished = each(true, false)
+  if is_finished { recording.finish() } else { write(recording.stat.size, "T") }
+  state = recording.sample(edit nobody, is_released: is_finished)
+  expect state.available == state.size
+}
+
+test "a header that has yet to be filled in doesn't hold the reader" {
+  day = "\0".repeat(64 << 10) + "T".repeat(unit)
+  var recording = open_day(day, [(70, writing, day.size)])
+  expect recording.look() == (day.size, true)
+}
+
+test "a recorder that goes back from its last byte, and records in order, is followed" {
+  var recording = open_day("\0".repeat(4 * unit) + " ", [(70, writing, 4 * unit + 1)])
+  expect recording.look() == (0, true)
+  write(0, "T".repeat(2 * unit))
+  expect recording.look() == (2 * unit, true)
+}

@@ -1,10 +1,8 @@
 // Notices when the recording changes behind the reader, as when the recorder starts again. The
 // positions can't show that, so it keeps copies of two pieces that the reader has passed.
+import ./blanks { header_size }
 import ./pace { Cursor }
 import ./recording { Recording }
-
-// A recorder may update this much at the start of the file, and the reader's result still stands.
-const header_size = 64 << 10
 
 const piece_size = 4096
 

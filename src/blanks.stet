@@ -1,0 +1,168 @@
+// Keeps the reader out of unwritten space that's behind the writers. A recorder may seek past it or
+// fill it with zeros, and record there later by mmap or pwrite.
+//
+// Such a blank looks just like a silence. So it only counts as data once the recorder has gone on
+// beyond it and left it as it was, and never if the file has holes.
+import file_details
+import io
+
+// A recorder may fill in or update this much at the start of the file, whenever it likes.
+pub const header_size = 64 << 10
+
+// Data seldom has this many zeros in a row, and space is seldom reserved in smaller amounts.
+pub const suspicious_zeros = 4096
+
+// There may be gigabytes of new data at a sample, so it's only looked at in spots.
+const min_stride = 32 << 10
+const max_spots = 1024
+
+// How far the recorder has to go on to show that a blank is a silence.
+const min_sequel = 1 << 20
+
+// A stretch of the file in which a blank was found.
+data Doubt {
+  blank: Size,
+  end: Size,
+  // Where the slowest writer was then, and how far the data has to get to settle it.
+  position: Size,
+  settled_at: Int,
+}
+
+pub type Blanks {
+  // The bytes before this offset may count as data.
+  passed: Size = 0,
+  doubt: Doubt? = none,
+}
+  claim @doubt is not some(doubt) or doubt.settled_at >= doubt.position + (1 << 20)
+
+pub fn Blanks.new() -> Blanks { Blanks {} }
+
+// Returns how much is data of the bytes before `end`, which the writers have been through. The
+// slowest is at `position`. Once the recording is finished, it needn't go on to settle a doubt.
+pub fn Blanks.screen(
+  edit self,
+  file: io.File,
+  end: Size,
+  position: Size,
+  is_finished: Bool,
+) -> Size {
+  claim if succeeds { result <= end }
+
+  // Data with no zeros in it is let through at once, unless there's a doubt already.
+  claim every contents: List<u8> {
+    if succeeds and io.holds(file.name, contents) and (old @doubt) is none {
+      if end <= contents.size and contents.all(byte => byte != 0) { result == end }
+    }
+  }
+
+  // It only stops short of `end` just after a byte that isn't zero.
+  claim every contents: List<u8> {
+    if succeeds and io.holds(file.name, contents) and 0 < result < end {
+      result <= contents.size and contents[result - 1] != 0
+    }
+  }
+
+  // While the recording is unfinished, and the data hasn't got beyond where the writers were, no
+  // long run of zeros is newly let through.
+  claim every contents: List<u8> {
+    if succeeds
+        and io.holds(file.name, contents)
+        and not is_finished
+        and ((old @doubt) is not some(doubt) or end < doubt.settled_at) {
+      has_no_long_blank(contents, max(old @passed, header_size), result)
+    }
+  }
+
+  if @doubt is some(doubt) {
+    // A blank that has been filled in settles nothing, since that recorder writes out of order.
+    has_gone_on = end >= doubt.settled_at and is_blank(file, doubt.blank, suspicious_zeros)
+    if position < doubt.position {
+      @doubt = none  // The writer has gone back, and may record all of it in order.
+    } else if (is_finished or has_gone_on) and not has_holes(file, end) {
+      self = Blanks { passed: doubt.end }
+    }
+  }
+
+  // The file may have been cut short or cleared.
+  if @passed > 0 and is_blank(file, @passed - 1, 1) { self = Blanks() }
+
+  if @doubt is none and @passed < end {
+    stride = max(min_stride, (end - @passed) / max_spots)
+    match find_blank(file, max(@passed, header_size), end, stride) {
+      // A blank may begin a stride before its spot, and there has to be time to fill that too.
+      some(blank) => @doubt = Doubt {
+        blank,
+        end,
+        position,
+        settled_at: position + max(min_sequel, 4 * stride),
+      }
+      none => @passed = end
+    }
+  }
+
+  min(@passed, end)
+}
+
+// Every run of zeros from `start` to `end` is shorter than 64 KiB, or than a five-hundredth of
+// `end`.
+spec fn has_no_long_blank(contents: [u8], start: Int, end: Int) -> Bool {
+  length = max(64 << 10, end / 500)
+  every first in start..=end - length { not is_zero(contents, first, first + length) }
+}
+
+pub spec fn is_zero(contents: [u8], start: Int, end: Int) -> Bool {
+  every index, byte in contents {
+    if start <= index < end { byte == 0 }
+  }
+}
+
+fn find_blank(file: io.File, start: Size, end: Size, stride: Size) -> Size? {
+  require stride > 0
+  claim every contents: List<u8> {
+    if succeeds and io.holds(file.name, contents) and result is some(spot) {
+      spot < end and is_zero(contents, spot, spot + suspicious_zeros)
+    }
+  }
+
+  claim every contents: List<u8> {
+    if succeeds and io.holds(file.name, contents) and result is none {
+      every first in start..=end - stride - suspicious_zeros {
+        not is_zero(contents, first, first + stride + suspicious_zeros)
+      }
+    }
+  }
+
+  var spot: Int = start
+  while spot + suspicious_zeros <= end {
+    invariant every contents: List<u8> {
+      if io.holds(file.name, contents) {
+        every first in start..=spot - stride {
+          not is_zero(contents, first, first + stride + suspicious_zeros)
+        }
+      }
+    }
+
+    if is_blank(file, spot, suspicious_zeros) { return spot }
+    spot += stride
+  }
+
+  none
+}
+
+// Bytes that the file doesn't have count as zeros.
+pub fn is_blank(file: io.File, start: Size, count: Size) -> Bool {
+  claim every contents: List<u8> {
+    if succeeds and io.holds(file.name, contents) {
+      result == is_zero(contents, start, start + count)
+    }
+  }
+
+  var bytes = List.filled(count, u8(0))
+  size = file.read_at(start, edit bytes)
+  bytes[..size].all(byte => byte == 0)
+}
+
+// Says whether the file takes up too little of the disk to have been written as far as `end`.
+fn has_holes(file: io.File, end: Size) -> Bool {
+  file_details.metadata_of(file).blocks < (end - header_size) / 512
+}
