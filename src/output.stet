@@ -26,6 +26,8 @@ pub fn Output.new(limit: Size?) -> Output { Output { limit } }
 // The reader prints to a file just if it would have without --rerun. A file isn't safe in place of
 // a pipe, since `> /dev/stdout` would empty it.
 pub fn Output.holding(limit: Size) -> Output {
+  claim if succeeds { result.limit == limit }
+
   link: Path = "/proc/self/fd/1"
   stat = io.stat(link.any_links()) else fail io.error(link, :missing)
   if stat.kind is not :file { return Output(limit) }
@@ -79,6 +81,8 @@ pub fn Output.collect(edit self) -> Bool {
 
 // Drops the output if it has outgrown the spool. Nothing tells of that, so call this often.
 pub fn Output.check_spool(edit self) {
+  claim @limit == old @limit
+
   {
     if @spool is some(spool) and spool.has_overflowed(@limit else 0) { @drop() }
     if @is_dropped and @spool is some(spool) { spool.clear() }
@@ -90,6 +94,7 @@ pub fn Output.check_spool(edit self) {
 // Call this once the reader has exited. It doesn't wait for the pipe to close, since the reader may
 // have passed it to a program that lives on.
 pub fn Output.collect_rest(edit self) {
+  claim @limit == old @limit
   claim if succeeds { @is_dropped or last Output.collect returned false }
 
   // The spool isn't read any sooner, since the reader may seek in it.

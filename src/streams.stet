@@ -13,6 +13,7 @@ pub data Streams { input: Input, output: Output }
 // With no `hold`, the reader has the governor's own streams.
 pub fn Streams.new(hold: Size?) -> Streams {
   claim if hold is none { succeeds and result.input.source is :own }
+  claim if succeeds { result.output.limit == hold }
 
   limit = hold else return Streams { input: Input(), output: Output(none) }
   Streams { input: Input.repeatable(), output: Output.holding(limit) }
