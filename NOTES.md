@@ -38,6 +38,7 @@
     reader was already seen to have it open.
 17. While a recorder keeps the file open for writing, the recording isn't finished, however the reader
     opened it.
+18. No process of the reader's finds a child of its stopped by a pause, within the limit that README.md gives.
 
 ## Other rules
 - The recording is finished once it has stayed closed and unchanged for `--settle`.
@@ -98,6 +99,8 @@
 - A process, whether the reader's or a recorder, is followed for as long as any of its threads lives.
 - The reader has exited when all of its processes have. None of them counts as a writer, but
   if one changes the file or its time, the file has to settle again.
+- A pause stops each parent before its children, and waits up to a second in all for parents to stop.
+  They're resumed in the opposite order. A parent can still get SIGCHLD, and hear that a child has gone on.
 - Each of the reader's processes gets one extra SIGCONT, at the first sample that finds it and lets
   the reader run. That goes on after the release. One that this user may not signal goes without.
 - While the reader may run, any of its processes that's stopped, but has a child that isn't, is resumed.

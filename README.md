@@ -101,6 +101,8 @@ Each sample reads the writers' and the reader's positions from /proc. The availa
 slowest writer, less any zeros just before it, so reserved space doesn't count. The gap is four
 times the reader's largest advance between two samples, unless `--max-gap` narrows it. A reader that's
 within the gap gets SIGSTOP, along with all that it started, and SIGCONT when the recorder has moved on.
+Parents are stopped first and resumed last, so a script with job control never finds its step stopped,
+unless it takes over a second to stop, or someone else resumes it during a pause.
 
 A reader that ran at all before the recording was finished also has to get to the end. The furthest
 that it was seen has to be within the gap of the end of the finished recording's data. That's the gap
@@ -206,7 +208,7 @@ tested.**
   the reader has exited, and then the file's name. The size is read again if no writer is left.
   If only an earlier search says that the file is closed, an exit doesn't pass without a fresh look.
 - Each decision to pause or resume is carried out. The signal is sent to the reader's group, and to
-  each of its processes that's found. The only other pauses are as it starts, and for Ctrl-Z.
+  each of its processes that's found. The only other pause is for Ctrl-Z.
   When the governor gives up on the reader, it resumes it and then kills it.
 - While the reader may run, each of its processes that's newly found is sent SIGCONT too, since one
   that's forked across a pause can be born stopped. So is a wrapper that's found to have stopped
@@ -250,6 +252,7 @@ If a call to the system fails, the governor gives up in place of the above. Thes
 - That space which is taken to be reserved really is. NOTES.md has the cases where it may not be.
 - Noticing that data was recorded over, or that another file has the recording's name.
 - That a `--max-gap` below `--min-gap` is refused.
+- That parents are stopped first and resumed last.
 - That a signal has its effect, that a failure or an interruption leads to giving up, that the reader
   then gets its five seconds, and that it dies with the governor.
 - That the held output is all that the first run printed, that it goes to a file after `> out`, that the second run gets the same input, and

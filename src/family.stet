@@ -3,23 +3,31 @@ import system { Stat }
 import unix { Machine, Process }
 import ./proc { Opening }
 
-// The start time tells a process from a later one that has its pid.
-pub data Member { pid: Int, start_time: Int } where pid > 1
+// The start time tells a process from a later one that has its pid. The parent is the one that it
+// had when it was found.
+pub data Member { pid: Int, start_time: Int, parent: Int } where pid > 1
 
 pub type Family {
   // The runtime's process that starts the command and adopts its orphans. The members are its
   // descendants. It's none until the reader has started.
   keeper: Int? = none,
-  // The processes seen so far, with none for those that aren't members.
+  // The processes seen so far, with none for those that aren't members. Each follows its parent.
   seen: Map<Int, Member?> = Map(),
   // What `members` last found.
   pub readonly latest: List<Member> = [],
 }
 
-pub fn Family.new(keeper: Int?) -> Family { Family { keeper } }
+// `strangers` are the processes that were there before the keeper. Looking into them all would be
+// slow, and the reader is running meanwhile.
+pub fn Family.new(keeper: Int?, strangers: Set<Int> = Set()) -> Family {
+  var family = Family { keeper }
+  for pid in strangers { family.seen[pid] = none }
+  family
+}
 
 pub fn Family.has(edit self, pid: Int) -> Bool { @look_up(pid) is not none }
 
+// A parent always comes before its children.
 pub fn Family.members(edit self) -> List<Member> {
   claim if succeeds { @latest == result }
 
@@ -27,11 +35,8 @@ pub fn Family.members(edit self) -> List<Member> {
   alive = Set.of(pids)
   @seen.retain((pid, _) => alive.has(pid))
 
-  var members = List<Member>()
-  for pid in pids {
-    if @look_up(pid) is some(member) { members.push(member) }
-  }
-
+  for pid in pids { _ = @look_up(pid) }
+  members = @seen.filter_map((_, member) => member)
   @latest = members
   members
 }
@@ -87,7 +92,7 @@ fn Family.look_up(edit self, pid: Int) -> Member? {
   }
 
   member: Member? = if is_member {
-    Member { pid, start_time: try process.start_time }
+    Member { pid, start_time: try process.start_time, parent: process.parent }
   } else {
     none
   }

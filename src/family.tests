@@ -15,7 +15,7 @@ fn Family.pids(edit self) -> List<Int> { @members().map(member => member.pid) }
 test "the family is the keeper's descendants, and not the governor's other children" {
   start([(1, 0), (10, 1), (11, 10), (12, 11), (20, 10), (21, 20), (15, 21), (22, 20)])
   var family = Family(20), not_started = Family(none)
-  expect family.pids() == [15, 21, 22]
+  expect family.pids() == [21, 15, 22]
   expect not_started.pids() == []
 }
 
@@ -55,4 +55,25 @@ test is_waiting {
   "T", 5, 0, false, false  => false
   "T", 5, 0, true, false   => true
   "T", 5, 0, true, true    => false
+}
+
+type Choice = Int where 0 <= it <= 40
+
+test "a parent comes before its children, whatever their pids" (
+  births: List<(Choice, Choice, Bool)>,
+) {
+  start([(20, 1)])
+  var family = Family(20), born: List<Int> = [20]
+  for (number, parent, is_sampled) in births {
+    if born.has(2 + number) { continue }
+    start([(2 + number, born[parent % born.size])])
+    born.push(2 + number)
+    if is_sampled { _ = family.members() }
+  }
+
+  members = family.members()
+  expect members.size == born.size - 1
+  for index, member in members {
+    expect member.parent == 20 or members[..index].any(earlier => earlier.pid == member.parent)
+  }
 }

@@ -79,7 +79,7 @@ claim never uses Reader.resume_stragglers except [
 
 claim never uses supervisor.Supervisor.see_off except [supervisor.Supervisor.start_again]
 claim never uses Reader.pause except [supervisor.Supervisor.step, supervisor.Supervisor.suspend]
-claim never uses Reader.signal except [Reader.start, Reader.pause, Reader.resume, Reader.kill]
+claim never uses Reader.signal except [Reader.pause, Reader.resume]
 
 fn main() -> u8 {
   // The exit code is the outcome's. Without one, it's only 0 after a request such as --help.

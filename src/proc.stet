@@ -125,6 +125,17 @@ pub fn status(pid: Int) -> Status? {
 // One that has exited isn't alive, even if nobody has waited for it.
 pub fn is_alive(pid: Int) -> Bool { find_live_thread(pid) is not none }
 
+// Says whether a SIGSTOP has taken hold of every thread. One that can't be interrupted just now, as
+// in vfork, will stop before it does anything else.
+pub fn has_halted(pid: Int) -> Bool {
+  for thread in numbers_in_sight("/proc/{pid}/task") {
+    line = read_if_in_sight("/proc/{pid}/task/{thread}/stat") else continue
+    if stat_fields(line).first() is some(state) and (state == "R" or state == "S") { return false }
+  }
+
+  true
+}
+
 // Says whether the process has a descriptor for /dev/tty, which is how a program asks its user.
 pub fn has_opened_terminal(pid: Int) -> Bool {
   terminal = io.stat("/dev/tty") else return false

@@ -2,11 +2,15 @@
 import error
 import exec
 import system { Stat }
+import tasks
 import unix { ProcessControl, SignalKind, Terminal }
 import ./family { Family, Member }
 import ./pace { Cursor }
 import ./proc
 import ./streams { Streams }
+
+// The longest that a pause waits for parents to stop, before it stops their children anyway.
+const halting_time = 1s
 
 pub type Ending = exited(Int) | killed(Int)
 
@@ -38,7 +42,7 @@ pub fn Reader.is_gone(edit self) -> Bool {
 
 pub fn Reader.start(edit self, command: Command, edit streams: Streams) {
   claim if succeeds { @has_started() }
-  claim if succeeds { last Reader.signal(_, kind) returned _ and kind == :cont }
+  claim Reader.signal never called
 
   // It gets the governor's own streams, apart from a terminal's input, and what a second run calls
   // for. No file is opened for it here.
@@ -82,8 +86,7 @@ pub fn Reader.start(edit self, command: Command, edit streams: Streams) {
     group: :tree(forever),
   }
 
-  // The governor may have other children, if a shell started them and then turned into it.
-  others = own_children()
+  strangers = Set.of(proc.pids())
   child = match exec.start(command, options) {
     :started(started) => started
     :not_runnable => fail error.other("the reader isn't a program, or lacks a #! line")
@@ -94,15 +97,11 @@ pub fn Reader.start(edit self, command: Command, edit streams: Streams) {
   streams.output.pipe = Exec.stream(child, :output)
   @child = child
 
-  // Going through every process for the first time is slow, so the reader waits meanwhile.
-  @signal(:stop)
-  @family = Family(own_children().first_where(pid => not others.has(pid)))
+  // The governor may have other children, if a shell started them and then turned into it.
+  keeper = proc.pids()
+    .first_where(pid => not strangers.has(pid) and family.parent_of(pid) == Process.pid())
+  @family = Family(keeper, strangers)
   _ = @family.members()
-  @signal(:cont)
-}
-
-fn own_children() -> List<Int> {
-  proc.pids().filter(pid => family.parent_of(pid) == Process.pid())
 }
 
 pub fn Reader.cursors(edit self, file: Stat) -> List<Cursor> {
@@ -171,12 +170,12 @@ pub fn Reader.resume_stragglers(edit self) {
   @greeted = Set.of(@family.latest)
 }
 
-// Signaling the group is quick, and a stop can't miss a new process. But some members leave the
-// group, as `timeout` does.
+// A parent that found its child stopped might take that for the child's end, as a shell with job
+// control does. So parents are stopped first and resumed last, and the group comes after them all.
 fn Reader.signal(edit self, kind: SignalKind) {
   // The signal goes to the group and to each member that's found.
   claim if succeeds and @has_started() {
-    Exec.signal(kind: kind, group: true) called and Family.members returned _
+    Reader.signal_group(kind: kind) returned _ and Family.members returned _
   }
 
   claim if succeeds {
@@ -187,19 +186,70 @@ fn Reader.signal(edit self, kind: SignalKind) {
     }
   }
 
+  claim after Reader.signal_group returned _ { ProcessControl.signal_exact never called }
+
   // A member that this user may not signal is never passed over.
   claim if succeeds { ProcessControl.signal_exact never returned :failed(:denied) }
 
   // No other signal is sent.
-  claim before Exec.signal(_, sent, _) { sent == kind }
+  claim Exec.signal never called
+  claim before ProcessControl.signal_group(_, sent) { sent == kind }
   claim before ProcessControl.signal_exact(_, _, sent) { sent == kind }
 
+  if not @has_started() { return }
+  if kind is :stop {
+    // Those that are known can't wait for a search, and may start others meanwhile.
+    deadline = Clock.monotonic() + halting_time
+    stop_in_order(@family.latest, deadline)
+    stop_in_order(@family.members(), deadline)
+  } else {
+    members = @family.members()
+    for member in reverse members { send(member, kind) }
+  }
+
+  @signal_group(kind)
+}
+
+// This can't miss a new process, unless it has left the group, as `timeout` does.
+fn Reader.signal_group(self, kind: SignalKind) {
   child = @child else return
-  if Exec.signal(child, kind, true) is :failed(reason) { check_has_gone(reason) }
-  for member in @family.members() {
-    if ProcessControl.signal_exact(member.pid, member.start_time, kind) is :failed(reason) {
-      check_has_gone(reason)
+  group = Exec.pid(child)
+  if group <= 1 { return }
+
+  // Exec.signal only asks the keeper to send it, so it could arrive after later ones to the
+  // members. A member that can't be signaled has been reported already.
+  if ProcessControl.signal_group(group, kind) is :failed(reason) and reason is not :denied {
+    check_has_gone(reason)
+  }
+}
+
+// A parent that's waiting for news would still get it if it were slow to stop.
+fn stop_in_order(members: [Member], deadline: MonotonicTime) {
+  claim if succeeds {
+    every member in members {
+      ProcessControl.signal_exact(member.pid, member.start_time, :stop) called
     }
+  }
+
+  claim if succeeds { ProcessControl.signal_exact never returned :failed(:denied) }
+
+  var unconfirmed = Map<Int, Member>()
+  for member in members {
+    if unconfirmed.swap_remove(member.parent) is some(parent) {
+      while not proc.has_halted(parent.pid) and Clock.monotonic() < deadline {
+        _ = tasks.sleep(50us)
+        send(parent, :stop)  // Someone may have resumed it, as a governor around this one would.
+      }
+    }
+
+    send(member, :stop)
+    unconfirmed[member.pid] = member
+  }
+}
+
+fn send(member: Member, kind: SignalKind) {
+  if ProcessControl.signal_exact(member.pid, member.start_time, kind) is :failed(reason) {
+    check_has_gone(reason)
   }
 }
 
@@ -227,7 +277,20 @@ pub fn Reader.terminate(self) {
   if @child is some(child) { _ = Exec.signal(child, :term, true) }
 }
 
-pub fn Reader.kill(edit self) { @signal(:kill) }
+pub fn Reader.kill(edit self) {
+  claim if succeeds and @has_started() { Exec.signal(kind: :kill, group: true) called }
+  claim if succeeds {
+    last Family.members returned members and every member in members {
+      ProcessControl.signal_exact(member.pid, member.start_time, :kill) called
+    }
+  }
+
+  if @child is some(child) and Exec.signal(child, :kill, true) is :failed(reason) {
+    check_has_gone(reason)
+  }
+
+  for member in @family.members() { send(member, :kill) }
+}
 
 // Ends the reader before its time. It has `grace` to clean up, between SIGTERM and SIGKILL, and can
 // only do that once it's resumed.

@@ -114,6 +114,13 @@ fn Supervisor.step_between_runs(edit self) -> Bool {
     result == (Reader.is_gone returned true and @governor.is_finished())
   }
 
+  claim if succeeds and result {
+    @streams.output.limit is none
+      and @streams.input.is_second_run
+      and @streams.input.sent == 0
+      and not @streams.input.has_failed
+  }
+
   is_gone = @reader.is_gone()
   if is_gone {
     @reader = Reader()
