@@ -46,7 +46,8 @@ pub fn Blanks.screen(
   position: Size,
   is_finished: Bool,
 ) -> Size {
-  claim if succeeds { result <= end }
+  claim if succeeds { result == min(@passed, end) }
+  claim if succeeds and @doubt != old @doubt and @doubt is some(new) { new.position == position }
 
   // Data with no zeros in it is let through at once, unless there's a doubt already.
   claim every contents: List<u8> {
@@ -69,7 +70,7 @@ pub fn Blanks.screen(
         and io.holds(file.name, contents)
         and not is_finished
         and ((old @doubt) is not some(doubt) or end < doubt.settled_at) {
-      has_no_long_blank(contents, max(old @passed, header_size), result)
+      has_no_long_blank(contents, max(old @passed, header_size), @passed)
     }
   }
 

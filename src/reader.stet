@@ -212,6 +212,12 @@ fn Reader.signal(edit self, kind: SignalKind) {
 
 // This can't miss a new process, unless it has left the group, as `timeout` does.
 fn Reader.signal_group(self, kind: SignalKind) {
+  claim if succeeds and @has_started() {
+    any Exec.pid returned group {
+      group <= 1 or ProcessControl.signal_group(group, kind) called
+    }
+  }
+
   child = @child else return
   group = Exec.pid(child)
   if group <= 1 { return }
