@@ -38,7 +38,7 @@
     reader was already seen to have it open.
 17. While a recorder keeps the file open for writing, the recording isn't finished, however the reader
     opened it.
-18. No process of the reader's finds a child of its stopped by a pause, within the limit that README.md gives.
+18. None of the reader's processes finds that a pause has stopped its child, within README.md's limits.
 
 ## Other rules
 - The recording is finished once it has stayed closed and unchanged for `--settle`.
@@ -47,6 +47,8 @@
   sample. If the blank was in over 256 MiB of new data, the recorder has to go on by a 256th of that.
 - Zeros at the end only count as data once something else follows them. A recording of nothing but
   zeros is safe, but gains no time.
+- A finished recording's blanks count as data if it's reopened, unless it has holes. Then a reader that
+  has passed one is flagged.
 - If the recorder leaves reserved space behind, the reader is released, and the log warns of the zeros.
 - The finished recording's data ends at its last byte that isn't zero. If a MiB of zeros follows the
   furthest writer, the file ends in 4 KiB of zeros, and it hasn't changed since the writer was first
@@ -63,7 +65,7 @@
   the one after the header, and the last that the reader has passed. If either changes, the result is
   doubtful.
 - The reader's processes and descriptors are judged as one, by the furthest.
-- A result is flagged by the exit code and the log's last line, and no file is changed.
+- A result is flagged by the exit code and the log's last line, and none of the user's files is changed.
 - A reader that may have reached the end, but exits after the recording is finished, is doubtful.
 - A reader that stops short and fails is FAILED. Only a run that would be COMPLETE is flagged as short.
 - The file has to exist when the governor starts. It's followed if it's renamed, but if its name no

@@ -68,8 +68,8 @@ Two things are kept in memory:
 - **The first run's standard output,** up to `--hold` bytes. It's printed when the run is over, unless
   there's to be a second or the run was cut short. The second's goes straight through, and so does
   standard error in both. After `> out`, the first run prints to a nameless file in /dev/shm, which
-  needs room for it, and for a moment the output takes twice its size. Otherwise it prints to a pipe,
-  even at a terminal.
+  needs room for it, and for a moment the output takes twice its size. A reader that opens
+  `> /dev/stdout` empties that file, as it would `out`. Otherwise it prints to a pipe, even at a terminal.
 - **All that the first run is sent of a pipe on standard input,** with no limit, so that the second
   gets the same. The pipe is read up to 128 KiB ahead of the reader, whether or not it wants it. A file
   is opened again instead, and takes no memory. So use `< day` and not `cat day |`, which would give
@@ -101,8 +101,8 @@ Each sample reads the writers' and the reader's positions from /proc. The availa
 slowest writer, less any zeros just before it, so reserved space doesn't count. The gap is four
 times the reader's largest advance between two samples, unless `--max-gap` narrows it. A reader that's
 within the gap gets SIGSTOP, along with all that it started, and SIGCONT when the recorder has moved on.
-Parents are stopped first and resumed last, so a script with job control never finds its step stopped,
-unless it takes over a second to stop, or someone else resumes it during a pause.
+Parents are stopped first and resumed last, so a script with job control doesn't find its step stopped.
+It still can if the script itself takes over a second to stop, or someone else resumes it during a pause.
 
 A reader that ran at all before the recording was finished also has to get to the end. The furthest
 that it was seen has to be within the gap of the end of the finished recording's data. That's the gap
@@ -235,19 +235,22 @@ tested.**
   or time.
 - A first run isn't waited for once it has a risk or has printed too much. The last run is never left
   before its end, unless the governor gives up.
-- The first run's output goes to a pipe or a file of the governor's, and the second's straight through. Exactly `--hold` bytes can be
-  held, and no more. They're only printed if the run is COMPLETE, or started late and FAILED,
-  and never if there's a second run. If there's no second run and they weren't printed, the exit code is 3.
+- The first run's output goes to a pipe or a file of the governor's, and the second's straight through.
+  Exactly `--hold` bytes of it can be kept, and no more. They're only printed if the run is COMPLETE, or
+  started late and FAILED, and never if there's a second run. If there's no second run and they weren't
+  printed, the exit code is 3.
 - What's said above of a good reader is about the judging of a first or only run. Its result is still
   INCOMPLETE if it prints more than `--hold`, or its output can't be written.
 
 **Where the proofs stop.** They're about what the samples show, and not what happens between them.
 If a call to the system fails, the governor gives up in place of the above. These are only tested:
 - Finding the writers and the reader's processes, telling them apart, and reading their positions and
-  states, through whichever threads they have left. That includes telling that no writer is left.
+  states, through whichever threads they have left. That includes telling that no writer is left, and
+  how old that knowledge is.
 - That what the recorder writes becomes available, and how soon. So it isn't proved that any time is
   gained. After a long run of zeros, the reader can be held for minutes.
 - Noticing that the reader is waiting for the terminal, and how soon.
+- That a file in /dev/shm is kept near `--hold`, and only dropped if it's over that or out of room.
 - That a blank which is filled in, or a file with holes, keeps the reader waiting.
 - That space which is taken to be reserved really is. NOTES.md has the cases where it may not be.
 - Noticing that data was recorded over, or that another file has the recording's name.
@@ -255,11 +258,12 @@ If a call to the system fails, the governor gives up in place of the above. Thes
 - That parents are stopped first and resumed last.
 - That a signal has its effect, that a failure or an interruption leads to giving up, that the reader
   then gets its five seconds, and that it dies with the governor.
-- That the held output is all that the first run printed, that it goes to a file after `> out`, that the second run gets the same input, and
-  that a pipe isn't read far ahead. That a first run has its five seconds, and when it has really gone.
+- That the held output is all that the first run printed, that it goes to a file after `> out`, that
+  the second run gets the same input, and that a pipe isn't read far ahead. That a first run has its five
+  seconds, and when it has really gone.
 - The log's wording and writing, that the samples go on while it's held up, and that no line is lost.
 - How far apart the samples are, and that a suspension gains no time. Nothing checks that the line of
   progress comes once a minute.
 
 The tests in src/ use a fake /proc and modeled readers. The scripts in test/ use real processes, and
-need Python 3 and util-linux. slow/full_speed.py needs an idle machine, so it's run by hand.
+need Python 3 and util-linux. Those in slow/ need an idle machine, so they're run by hand.
