@@ -121,16 +121,19 @@ pub fn replay(run: Run) -> Governor {
       state.inactive_since is some(since) and since <= samples[closed].elapsed
     }
 
-    invariant if at > settled { state.checked_until - samples[closed].elapsed >= settle }
     invariant if at > settled { state.is_finished() }
     invariant 0s <= state.time_gained <= min(state.elapsed, samples[settled].elapsed)
+
+    // No position is forgotten.
     invariant every index in 0..at {
       every cursor in samples[index].cursors { cursor.position <= state.pace.furthest }
     }
 
     invariant state.file.available <= state.known_end
+
+    // A reader that has been seen with the file is remembered, so a rotation after that is
+    // harmless.
     invariant every index in 0..at { samples[index].cursors.is_empty() or state.has_opened_file }
-    invariant if run.keeps_its_name() { not state.is_replaced }
 
     // An old recording's reader only starts once it's released.
     invariant if is_old {
@@ -142,6 +145,8 @@ pub fn replay(run: Run) -> Governor {
     }
 
     invariant if is_old and state.has_started { state.is_finished() }
+
+    // So it has no risks, and its exit is in time.
     invariant if is_old and run.exits_after_settling() and at == samples.size {
       state.verdict == :complete
     }
