@@ -371,6 +371,7 @@ test "whatever hides a recorder from the kernel, the release waits for it, and n
   is_busy: Bool,
   turns: Turns,
 ) {
+  set_time_limit(120s)
   sim.set_max_delay(0ms)  // Each sample takes just 100ms.
   var recording = open_day("fish", []), reader = Family(20)
   var governor = Governor(min_gap: 10, settle: 1s), opened_at: Duration? = none
