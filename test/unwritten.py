@@ -83,6 +83,24 @@ def a_hole_is_waited_for_though_the_recorder_goes_on_in_order_beyond_it():
     expect_complete(governor)
 
 
+@side_by_side([(0,), (256 * MIB,)])
+def a_hole_is_not_hidden_by_what_is_written_during_a_sample(reserved):
+    with create() as day:
+        day.truncate(reserved)
+        day.write(sound(BLOCK))
+        day.seek(2 * BLOCK)
+        governor = govern()
+        wait_for(lambda: "available" in log())
+        block = sound(BLOCK)
+        for _ in range(800):
+            day.write(block)
+            time.sleep(0.005)
+        assert position() <= BLOCK
+        by_pwrite(day, BLOCK)
+        day.truncate()
+    expect_complete(governor)
+
+
 @side_by_side(itertools.product([0, 2 * SIZE], ["before", "after"]))
 def a_silence_is_data_once_the_recorder_has_gone_on(reserved, start):
     with create() as day:
