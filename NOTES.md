@@ -45,6 +45,8 @@
 - No more data counts once a blank has been found behind the writers, until README.md's rule for a
   silence is met, or the slowest writer goes back. That includes what came before the blank in the same
   sample. If the blank was in over 256 MiB of new data, the recorder has to go on by a 256th of that.
+- Until the recording is finished, a silence also waits for at least five samples. Those that find no
+  holes in the file have to outnumber those that find some by five.
 - Zeros at the end only count as data once something else follows them. A recording of nothing but
   zeros is safe, but gains no time.
 - A finished recording's blanks count as data if it's reopened, unless it has holes. Then a reader that

@@ -94,7 +94,8 @@ These are the rule's limits. In each case unwritten space can be read as data, a
   position has passed it.
 - Space that the disk has allocated, as by fallocate or by writing zeros, is taken for a silence if the
   recorder goes on for a MiB beyond it before it starts to fill it. So is a hole, if it's smaller than
-  64 KiB or the file has as much allocated beyond the data.
+  64 KiB, or if several samples find as much allocated beyond the recorder's position and not yet filled.
+  That takes space that's allocated in advance, or a recorder that's nearly always in mid-write.
 
 ## How it works
 Each sample reads the writers' and the reader's positions from /proc. The available data ends at the

@@ -19,6 +19,10 @@ const max_spots = 1024
 // How far the recorder has to go on to show that a blank is a silence.
 const min_sequel = 1 << 20
 
+// A write that's under way can hide a hole from a sample, since the disk allocates space before the
+// bytes show. So the samples that find no holes have to outnumber the others by this many.
+const min_lead = 5
+
 // A stretch of the file in which a blank was found.
 data Doubt {
   blank: Size,
@@ -32,6 +36,8 @@ pub type Blanks {
   // The bytes before this offset may count as data.
   passed: Size = 0,
   doubt: Doubt? = none,
+  // How many more samples have found no holes than have found some, since the doubt arose.
+  lead: Int = 0,
 }
   claim @doubt is not some(doubt) or doubt.settled_at >= doubt.position + (1 << 20)
 
@@ -77,9 +83,11 @@ pub fn Blanks.screen(
   if @doubt is some(doubt) {
     // A blank that has been filled in settles nothing, since that recorder writes out of order.
     has_gone_on = end >= doubt.settled_at and is_blank(file, doubt.blank, suspicious_zeros)
+    is_solid = not has_holes(file, position)
+    @lead += if is_solid { 1 } else { -1 }
     if position < doubt.position {
       @doubt = none  // The writer has gone back, and may record all of it in order.
-    } else if (is_finished or has_gone_on) and not has_holes(file, end) {
+    } else if is_solid and (is_finished or (has_gone_on and @lead >= min_lead)) {
       self = Blanks { passed: doubt.end }
     }
   }
@@ -88,6 +96,7 @@ pub fn Blanks.screen(
   if @passed > 0 and is_blank(file, @passed - 1, 1) { self = Blanks() }
 
   if @doubt is none and @passed < end {
+    @lead = 0
     stride = max(min_stride, (end - @passed) / max_spots)
     match find_blank(file, max(@passed, header_size), end, stride) {
       // A blank may begin a stride before its spot, and there has to be time to fill that too.
@@ -163,7 +172,10 @@ pub fn is_blank(file: io.File, start: Size, count: Size) -> Bool {
   bytes[..size].all(byte => byte == 0)
 }
 
-// Says whether the file takes up too little of the disk to have been written as far as `end`.
-fn has_holes(file: io.File, end: Size) -> Bool {
-  file_details.metadata_of(file).blocks < (end - header_size) / 512
+// Says whether the file takes up too little of the disk to have been written as far as it has. That
+// may be beyond `position`, since the recorder has gone on since that was read.
+fn has_holes(file: io.File, position: Size) -> Bool {
+  reach = file_details.metadata_of(file).blocks * 512 + header_size
+  reach < position
+    or (Size.of(reach) is some(start) and not is_blank(file, start, suspicious_zeros))
 }

@@ -69,3 +69,15 @@ test "whatever is written during the samples, a hole is waited for and a silence
 
   if hole == 0 { expect available > 2 * unit }
 }
+
+test "a hole isn't made up for by a silence at the end, or by many writes that are under way" {
+  (silence, unseen) = each((4 * unit, 0), (0, 4 * unit))
+  io.save("day", "H".repeat(unit) + "\0".repeat(unit) + "T".repeat(10 * unit))
+  record(12 * unit, silence, is_silent: true)
+  var blanks = Blanks()
+  expect blanks.look(3 * unit, 3 * unit, 2 * unit) == 0
+  for index in 0..30 {
+    allocated = 11 * unit + silence + if index % 3 == 0 { unseen } else { 0 }
+    expect blanks.look(12 * unit, 12 * unit + silence, allocated) == 0
+  }
+}

@@ -448,7 +448,7 @@ test "a silence counts once a mebibyte follows it, or the recording is finished"
   var recording = open_day(silence, [(70, writing, silence.size)]), nobody = Family(none)
   expect recording.look() == (0, true)
   write(silence.size, "T".repeat((1 << 20) - 1))
-  expect recording.look() == (0, true)
+  for _ in 0..4 { expect recording.look() == (0, true) }
   is_finished = each(true, false)
   if is_finished { recording.finish() } else { write(recording.stat.size, "T") }
   state = recording.sample(edit nobody, is_released: is_finished)
