@@ -1,16 +1,8 @@
 # Notes
 
-## Open questions
-- **What if a recording is renamed and replaced, and only later removed, all while the reader runs?** It
-  had another name when it was replaced, but has none by the exit. That's flagged, since a sample can't
-  always tell it from a recorder that starts again by removing the file.
-- **Is a recorder that seeks over its silences an ordinary one?** It leaves holes, which are unwritten space
-  that it may yet fill. So the reader waits at the first until the recording is finished, and gains less
-  time than it used to.
-
 ## Rules that must always hold
 1. Unwritten space never counts as available data, whether it's at the file's end or behind the recorder,
-   within the limit that README.md gives.
+   within the limit that README.md gives. A silence that the recorder seeks over is unwritten space too.
 2. The gap is never less than the largest advance seen between samples, even if that's more than
    `--max-gap`.
 3. Until the recording is finished, a reader that's seen within the gap is paused, unless it's being
@@ -35,7 +27,8 @@
 15. A ceiling never makes the gap wider than it would have been, or narrower than `--min-gap`.
 16. If another file takes the recording's name between the reader's start and its exit, the log says
     "replaced", and the result isn't COMPLETE. That's unless the recording still has another name, and the
-    reader was already seen to have it open.
+    reader was already seen to have it open. A recording that loses that other name before the exit is
+    flagged too.
 17. While a recorder keeps the file open for writing, the recording isn't finished, however the reader
     opened it.
 18. None of the reader's processes finds that a pause has stopped its child, within README.md's limits.
