@@ -81,13 +81,13 @@ def side_by_side(choices):
 
     def run(function):
         fork = multiprocessing.get_context("fork")
-        runs = {each: fork.Process(target=case, args=(function, *each)) for each in choices}
-        for process in runs.values():
+        runs = [(each, fork.Process(target=case, args=(function, *each))) for each in choices]
+        for _, process in runs:
             process.start()
             time.sleep(0.2)
-        for process in runs.values():
+        for _, process in runs:
             process.join()
-        failed = [each for each, process in runs.items() if process.exitcode != 0]
+        failed = [each for each, process in runs if process.exitcode != 0]
         assert not failed, failed
 
     return run
