@@ -5,12 +5,7 @@
 // beyond it and left it as it was, and never if the file has holes.
 import file_details
 import io
-
-// A recorder may fill in or update this much at the start of the file, whenever it likes.
-pub const header_size = 64 << 10
-
-// Data seldom has this many zeros in a row, and space is seldom reserved in smaller amounts.
-pub const suspicious_zeros = 4096
+import ./probe { header_size, is_blank, is_zero, suspicious_zeros }
 
 // There may be gigabytes of new data at a sample, so it's only looked at in spots.
 const min_stride = 32 << 10
@@ -120,12 +115,6 @@ spec fn has_no_long_blank(contents: [u8], start: Int, end: Int) -> Bool {
   every first in start..=end - length { not is_zero(contents, first, first + length) }
 }
 
-pub spec fn is_zero(contents: [u8], start: Int, end: Int) -> Bool {
-  every index, byte in contents {
-    if start <= index < end { byte == 0 }
-  }
-}
-
 fn find_blank(file: io.File, start: Size, end: Size, stride: Size) -> Size? {
   require stride > 0
   claim every contents: List<u8> {
@@ -157,19 +146,6 @@ fn find_blank(file: io.File, start: Size, end: Size, stride: Size) -> Size? {
   }
 
   none
-}
-
-// Bytes that the file doesn't have count as zeros.
-pub fn is_blank(file: io.File, start: Size, count: Size) -> Bool {
-  claim every contents: List<u8> {
-    if succeeds and io.holds(file.name, contents) {
-      result == is_zero(contents, start, start + count)
-    }
-  }
-
-  var bytes = List.filled(count, u8(0))
-  size = file.read_at(start, edit bytes)
-  bytes[..size].all(byte => byte == 0)
 }
 
 // Says whether the file takes up too little of the disk to have been written as far as it has. That

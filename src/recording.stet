@@ -4,10 +4,11 @@ import file_details
 import io
 import system { Stat }
 import unix { FileInfo }
-import ./blanks { Blanks, is_zero, suspicious_zeros }
+import ./blanks { Blanks }
 import ./family { Family }
 import ./frontier { Frontier, Positions, Writers }
 import ./governor { FileState, Name }
+import ./probe { has_zero_tail, holds, is_zero, size_of }
 import ./proc { Opening }
 import ./writers { Search }
 
@@ -133,7 +134,7 @@ pub fn Recording.sample(
 
   // What's available ends in a byte that isn't zero, even if the file has been written over.
   claim every contents: List<u8> {
-    if succeeds and @holds(contents) and result.available > 0 {
+    if succeeds and holds(@file, @stat, contents) and result.available > 0 {
       contents[result.available - 1] != 0
     }
   }
@@ -206,11 +207,10 @@ pub fn Recording.forget_reader(edit self) { @is_shared_with_reader = false }
 // Whether the file looks as if its recorder left reserved space behind.
 pub fn Recording.ends_in_zeros(self) -> Bool {
   claim every contents: List<u8> {
-    if succeeds and @holds(contents) { result == has_zero_tail(contents) }
+    if succeeds and holds(@file, @stat, contents) { result == has_zero_tail(contents) }
   }
 
-  size = size_of(@file, @stat)
-  size >= suspicious_zeros and blanks.is_blank(@file, size - suspicious_zeros, suspicious_zeros)
+  probe.ends_in_zeros(@file, @stat)
 }
 
 // Returns where a finished recording's data ends. That can be well beyond what's available, since
@@ -219,7 +219,7 @@ pub fn Recording.ends_in_zeros(self) -> Bool {
 pub fn Recording.find_data_end<E>(self, between_reads: fn() fails E) -> Size {
   claim never uses files except [files.read]
   claim every contents: List<u8> {
-    if succeeds and @holds(contents) {
+    if succeeds and holds(@file, @stat, contents) {
       // It's the last byte that isn't zero, leaving out just the space that's known to be reserved.
       is_end_of_data(contents, result, limit: @reserve_start(contents) else contents.size)
     }
@@ -227,12 +227,15 @@ pub fn Recording.find_data_end<E>(self, between_reads: fn() fails E) -> Size {
 
   // Whatever was seen of the writers, no data that has been available is left out.
   claim every contents: List<u8> {
-    if succeeds and @holds(contents) { is_zero(contents, result, @most_available) }
+    if succeeds and holds(@file, @stat, contents) { is_zero(contents, result, @most_available) }
   }
 
   // Nor is any of a file that has changed its size and doesn't end in a zero.
   claim every contents: List<u8> {
-    if succeeds and @holds(contents) and @old_size != contents.size and contents.last() != 0 {
+    if succeeds
+        and holds(@file, @stat, contents)
+        and @old_size != contents.size
+        and contents.last() != 0 {
       result == contents.size
     }
   }
@@ -242,7 +245,7 @@ pub fn Recording.find_data_end<E>(self, between_reads: fn() fails E) -> Size {
   while end > 0 {
     invariant end <= limit
     invariant every contents: List<u8> {
-      if @holds(contents) {
+      if holds(@file, @stat, contents) {
         limit == (@reserve_start(contents) else contents.size) and is_zero(contents, end, limit)
       }
     }
@@ -255,11 +258,6 @@ pub fn Recording.find_data_end<E>(self, between_reads: fn() fails E) -> Size {
   }
 
   0
-}
-
-// The file has had these contents at each read, and their size at the last sample.
-spec fn Recording.holds(self, contents: [u8]) -> Bool {
-  io.holds(@file.name, contents) and contents.size == @stat.size
 }
 
 spec fn is_end_of_data(contents: [u8], end: Int, limit: Int) -> Bool {
@@ -277,14 +275,10 @@ spec fn Recording.reserve_start(self, contents: [u8]) -> Int? {
   if is_last and (is_old or is_blank) { seen.position } else { none }
 }
 
-spec fn has_zero_tail(contents: [u8]) -> Bool {
-  contents.size >= 4096 and is_zero(contents, contents.size - 4096, contents.size)
-}
-
 // Returns where the writers left off, if the rest of the file is known to be reserved space.
 fn Recording.untouched_from(self) -> Size? {
   claim every contents: List<u8> {
-    if succeeds and @holds(contents) { result == @reserve_start(contents) }
+    if succeeds and holds(@file, @stat, contents) { result == @reserve_start(contents) }
   }
 
   Sighting { position, stat, is_confirmed } = try @furthest
@@ -296,14 +290,12 @@ fn Recording.untouched_from(self) -> Size? {
 
   // A write changes the file's time as it starts, but the position only as it ends. So bytes that
   // follow may be from a write that was under way, unless they can have been there from the start.
-  is_blank = blanks.is_blank(@file, position, min(block_size, size - position))
+  is_blank = probe.is_blank(@file, position, min(block_size, size - position))
   is_old = is_confirmed and @old_size == size
   if is_old or (is_blank and @ends_in_zeros()) { position } else { none }
 }
 
-pub fn Recording.is_at(self, path: Path) -> Bool {
-  io.stat(path) is some(named) and named.is_same_file(@stat)
-}
+pub fn Recording.is_at(self, path: Path) -> Bool { probe.is_at(@stat, path) }
 
 // The file is kept open, so no other can get its identity.
 pub fn Recording.check_name(self, path: Path) -> Name {
@@ -311,10 +303,6 @@ pub fn Recording.check_name(self, path: Path) -> Name {
   named = io.stat(path) catch io.Error { reason: :denied | :link, .. } { none }
   if named is not some(other) or other.is_same_file(@stat) { return :not_taken }
   if file_details.metadata_of(@file).links > 0 { :rotated } else { :lost }
-}
-
-fn size_of(file: io.File, stat: Stat) -> Size {
-  Size.of(stat.size) else fail file.error(:too_large)
 }
 
 fn Recording.find_writers(

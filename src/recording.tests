@@ -5,6 +5,7 @@ import tasks
 import unix { FakeMachine, FakeProcess, Machine }
 import ./fake_proc { appending, close, map, new_file, open, process, reading, updating, writing }
 import ./governor { Governor, Sample }
+import ./probe { suspicious_zeros }
 
 with Fs, Disk, FileInfo, FileControl = FakeDisk.new(),
   Process = FakeProcess.new(),

@@ -1,7 +1,7 @@
 // Notices when the recording changes behind the reader, as when the recorder starts again. The
 // positions can't show that, so it keeps copies of two pieces that the reader has passed.
-import ./blanks { header_size }
 import ./pace { Cursor }
+import ./probe { header_size }
 import ./recording { Recording }
 
 const piece_size = 4096
