@@ -25,14 +25,14 @@ data Doubt {
   // Where the slowest writer was then, and how far the data has to get to settle it.
   position: Size,
   settled_at: Int,
+  // How many more samples have found no holes than have found some, since then.
+  lead: Int = 0,
 }
 
 pub type Blanks {
   // The bytes before this offset may count as data.
   passed: Size = 0,
   doubt: Doubt? = none,
-  // How many more samples have found no holes than have found some, since the doubt arose.
-  lead: Int = 0,
 }
   claim @doubt is not some(doubt) or doubt.settled_at >= doubt.position + (1 << 20)
 
@@ -48,7 +48,12 @@ pub fn Blanks.screen(
   is_finished: Bool,
 ) -> Size {
   claim if succeeds { result == min(@passed, end) }
-  claim if succeeds and @doubt != old @doubt and @doubt is some(new) { new.position == position }
+
+  // A doubt is either new, or the same one with another lead.
+  claim if succeeds and @doubt is some(now) {
+    now.position == position
+      or ((old @doubt) is some(was) and now == Doubt { ..was, lead: now.lead })
+  }
 
   // Data with no zeros in it is let through at once, unless there's a doubt already.
   claim every contents: List<u8> {
@@ -75,37 +80,45 @@ pub fn Blanks.screen(
     }
   }
 
-  if @doubt is some(doubt) {
-    // A blank that has been filled in settles nothing, since that recorder writes out of order.
-    has_gone_on = end >= doubt.settled_at and is_blank(file, doubt.blank, suspicious_zeros)
-    is_solid = not has_holes(file, position)
-    @lead += if is_solid { 1 } else { -1 }
-    if position < doubt.position {
-      @doubt = none  // The writer has gone back, and may record all of it in order.
-    } else if is_solid and (is_finished or (has_gone_on and @lead >= min_lead)) {
-      self = Blanks { passed: doubt.end }
-    }
-  }
-
-  // The file may have been cut short or cleared.
-  if @passed > 0 and is_blank(file, @passed - 1, 1) { self = Blanks() }
-
-  if @doubt is none and @passed < end {
-    @lead = 0
-    stride = max(min_stride, (end - @passed) / max_spots)
-    match find_blank(file, max(@passed, header_size), end, stride) {
-      // A blank may begin a stride before its spot, and there has to be time to fill that too.
-      some(blank) => @doubt = Doubt {
-        blank,
-        end,
-        position,
-        settled_at: position + max(min_sequel, 4 * stride),
-      }
-      none => @passed = end
-    }
-  }
-
+  @review_doubt(file, end, position, is_finished)
+  if @has_been_cleared(file) { self = Blanks() }
+  if @doubt is none and @passed < end { @pass_or_doubt(file, end, position) }
   min(@passed, end)
+}
+
+// Lets a stretch through once its blank has proved to be a silence.
+fn Blanks.review_doubt(edit self, file: io.File, end: Size, position: Size, is_finished: Bool) {
+  edit doubt = @doubt else return
+
+  // A blank that has been filled in settles nothing, since that recorder writes out of order.
+  has_gone_on = end >= doubt.settled_at and is_blank(file, doubt.blank, suspicious_zeros)
+  is_solid = not has_holes(file, position)
+  doubt.lead += if is_solid { 1 } else { -1 }
+  if position < doubt.position {
+    @doubt = none  // The writer has gone back, and may record all of it in order.
+  } else if is_solid and (is_finished or (has_gone_on and doubt.lead >= min_lead)) {
+    self = Blanks { passed: doubt.end }
+  }
+}
+
+// What has passed ended in a byte that isn't zero, until the file was cut short or cleared.
+fn Blanks.has_been_cleared(self, file: io.File) -> Bool {
+  @passed > 0 and is_blank(file, @passed - 1, 1)
+}
+
+// Lets the new bytes before `end` through, unless there's a blank among them.
+fn Blanks.pass_or_doubt(edit self, file: io.File, end: Size, position: Size) {
+  stride = max(min_stride, (end - @passed) / max_spots)
+  match find_blank(file, max(@passed, header_size), end, stride) {
+    // A blank may begin a stride before its spot, and there has to be time to fill that too.
+    some(blank) => @doubt = Doubt {
+      blank,
+      end,
+      position,
+      settled_at: position + max(min_sequel, 4 * stride),
+    }
+    none => @passed = end
+  }
 }
 
 // Every run of zeros from `start` to `end` is shorter than 64 KiB, or than a five-hundredth of
@@ -151,6 +164,7 @@ fn find_blank(file: io.File, start: Size, end: Size, stride: Size) -> Size? {
 // Says whether the file takes up too little of the disk to have been written as far as it has. That
 // may be beyond `position`, since the recorder has gone on since that was read.
 fn has_holes(file: io.File, position: Size) -> Bool {
+  // A recorder may skip its header and fill it in last, so a hole of that size doesn't count.
   reach = file_details.metadata_of(file).blocks * 512 + header_size
   reach < position
     or (Size.of(reach) is some(start) and not is_blank(file, start, suspicious_zeros))

@@ -1,4 +1,4 @@
-// Works out how much of the file is data, as opposed to space that's reserved for it.
+// Works out how much of the file may be data, as opposed to space that's reserved for it.
 //
 // Data ends at the writer's position, whatever the file's size. That isn't enough, since a writer
 // may move through its reserved space to fill it with zeros, or append beyond it. So zeros only
@@ -16,7 +16,7 @@ pub type Writers =
 pub type Positions = List<Size> where it.size > 0
 
 pub type Frontier {
-  // The bytes before this offset are data.
+  // The bytes before this offset may be data. A blank among them can still keep them back.
   pub readonly available: Size = 0,
   // The search for the last byte that isn't zero goes backward, and has got this far.
   pub readonly window_end: Size = 0,
@@ -81,7 +81,7 @@ pub fn Frontier.recheck(edit self, last_byte: u8?) {
 // The bytes to pass to `confirm` run from here to `window_end`.
 pub fn Frontier.window_start(self) -> Size { max(@available, @window_end - window_size) }
 
-// Counts the window's bytes as data, up to the last one that isn't zero. There may be fewer than
+// Takes in the window's bytes, up to the last one that isn't zero. There may be fewer than
 // the window has room for, if the file has just been cut short.
 pub fn Frontier.confirm(edit self, window: [u8]) {
   require window.size <= @window_end - @window_start()
