@@ -3,17 +3,11 @@
 // Data ends at the writer's position, whatever the file's size. That isn't enough, since a writer
 // may move through its reserved space to fill it with zeros, or append beyond it. So zeros only
 // count once some other byte follows them. blanks.stet then looks at the zeros in between.
+import ./writers { Writers }
 
 // The most that one sample reads. A longer run of zeros is crossed over several samples, so that
 // none of them is late.
 const window_size = 256 << 10
-
-pub type Writers =
-  | at(Positions)  // where each writer will next write
-  | hidden         // The file is open for writing, but there's no position to go by.
-  | closed
-
-pub type Positions = List<Size> where it.size > 0
 
 pub type Frontier {
   // The bytes before this offset may be data. A blank among them can still keep them back.

@@ -1,22 +1,18 @@
 // Samples the file that's being recorded. It's followed by its identity, so it may be renamed.
-import error
 import file_details
 import io
 import system { Stat }
-import unix { FileInfo }
+import unix { Process }
 import ./blanks { Blanks }
 import ./family { Family }
-import ./frontier { Frontier, Positions, Writers }
+import ./frontier { Frontier }
 import ./governor { FileState, Name }
 import ./probe { has_zero_tail, holds, is_zero, size_of }
 import ./proc { Opening }
-import ./writers { Search }
+import ./writers { Lookout, Positions }
 
 // How much of the file is read at a time, in the search for the end of its data.
 const block_size = 1 << 20
-
-// How long a writer that only the kernel knows of may be the reader, caught as it closes the file.
-const closing_time = 100ms
 
 // Where a writer was seen, and the file as it was then.
 data Sighting {
@@ -30,15 +26,9 @@ data Sighting {
 pub type Recording {
   file: io.File,
   pub readonly stat: Stat,
-  search: Search,
+  lookout: Lookout,
   frontier: Frontier = Frontier(),
   blanks: Blanks = Blanks(),
-  // When the kernel last said that nobody had the file open for writing.
-  closed_at: MonotonicTime = MonotonicTime.distant_past(),
-  // Whether the reader has had the file open for writing, which the kernel would count too.
-  is_shared_with_reader: Bool = false,
-  // Since when the kernel has told of a writer after the release, with none to be seen.
-  unexplained_since: MonotonicTime? = none,
   // The first sighting of a writer at the furthest that any has been.
   furthest: Sighting? = none,
   // The most that the frontier has had available, less what has since been cut off.
@@ -55,23 +45,9 @@ pub fn Recording.open(path: Path) -> Recording {
 
   file = file_details.open_regular_file(path)
   stat = file.stat()
-  var recording = Recording { file, stat, search: Search(stat), smallest_size: size_of(file, stat) }
-
-  // Another user's recorder can't be seen in /proc, and would be taken to have finished.
-  if recording.ask_kernel() is none {
-    fail error.other(
-      "can't tell whether {path.display()} is being written. It has to be on a local disk, and belong to this user unless that's root"
-    )
-  }
-
-  var nobody = Family(none)
-  if recording.search.writers(stat, edit nobody).any(w => w.descriptor.pid == Process.pid()) {
-    fail error.other(
-      "{path.display()} would never be closed, since this program has inherited it open for writing"
-    )
-  }
-
-  if not recording.ends_in_zeros() { recording.old_size = size_of(recording.file, stat) }
+  size = size_of(file, stat)
+  var recording = Recording { file, stat, lookout: Lookout(file, stat, path), smallest_size: size }
+  if not recording.ends_in_zeros() { recording.old_size = size }
   recording
 }
 
@@ -84,20 +60,20 @@ pub fn Recording.sample(
 ) -> FileState {
   // The size is read before the writers' positions. It's only read again if they've all gone, and
   // then it has to be.
-  claim Recording.find_writers.calls.size <= 1
-  claim before Recording.find_writers(_, size, _, _) {
+  claim Lookout.find_writers.calls.size <= 1
+  claim before Lookout.find_writers(_, _, _, size, _, _) {
     last io.File.stat returned stat and size == stat.size
   }
 
   claim before Frontier.observe(_, size, writers) {
-    any Recording.find_writers(_, earlier_size, _, _) returned found {
+    any Lookout.find_writers(_, _, _, earlier_size, _, _) returned found {
       writers == found and (found is :closed or size == earlier_size)
     }
   }
 
   claim before Frontier.observe(_, size, writers) {
     if writers is :closed {
-      (after Recording.find_writers returned _ { io.File.stat returned _ })
+      (after Lookout.find_writers returned _ { io.File.stat returned _ })
         and last io.File.stat returned stat
         and size == stat.size
     }
@@ -142,7 +118,7 @@ pub fn Recording.sample(
   // The data is only known to be new if it's behind a writer, or goes beyond an earlier size.
   claim if succeeds {
     @smallest_size == min(old @smallest_size, result.size)
-      and any Recording.find_writers returned found {
+      and any Lookout.find_writers returned found {
         result.may_be_old == (found is not :at(_) and result.available <= @smallest_size)
       }
   }
@@ -155,19 +131,17 @@ pub fn Recording.sample(
 
   claim @old_size == old @old_size
   claim if succeeds {
-    after Recording.find_writers returned :at(seen) {
-      Recording.note_writers(positions: seen) called
-    }
+    after Lookout.find_writers returned :at(seen) { Recording.note_writers(positions: seen) called }
   }
 
   claim before Recording.note_writers(_, _, before) {
     io.File.stat.calls.size == 1 and last io.File.stat returned first and before == first
   }
 
-  if search_time > 0s { @search.hurry(@stat, search_time) }
+  if search_time > 0s { @lookout.hurry(@stat, search_time) }
   started_at = Clock.monotonic()
   var stat = @file.stat()
-  found = @find_writers(size_of(@file, stat), edit reader, is_released)
+  found = @lookout.find_writers(@file, @stat, size_of(@file, stat), edit reader, is_released)
   if found is :at(positions) { @note_writers(positions, stat) }
 
   // The last writer may have added more just before it closed the file.
@@ -184,16 +158,15 @@ pub fn Recording.sample(
   available =
     @blanks.screen(@file, @frontier.available, @frontier.limit, is_released and not is_active)
   may_be_old = found is not :at(_) and available <= @smallest_size
-  unchecked_for = max(started_at - max(@closed_at, @search.covers), 0s)
+  unchecked_for = @lookout.unchecked_for(started_at)
   FileState { size, available, is_active, may_be_old, unchecked_for }
 }
 
-// Says whether anyone has the file open for writing just now. Call it once the reader has gone.
-pub fn Recording.has_writer(edit self) -> Bool {
-  if @ask_kernel() is some(answer) { return answer }
-  var nobody = Family(none)
-  @search = Search(@stat, is_thorough: true)
-  not @search.writers(@stat, edit nobody).is_empty() or @search.has_mapper(@stat, edit nobody)
+// Returns what a sample shows if the reader has turned out to have exited. An exit mustn't pass on
+// the word of a search that's out of date, so that calls for a fresh look.
+pub fn Recording.confirm_at_exit(edit self, sampled: FileState) -> FileState {
+  has_writer = sampled.unchecked_for > 0s and @lookout.has_writer_now(@file, @stat)
+  FileState { ..sampled, is_active: sampled.is_active or has_writer }
 }
 
 // Returns the descriptors on the file that a reader may inherit, apart from the standard streams.
@@ -201,8 +174,7 @@ pub fn Recording.shared_openings(self) -> List<Opening> {
   proc.openings(Process.pid(), @stat).filter(opening => opening.descriptor.number > 2)
 }
 
-// Once the reader has gone, any writer that the kernel tells of is someone else.
-pub fn Recording.forget_reader(edit self) { @is_shared_with_reader = false }
+pub fn Recording.forget_reader(edit self) { @lookout.forget_reader() }
 
 // Whether the file looks as if its recorder left reserved space behind.
 pub fn Recording.ends_in_zeros(self) -> Bool {
@@ -305,40 +277,6 @@ pub fn Recording.check_name(self, path: Path) -> Name {
   if file_details.metadata_of(@file).links > 0 { :rotated } else { :lost }
 }
 
-fn Recording.find_writers(
-  edit self,
-  size: Size,
-  edit reader: Family,
-  is_released: Bool,
-) -> Writers {
-  // Every writer that the search knows of counts, and so does one that only the kernel knows of.
-  claim if succeeds {
-    last Search.writers returned openings
-      and if result is :at(positions) {
-        positions.size == openings.size and every index, writer in openings {
-          positions[index] == if writer.appends { size } else { writer.position }
-        }
-      } else {
-        openings.is_empty()
-      }
-  }
-
-  claim if succeeds and result is not :at(_) {
-    last Recording.has_unseen_writer returned answer
-      and (result is :hidden) == (answer else (Search.has_mapper returned true))
-  }
-
-  // Nothing but the kernel's own word counts as that.
-  claim @closed_at == old @closed_at or Recording.has_unseen_writer returned some(false)
-
-  openings = @search.writers(@stat, edit reader)
-  positions = openings.map(writer => if writer.appends { size } else { writer.position })
-  if Positions.of(positions) is some(known) { return :at(known) }
-  answer = @has_unseen_writer(edit reader, is_released)
-  if answer == false { @closed_at = Clock.monotonic() }
-  if answer else @search.has_mapper(@stat, edit reader) { :hidden } else { :closed }
-}
-
 spec fn Sighting.fits(self, positions: [Size], stat: Stat) -> Bool {
   positions.has(@position) and @stat == stat
 }
@@ -362,38 +300,6 @@ fn Recording.note_writers(edit self, positions: Positions, before: Stat) {
 
   if sighting.position == position and sighting.stat == before { sighting.is_confirmed = true }
   @furthest = sighting
-}
-
-// The kernel knows of writers that the search has yet to find, or never will, such as one that has
-// only a mapping of the file. Returns none if it can't tell.
-fn Recording.has_unseen_writer(edit self, edit reader: Family, is_released: Bool) -> Bool? {
-  since = @unexplained_since.take() else Clock.monotonic()
-  if not (try @ask_kernel()) { return false }
-  if not @is_shared_with_reader { @is_shared_with_reader = reader.can_write(@stat) }
-  if @is_shared_with_reader { return none }
-  if not is_released { return true }
-
-  // The reader may have closed the file since the kernel was asked. That would only have delayed
-  // the release, but now it would spoil the result.
-  if reader.latest.is_empty() { return @ask_kernel() }
-  @unexplained_since = since
-  if Clock.monotonic() - since >= closing_time { true } else { none }
-}
-
-// Returns whether anyone has the file open for writing, or none if the kernel can't tell, as when
-// the file no longer has a name.
-fn Recording.ask_kernel(self) -> Bool? {
-  name = match FileInfo.real_path_of(@file.handle) {
-    :ok(name) => name
-    :failed(:missing | :not_folder) => return none
-    :failed(reason) => fail @file.error(reason)
-  }
-
-  path = system.any_path(name)
-  answer = io.is_open_for_writing(path)
-
-  // The answer was about another file, or none, if this one has just been renamed.
-  if @is_at(path) { answer } else { none }
 }
 
 // Returns fewer bytes if the file has been cut short.

@@ -15,6 +15,7 @@ import ./recording { Recording }
 import ./report { Outcome }
 import ./streams { Streams }
 import ./trail { Trail }
+import ./writers { Lookout }
 
 const status_interval = 1m
 
@@ -395,7 +396,7 @@ fn Supervisor.sample(edit self, path: Path) -> Sample {
   claim if succeeds {
     last Recording.sample returned file
       and result.file
-        == FileState { ..file, is_active: file.is_active or Recording.has_writer returned true }
+        == FileState { ..file, is_active: file.is_active or Lookout.has_writer_now returned true }
   }
 
   // No exit is in time on the word of a search that's out of date.
@@ -403,7 +404,7 @@ fn Supervisor.sample(edit self, path: Path) -> Sample {
       and result.has_exited
       and result.file.unchecked_for > 0s
       and not result.file.is_active {
-    Recording.has_writer returned false
+    Lookout.has_writer_now returned false
   }
 
   claim if succeeds {
@@ -425,13 +426,12 @@ fn Supervisor.sample(edit self, path: Path) -> Sample {
     last Clock.monotonic returned now and result.elapsed == now - @started_at
   }
 
-  var file =
-    @recording.sample(edit @reader.family, @governor.is_finished(), @governor.search_time())
+  sampled = @recording.sample(edit @reader.family, @governor.is_finished(), @governor.search_time())
   cursors = @reader.cursors(@recording.stat)
-  is_overwritten = @trail.follow(@recording, file.is_active, cursors)
+  is_overwritten = @trail.follow(@recording, sampled.is_active, cursors)
   has_exited = @reader.has_exited()
   name = @recording.check_name(path)
-  if has_exited and file.unchecked_for > 0s and @recording.has_writer() { file.is_active = true }
+  file = if has_exited { @recording.confirm_at_exit(sampled) } else { sampled }
   Sample { elapsed: @elapsed(), file, cursors, is_overwritten, has_exited, name }
 }
 
