@@ -1,41 +1,25 @@
 // Samples the file that's being recorded. It's followed by its identity, so it may be renamed.
+// writers.stet tells who is writing it, and data_end.stet where its data ends once it's finished.
 import file_details
 import io
 import system { Stat }
 import unix { Process }
 import ./blanks { Blanks }
+import ./data_end { EndFinder }
 import ./family { Family }
 import ./frontier { Frontier }
 import ./governor { FileState, Name }
-import ./probe { has_zero_tail, holds, is_zero, size_of }
+import ./probe { has_zero_tail, holds, size_of }
 import ./proc { Opening }
-import ./writers { Lookout, Positions }
-
-// How much of the file is read at a time, in the search for the end of its data.
-const block_size = 1 << 20
-
-// Where a writer was seen, and the file as it was then.
-data Sighting {
-  position: Size,
-  stat: Stat,
-  // Whether the position has been read since the file was like that. Until it has, a whole write
-  // may have come in between.
-  is_confirmed: Bool = false,
-}
+import ./writers { Lookout }
 
 pub type Recording {
   file: io.File,
   pub readonly stat: Stat,
   lookout: Lookout,
+  end_finder: EndFinder,
   frontier: Frontier = Frontier(),
   blanks: Blanks = Blanks(),
-  // The first sighting of a writer at the furthest that any has been.
-  furthest: Sighting? = none,
-  // The most that the frontier has had available, less what has since been cut off.
-  most_available: Size = 0,
-  // The file's size at the start, unless it ended in zeros. Reserved space within it may hold
-  // anything, such as an old recording.
-  old_size: Size? = none,
   // The smallest that the file has been. Any data beyond that was written since the start.
   smallest_size: Size,
 }
@@ -46,9 +30,9 @@ pub fn Recording.open(path: Path) -> Recording {
   file = file_details.open_regular_file(path)
   stat = file.stat()
   size = size_of(file, stat)
-  var recording = Recording { file, stat, lookout: Lookout(file, stat, path), smallest_size: size }
-  if not recording.ends_in_zeros() { recording.old_size = size }
-  recording
+  lookout = Lookout(file, stat, path)
+  end_finder = EndFinder(file, stat)
+  Recording { file, stat, lookout, end_finder, smallest_size: size }
 }
 
 // `search_time` is how long it may spend on a thorough search for writers.
@@ -125,16 +109,17 @@ pub fn Recording.sample(
 
   // What the search for the data's end goes by is kept up to date.
   claim if succeeds {
-    @most_available == max(min(old @most_available, result.size), @frontier.available)
+    @end_finder.most_available
+        == max(min(old @end_finder.most_available, result.size), @frontier.available)
       and result.available <= @frontier.available
   }
 
-  claim @old_size == old @old_size
+  claim @end_finder.old_size == old @end_finder.old_size
   claim if succeeds {
-    after Lookout.find_writers returned :at(seen) { Recording.note_writers(positions: seen) called }
+    after Lookout.find_writers returned :at(seen) { EndFinder.note_writers(positions: seen) called }
   }
 
-  claim before Recording.note_writers(_, _, before) {
+  claim before EndFinder.note_writers(_, _, _, before) {
     io.File.stat.calls.size == 1 and last io.File.stat returned first and before == first
   }
 
@@ -142,7 +127,7 @@ pub fn Recording.sample(
   started_at = Clock.monotonic()
   var stat = @file.stat()
   found = @lookout.find_writers(@file, @stat, size_of(@file, stat), edit reader, is_released)
-  if found is :at(positions) { @note_writers(positions, stat) }
+  if found is :at(positions) { @end_finder.note_writers(@file, positions, stat) }
 
   // The last writer may have added more just before it closed the file.
   if found is :closed { stat = @file.stat() }
@@ -153,7 +138,7 @@ pub fn Recording.sample(
   @frontier.observe(size, found)
   @frontier.recheck(@read(max(@frontier.available - 1, 0), @frontier.available).first())
   @frontier.confirm(@read(@frontier.window_start(), @frontier.window_end))
-  @most_available = max(min(@most_available, size), @frontier.available)
+  @end_finder.note_available(@frontier.available, size)
   @smallest_size = min(@smallest_size, size)
   available =
     @blanks.screen(@file, @frontier.available, @frontier.limit, is_released and not is_active)
@@ -185,86 +170,19 @@ pub fn Recording.ends_in_zeros(self) -> Bool {
   probe.ends_in_zeros(@file, @stat)
 }
 
-// Returns where a finished recording's data ends. That can be well beyond what's available, since
-// the writers may have closed the file before they were seen there. It may have a lot of reserved
-// space to read through, so it calls `between_reads`, which can fail to stop it.
+// Returns where a finished recording's data ends. It calls `between_reads`, which can fail to stop
+// it.
 pub fn Recording.find_data_end<E>(self, between_reads: fn() fails E) -> Size {
   claim never uses files except [files.read]
-  claim every contents: List<u8> {
-    if succeeds and holds(@file, @stat, contents) {
-      // It's the last byte that isn't zero, leaving out just the space that's known to be reserved.
-      is_end_of_data(contents, result, limit: @reserve_start(contents) else contents.size)
-    }
+  claim if succeeds {
+    last EndFinder.find(finder, file, stat, _) returned end
+      and result == end
+      and finder == @end_finder
+      and file.name == @file.name
+      and stat == @stat
   }
 
-  // Whatever was seen of the writers, no data that has been available is left out.
-  claim every contents: List<u8> {
-    if succeeds and holds(@file, @stat, contents) { is_zero(contents, result, @most_available) }
-  }
-
-  // Nor is any of a file that has changed its size and doesn't end in a zero.
-  claim every contents: List<u8> {
-    if succeeds
-        and holds(@file, @stat, contents)
-        and @old_size != contents.size
-        and contents.last() != 0 {
-      result == contents.size
-    }
-  }
-
-  limit = @untouched_from() else size_of(@file, @stat)
-  var end = limit
-  while end > 0 {
-    invariant end <= limit
-    invariant every contents: List<u8> {
-      if holds(@file, @stat, contents) {
-        limit == (@reserve_start(contents) else contents.size) and is_zero(contents, end, limit)
-      }
-    }
-
-    start: Size = max(end - block_size, 0)
-    block = @file.read_exact(start, end - start) else fail @file.error(:changed)
-    if block.find_last_where(byte => byte != 0) is some(index) { return start + index + 1 }
-    end = start
-    between_reads()
-  }
-
-  0
-}
-
-spec fn is_end_of_data(contents: [u8], end: Int, limit: Int) -> Bool {
-  0 <= end <= limit <= contents.size
-    and (end == 0 or contents[end - 1] != 0)
-    and is_zero(contents, end, limit)
-}
-
-// NOTES.md's rule for when all that follows the furthest writer is taken to be reserved.
-spec fn Recording.reserve_start(self, contents: [u8]) -> Int? {
-  seen = try @furthest
-  is_last = seen.stat == @stat and @most_available <= seen.position <= contents.size
-  is_old = seen.is_confirmed and @old_size == contents.size
-  is_blank = is_zero(contents, seen.position, seen.position + (1 << 20)) and has_zero_tail(contents)
-  if is_last and (is_old or is_blank) { seen.position } else { none }
-}
-
-// Returns where the writers left off, if the rest of the file is known to be reserved space.
-fn Recording.untouched_from(self) -> Size? {
-  claim every contents: List<u8> {
-    if succeeds and holds(@file, @stat, contents) { result == @reserve_start(contents) }
-  }
-
-  Sighting { position, stat, is_confirmed } = try @furthest
-  size = size_of(@file, @stat)
-  if stat != @stat or position > size { return none }
-
-  // A recorder may be seen only while it updates its header, and have written the rest unseen.
-  if position < @most_available { return none }
-
-  // A write changes the file's time as it starts, but the position only as it ends. So bytes that
-  // follow may be from a write that was under way, unless they can have been there from the start.
-  is_blank = probe.is_blank(@file, position, min(block_size, size - position))
-  is_old = is_confirmed and @old_size == size
-  if is_old or (is_blank and @ends_in_zeros()) { position } else { none }
+  @end_finder.find(@file, @stat, between_reads)
 }
 
 pub fn Recording.is_at(self, path: Path) -> Bool { probe.is_at(@stat, path) }
@@ -275,31 +193,6 @@ pub fn Recording.check_name(self, path: Path) -> Name {
   named = io.stat(path) catch io.Error { reason: :denied | :link, .. } { none }
   if named is not some(other) or other.is_same_file(@stat) { return :not_taken }
   if file_details.metadata_of(@file).links > 0 { :rotated } else { :lost }
-}
-
-spec fn Sighting.fits(self, positions: [Size], stat: Stat) -> Bool {
-  positions.has(@position) and @stat == stat
-}
-
-// `before` is the file as it was before the positions were read.
-fn Recording.note_writers(edit self, positions: Positions, before: Stat) {
-  // A sighting is only replaced by a further one, and only confirmed in an unchanged file.
-  claim if succeeds {
-    @furthest is some(now) and positions.all(each => each <= now.position) and match old @furthest {
-      some(was) if positions.all(each => each <= was.position) => now
-        == Sighting { ..was, is_confirmed: was.is_confirmed or was.fits(positions, before) }
-      else => positions.has(now.position) and now.is_confirmed == now.fits(positions, before)
-    }
-  }
-
-  position = positions.max() else panic("there's always a position")
-  var sighting = match @furthest {
-    some(seen) if seen.position >= position => seen
-    else => Sighting { position, stat: @file.stat() }
-  }
-
-  if sighting.position == position and sighting.stat == before { sighting.is_confirmed = true }
-  @furthest = sighting
 }
 
 // Returns fewer bytes if the file has been cut short.
