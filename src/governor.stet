@@ -48,10 +48,36 @@ pub type Verdict = complete | doubtful | incomplete
 // What a sample showed that's worth a line in the log.
 pub type Event = gap_grew | gap_capped | finished | reopened | replaced | risk(Risk)
 
+// When the reader has been let run, which decides how strictly it's judged. A run only ever moves
+// down this table.
+pub table Start    | is_early: Bool {
+  not_yet          | false
+  after_finish     | false  // It has only run on a finished recording.
+  before_reopening | true   // So it seemed, but the recording has been reopened since.
+  while_unfinished | true   // It was let run on a recording that was known not to be finished.
+}
+
+// What's known of one run of the reader. A second run begins with none of it.
+pub type RunState {
+  pub readonly start: Start = :not_yet,
+  // How long the reader has run while the recording wasn't finished.
+  pub readonly time_gained: Duration = 0s,
+  pub readonly has_opened_file: Bool = false,
+  // Whether a file has taken the recording's name that the reader may have read, or should have.
+  pub readonly is_replaced: Bool = false,
+  // What the latest sample showed, so that a risk that lasts is only reported once.
+  pub readonly risk: Risk? = none,
+  pub readonly has_had_risk: Bool = false,
+  // This is none until the reader has exited.
+  pub readonly verdict: Verdict? = none,
+}
+
 pub type Governor {
+  pub readonly run: RunState = RunState {},
+  // A second run keeps this gap, but not its positions. The fields that follow it last all day.
+  pub readonly pace: Pace,
   // How long the file has to be inactive for the recording to be finished.
   pub readonly settle: Duration,
-  pub readonly pace: Pace,
   pub readonly elapsed: Duration = 0s,
   pub readonly file: FileState = FileState { size: 0, available: 0, is_active: true },
   pub readonly inactive_since: Duration? = none,
@@ -60,26 +86,11 @@ pub type Governor {
   // Whether the file has been active with data that's known to be new. Until then it may hold an
   // old recording, which is either about to be replaced or is finished and just has to settle.
   pub readonly has_had_new_data: Bool = false,
-  // How long the reader has run while the recording wasn't finished.
-  pub readonly time_gained: Duration = 0s,
   // The furthest that the data has reached. Unlike what's available, this doesn't fall while a
   // writer goes back to update a header.
   pub readonly known_end: Size = 0,
-  pub readonly has_started: Bool = false,
-  // Whether it was let run while the recording was known not to be finished.
-  pub readonly has_run_early: Bool = false,
-  // That, or it was started on a recording that seemed finished and was then reopened.
-  pub readonly has_started_early: Bool = false,
-  pub readonly has_opened_file: Bool = false,
-  // Whether a file has taken the recording's name that the reader may have read, or should have.
-  pub readonly is_replaced: Bool = false,
-  // What the latest sample showed, so that a risk that lasts is only reported once.
-  pub readonly risk: Risk? = none,
-  pub readonly has_had_risk: Bool = false,
-  // Whether it has been reported, in either run, that the ceiling keeps the gap narrower.
+  // Whether it has been reported that the ceiling keeps the gap narrower.
   pub readonly has_reported_cap: Bool = false,
-  // This is none until the reader has exited.
-  pub readonly verdict: Verdict? = none,
 }
 
 pub fn Governor.new(min_gap: Size, settle: Duration, max_gap: Size? = none) -> Governor {
@@ -115,7 +126,7 @@ pub fn Governor.may_run(self) -> Bool {
 // Says whether the reader may have taken an earlier end for the real one, as a reader does that
 // only asks for the file's size when it opens it.
 pub fn Governor.is_short_of(self, data_end: Size) -> Bool {
-  @has_started_early and @pace.furthest + @pace.gap() < data_end
+  @run.start.is_early and @pace.furthest + @pace.gap() < data_end
 }
 
 // Returns the time until the next sample. A quick reader would cross the first gap in one whole
@@ -126,8 +137,8 @@ pub fn Governor.wait(self, interval: Duration) -> Duration {
   claim if @may_run() { result <= interval }
 
   if not @may_run() { return max(interval, paused_interval) }
-  if @is_finished() and not @has_started_early { return interval }
-  min(interval, 1ms * (1 + max(@pace.advances / 3, @time_gained.seconds())))
+  if @is_finished() and not @run.start.is_early { return interval }
+  min(interval, 1ms * (1 + max(@pace.advances / 3, @run.time_gained.seconds())))
 }
 
 pub fn Governor.observe(edit self, sample: Sample) -> List<Event> {
@@ -156,37 +167,38 @@ pub fn Governor.observe(edit self, sample: Sample) -> List<Event> {
 
   // An exit is only in time if the recording was finished at the samples on both sides of it.
   spec had_finished = (old self).is_finished()
-  claim @verdict
+  claim @run.verdict
     == if not sample.has_exited {
       none
     } else if not (had_finished and @is_finished()) {
       some(Verdict.incomplete)
-    } else if @has_had_risk {
+    } else if @run.has_had_risk {
       some(Verdict.doubtful)
     } else {
       some(Verdict.complete)
     }
 
   // A reader that's seen where the data may have ended is at risk, and that's never forgotten.
-  spec has_started = (old @has_started) or (old self).may_run()
+  spec has_started = (old @run.start) is not :not_yet or (old self).may_run()
   spec is_early = has_started and not (had_finished and is_finished)
   spec end = min(old @known_end, sample.file.size)
-  claim @has_started == has_started and @known_end == max(end, sample.file.available)
+  claim (@run.start is not :not_yet) == has_started
+    and @known_end == max(end, sample.file.available)
   claim if is_early {
     every cursor in sample.cursors {
-      if cursor.position >= end { @risk is some(:caught_up(_)) }
+      if cursor.position >= end { @run.risk is some(:caught_up(_)) }
     }
   }
 
   // Each risk is raised just when its own reason holds.
   spec was_running_early = (old self).may_run() and not had_finished
-  spec has_run_early = (old @has_run_early) or was_running_early
-  claim @has_run_early == has_run_early
-  claim @has_opened_file == ((old @has_opened_file) or not sample.cursors.is_empty())
-  claim @risk
+  spec has_run_early = (old @run.start) is :while_unfinished or was_running_early
+  claim (@run.start is :while_unfinished) == has_run_early
+  claim @run.has_opened_file == ((old @run.has_opened_file) or not sample.cursors.is_empty())
+  claim @run.risk
     == if is_early and @pace.position >= end {
       some(Risk.caught_up(end))
-    } else if is_early and (old @has_opened_file) and sample.cursors.is_empty() {
+    } else if is_early and (old @run.has_opened_file) and sample.cursors.is_empty() {
       some(Risk.closed_file)
     } else if is_early and sample.is_overwritten {
       some(Risk.overwritten)
@@ -197,34 +209,36 @@ pub fn Governor.observe(edit self, sample: Sample) -> List<Event> {
     }
 
   // A risk is reported when it's new, and again if the reader gets further. No other is.
-  claim if @risk is some(risk) and (@risk != old @risk or @pace.position > old @pace.position) {
+  claim if @run.risk is some(risk)
+      and (@run.risk != old @run.risk or @pace.position > old @pace.position) {
     result.has(:risk(risk))
   }
 
   claim every event in result {
-    if event is :risk(risk) { @risk == risk }
+    if event is :risk(risk) { @run.risk == risk }
   }
 
-  claim @has_had_risk == ((old @has_had_risk) or @risk is not none)
+  claim @run.has_had_risk == ((old @run.has_had_risk) or @run.risk is not none)
 
   // A new file only goes unreported if the reader already had the recording, and that still exists.
-  spec is_harmless = sample.name is :not_taken or (sample.name is :rotated and old @has_opened_file)
-  claim @is_replaced == ((old @is_replaced) or (has_started and not is_harmless))
-  claim result.has(:replaced) == (@is_replaced and not (old @is_replaced))
+  spec is_harmless =
+    sample.name is :not_taken or (sample.name is :rotated and old @run.has_opened_file)
+  claim @run.is_replaced == ((old @run.is_replaced) or (has_started and not is_harmless))
+  claim result.has(:replaced) == (@run.is_replaced and not (old @run.is_replaced))
 
   // An early start is never forgotten, and the reader's reach is just what has been seen of it.
-  claim @has_started_early == ((old @has_started_early) or is_early)
+  claim @run.start.is_early == ((old @run.start.is_early) or is_early)
   claim @pace.furthest >= old @pace.furthest
   claim every cursor in sample.cursors { cursor.position <= @pace.furthest }
   claim @pace.furthest == old @pace.furthest
     or any cursor in sample.cursors { cursor.position == @pace.furthest }
 
   // Time is gained just while the reader is let run on an unfinished recording.
-  claim @time_gained
+  claim @run.time_gained
     == if was_running_early {
-      (old @time_gained) + (sample.elapsed - old @elapsed)
+      (old @run.time_gained) + (sample.elapsed - old @elapsed)
     } else {
-      old @time_gained
+      old @run.time_gained
     }
 
   // The release is reported, and so is taking it back.
@@ -238,42 +252,17 @@ pub fn Governor.observe(edit self, sample: Sample) -> List<Event> {
 
   was_finished = @is_finished()
   old_gap = @pace.gap()
-  @pass_time(sample.elapsed)
-  @file = sample.file
-  @inactive_since = if sample.file.is_active { none } else { @inactive_since else sample.elapsed }
-  @checked_until = max(@checked_until, sample.elapsed - sample.file.unchecked_for)
-  if sample.file.is_active and not sample.file.may_be_old { @has_had_new_data = true }
-  advance = @pace.observe(sample.cursors)
+  if @may_run() { @run.note_running(sample.elapsed - @elapsed, was_finished) }
 
-  var events = List<Event>()
-  if @has_started and not @is_replaced and casts_doubt(sample.name, @has_opened_file) {
-    events.push(:replaced)
-    @is_replaced = true
-  }
+  // The recorder may have written all that's new only just now, so the reader is compared with
+  // where the data ended before, or with the file's size if it has been cut short.
+  previous_end = min(@known_end, sample.file.size)
+  @follow_recording(sample.elapsed, sample.file)
 
-  if not sample.cursors.is_empty() { @has_opened_file = true }
-  is_released = was_finished and @is_finished()
-  if @has_started and not is_released { @has_started_early = true }
-  risk = @find_risk(is_released, sample)
-  if risk is some(found) {
-    if risk != @risk or advance > 0 { events.push(:risk(found)) }
-    @has_had_risk = true
-  }
-
-  @risk = risk
-  @known_end = max(@previous_end(), @file.available)
-  @verdict = if sample.has_exited { judge(is_released, @has_had_risk) } else { none }
-
-  if @is_finished() != was_finished {
-    events.push(if was_finished { :reopened } else { :finished })
-  }
-
+  var events = @follow_reader(sample, previous_end, is_released: was_finished and @is_finished())
+  @report_release(was_finished, edit events)
   if @pace.gap() > old_gap and not @is_finished() { events.push(:gap_grew) }
-  if @is_capped() and not @has_reported_cap {
-    events.push(:gap_capped)
-    @has_reported_cap = true
-  }
-
+  @report_cap(edit events)
   events
 }
 
@@ -281,9 +270,11 @@ pub fn Governor.observe(edit self, sample: Sample) -> List<Event> {
 pub fn Governor.observe_between_runs(edit self, elapsed: Duration, file: FileState) -> List<Event> {
   // The second run is judged afresh, with the gap already learned.
   claim @pace == (old @pace).for_next_run() and @pace.gap() == (old @pace).gap()
-  claim not (@has_started or @has_run_early or @has_started_early or @has_opened_file)
-  claim @risk is none and not @has_had_risk and @verdict is none and @time_gained == 0s
-  claim not @is_replaced
+  claim @run.start is :not_yet and not (@run.has_opened_file or @run.is_replaced)
+  claim @run.risk is none
+    and not @run.has_had_risk
+    and @run.verdict is none
+    and @run.time_gained == 0s
 
   // The recording is followed as ever.
   spec since = (old @inactive_since) else elapsed
@@ -291,6 +282,7 @@ pub fn Governor.observe_between_runs(edit self, elapsed: Duration, file: FileSta
   claim @checked_until == max(old @checked_until, elapsed - file.unchecked_for)
   claim @file == file and @elapsed == elapsed and @settle == old @settle
   claim @known_end == max(min(old @known_end, file.size), file.available)
+  claim @has_had_new_data == ((old @has_had_new_data) or (file.is_active and not file.may_be_old))
   claim result.has(:finished) == (@is_finished() and not (old self).is_finished())
   claim result.has(:reopened) == ((old self).is_finished() and not @is_finished())
 
@@ -298,33 +290,76 @@ pub fn Governor.observe_between_runs(edit self, elapsed: Duration, file: FileSta
   claim result.has(:gap_capped) == (@is_capped() and not (old @has_reported_cap))
   claim @has_reported_cap == ((old @has_reported_cap) or @is_capped())
 
-  events = @observe(Sample { elapsed, file, cursors: [] })
-  self = Governor {
-    settle: @settle,
-    pace: @pace.for_next_run(),
-    elapsed,
-    file,
-    inactive_since: @inactive_since,
-    checked_until: @checked_until,
-    has_had_new_data: @has_had_new_data,
-    known_end: @known_end,
-    has_reported_cap: @has_reported_cap,
-  }
+  was_finished = @is_finished()
+  @run = RunState {}
+  @pace = @pace.for_next_run()
+  @follow_recording(elapsed, file)
 
-  events.filter(event => event is :finished | :reopened | :gap_capped)
+  var events = List<Event>()
+  @report_release(was_finished, edit events)
+  @report_cap(edit events)
+  events
 }
 
-// Accounts for what the reader was allowed to do since the previous sample.
-fn Governor.pass_time(edit self, elapsed: Duration) {
-  if @may_run() {
-    @has_started = true
-    if not @is_finished() {
-      @has_run_early = true
-      @time_gained += elapsed - @elapsed
-    }
+// Accounts for the time since the previous sample, for which the reader was let run.
+fn RunState.note_running(edit self, time: Duration, is_finished: Bool) {
+  if not is_finished {
+    @start = :while_unfinished
+    @time_gained += time
+  } else if @start is :not_yet {
+    @start = :after_finish
+  }
+}
+
+fn Governor.follow_recording(edit self, elapsed: Duration, file: FileState) {
+  @elapsed = elapsed
+  @file = file
+  @inactive_since = if file.is_active { none } else { @inactive_since else elapsed }
+  @checked_until = max(@checked_until, elapsed - file.unchecked_for)
+  if file.is_active and not file.may_be_old { @has_had_new_data = true }
+  @known_end = max(min(@known_end, file.size), file.available)
+}
+
+// `is_released` is whether the recording was finished at both this sample and the one before.
+fn Governor.follow_reader(
+  edit self,
+  sample: Sample,
+  previous_end: Size,
+  is_released: Bool,
+) -> List<Event> {
+  advance = @pace.observe(sample.cursors)
+  var events = List<Event>()
+  if @run.start is not :not_yet
+      and not @run.is_replaced
+      and casts_doubt(sample.name, @run.has_opened_file) {
+    events.push(:replaced)
+    @run.is_replaced = true
   }
 
-  @elapsed = elapsed
+  if not sample.cursors.is_empty() { @run.has_opened_file = true }
+  if @run.start is :after_finish and not is_released { @run.start = :before_reopening }
+  risk = @find_risk(sample, previous_end, is_released)
+  if risk is some(found) {
+    if risk != @run.risk or advance > 0 { events.push(:risk(found)) }
+    @run.has_had_risk = true
+  }
+
+  @run.risk = risk
+  @run.verdict = if sample.has_exited { judge(is_released, @run.has_had_risk) } else { none }
+  events
+}
+
+fn Governor.report_release(self, was_finished: Bool, edit events: List<Event>) {
+  if @is_finished() != was_finished {
+    events.push(if was_finished { :reopened } else { :finished })
+  }
+}
+
+fn Governor.report_cap(edit self, edit events: List<Event>) {
+  if @is_capped() and not @has_reported_cap {
+    events.push(:gap_capped)
+    @has_reported_cap = true
+  }
 }
 
 // Says whether the ceiling keeps the gap narrower on an unfinished recording.
@@ -338,18 +373,14 @@ fn Governor.is_capped(self) -> Bool {
   not @is_finished() and @pace.gap() < @pace.full_gap()
 }
 
-// The recorder may have written all that's new only just now, so the reader is compared with where
-// the data ended before, or with the file's size if it has been cut short.
-fn Governor.previous_end(self) -> Size { min(@known_end, @file.size) }
-
-fn Governor.find_risk(self, is_released: Bool, sample: Sample) -> Risk? {
-  if @has_started and not is_released {
-    if @pace.position >= @previous_end() { return :caught_up(@previous_end()) }
-    if @has_opened_file and @pace.cursors.is_empty() { return :closed_file }
+fn Governor.find_risk(self, sample: Sample, previous_end: Size, is_released: Bool) -> Risk? {
+  if @run.start is not :not_yet and not is_released {
+    if @pace.position >= previous_end { return :caught_up(previous_end) }
+    if @run.has_opened_file and @pace.cursors.is_empty() { return :closed_file }
     if sample.is_overwritten { return :overwritten }
   }
 
-  if sample.has_exited and @has_run_early and @pace.largest_advance == 0 {
+  if sample.has_exited and @run.start is :while_unfinished and @pace.largest_advance == 0 {
     :never_moved
   } else {
     none

@@ -66,7 +66,7 @@ test "a file that's closed from the start settles before the reader starts" {
   _ = governor.next(closed(500), [])
   expect governor.may_run()
   _ = governor.exit(closed(500))
-  expect governor.verdict == :complete
+  expect governor.run.verdict == :complete
 }
 
 test "the reader is held back again if the recording is reopened" {
@@ -85,7 +85,7 @@ test "the time gained leaves out waiting, pauses and what follows the release" {
   _ = governor.next(recording(12), at(2))
   _ = governor.next(closed(12), at(2))
   _ = governor.next(closed(12), at(9))
-  expect governor.time_gained == 2s
+  expect governor.run.time_gained == 2s
 }
 
 test "samples are close together at first, and spread out as the reader advances" {
@@ -120,22 +120,22 @@ test "a reader that stays behind and outlives the recording is complete" {
   var governor = under_way()
   _ = governor.next(closed(100), at(2))
   expect governor.next(closed(100), at(100)) == []
-  expect governor.verdict is none
+  expect governor.run.verdict is none
   expect governor.exit(closed(100)) == []
-  expect governor.verdict == :complete
+  expect governor.run.verdict == :complete
 }
 
 test "an exit is incomplete unless it surely came after the recording was finished" {
   var governor = under_way()
   expect governor.exit(each(recording(100), closed(100))).has(:risk(:closed_file))
-  expect governor.verdict == :incomplete
+  expect governor.run.verdict == :incomplete
 }
 
 test "an exit is incomplete if the recording has been reopened" {
   var governor = under_way()
   _ = governor.next(closed(100), at(2))
   _ = governor.exit(recording(100))
-  expect governor.verdict == :incomplete
+  expect governor.run.verdict == :incomplete
 }
 
 test "a reader may have reached the end even if the recorder has moved on since" {
@@ -144,7 +144,7 @@ test "a reader may have reached the end even if the recorder has moved on since"
   expect governor.next(recording(950), at(900)) == [:risk(:caught_up(900)), :gap_grew]
   expect governor.next(closed(950), at(900)) == [:finished]
   _ = governor.exit(closed(950))
-  expect governor.verdict == :doubtful
+  expect governor.run.verdict == :doubtful
 }
 
 test "a risk that lasts is reported once" {
@@ -172,7 +172,7 @@ test "recording over what the reader has passed is a risk, though it's far from 
   expect governor.observe(sample) == [:risk(:overwritten)]
   _ = governor.next(closed(100), at(2))
   _ = governor.exit(closed(100))
-  expect governor.verdict == :doubtful
+  expect governor.run.verdict == :doubtful
 }
 
 test "a reader that got to the end while released is at risk if the recording is reopened" {
@@ -187,7 +187,7 @@ test "a reader that's first seen with the file as it's rotated may have opened t
   _ = governor.next(recording(100), [])
   sample = Sample { elapsed: 2s, file: recording(100), cursors: at(1), name: :rotated }
   expect governor.observe(sample) == [:replaced]
-  expect governor.observe(sample) == [] and governor.is_replaced
+  expect governor.observe(sample) == [] and governor.run.is_replaced
 }
 
 // Returns a governor that's ready for the second run. The first caught up, and left a gap of 396.
@@ -203,7 +203,7 @@ fn after_a_bad_start() -> Governor {
 test "the second run has none of the first's flags, positions or time" {
   var governor = after_a_bad_start()
   _ = governor.exit(closed(900))
-  expect governor.verdict == :complete and governor.time_gained == 0s
+  expect governor.run.verdict == :complete and governor.run.time_gained == 0s
   expect governor.pace.furthest == 0 and not governor.is_short_of(900)
 }
 
@@ -279,7 +279,7 @@ test "a reader that's never seen to move is doubtful, unless it started after th
   _ = governor.next(recording(if is_early { 100 } else { 5 }), [])
   _ = governor.next(closed(100), [])
   expect governor.exit(closed(100)).has(:risk(:never_moved)) == is_early
-  expect governor.verdict == if is_early { Verdict.doubtful } else { Verdict.complete }
+  expect governor.run.verdict == if is_early { Verdict.doubtful } else { Verdict.complete }
 }
 
 type Amount = Int where 0 <= it <= 40
@@ -373,8 +373,8 @@ test "a result that lacks some of the recording is never complete" (
     delay = delay.map(left => left - 1)
   }
 
-  expect governor.verdict is not none
+  expect governor.run.verdict is not none
   if position < intervals.sum(interval => interval.written) {
-    expect governor.verdict != :complete and was_warned
+    expect governor.run.verdict != :complete and was_warned
   }
 }

@@ -62,7 +62,7 @@ ByteCount is FromText {
 claim never uses files except [files.read, exec.start, Spool.new, Spool.clear]
 
 // Nothing goes around the functions whose claims say when the reader may run.
-claim never uses Governor.observe except [supervisor.Supervisor.step, Governor.observe_between_runs]
+claim never uses Governor.observe except [supervisor.Supervisor.step]
 claim never uses Governor.observe_between_runs except [supervisor.Supervisor.start_again]
 claim never uses Reader.start except [supervisor.Supervisor.step, supervisor.Supervisor.start_again]
 

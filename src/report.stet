@@ -22,19 +22,20 @@ pub fn outcome(state: Governor, ending: Ending, data_end: Size) -> Outcome {
   // A result only passes if the reader started on the whole recording, or was seen near its end,
   // and no other file has taken its place.
   spec has_reached_end = data_end - state.pace.furthest <= state.pace.gap()
-  spec is_whole = (has_reached_end or not state.has_started_early) and not state.is_replaced
-  spec has_succeeded = state.verdict == :complete and ending == :exited(0)
+  spec is_whole = (has_reached_end or not state.run.start.is_early) and not state.run.is_replaced
+  spec has_succeeded = state.run.verdict == :complete and ending == :exited(0)
   claim (result.exit_code == 0) == (has_succeeded and is_whole)
-  claim (result.exit_code == 3) == (state.verdict == :incomplete)
-  claim (result.exit_code == 4) == (state.verdict == :doubtful or (has_succeeded and not is_whole))
+  claim (result.exit_code == 3) == (state.run.verdict == :incomplete)
+  claim (result.exit_code == 4)
+    == (state.run.verdict == :doubtful or (has_succeeded and not is_whole))
 
-  verdict = state.verdict else panic("there's only an outcome once the reader has exited")
+  verdict = state.run.verdict else panic("there's only an outcome once the reader has exited")
   match verdict {
     :incomplete => :incomplete
     :doubtful => :doubtful
     :complete if ending is not :exited(0) => :reader_failed
     :complete if state.is_short_of(data_end) => :stopped_short
-    :complete => if state.is_replaced { :replaced } else { :complete }
+    :complete => if state.run.is_replaced { :replaced } else { :complete }
   }
 }
 

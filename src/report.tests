@@ -57,7 +57,7 @@ test "whatever a reader does, its result passes just if it started late or got n
     look(edit state, size, is_active, position)
   }
 
-  is_doubtful = state.has_had_risk or (is_early and furthest == 0)
+  is_doubtful = state.run.has_had_risk or (is_early and furthest == 0)
   is_short = is_early and size - furthest > gap
   if not is_doubtful {
     expect exit_code(state) == if is_short { 4 } else { 0 }

@@ -92,14 +92,16 @@ pub fn replay(run: Run) -> Governor {
   proved require run.is_valid()
 
   // No more time is gained than the recording took to finish, and none on one that's never written.
-  claim 0s <= result.time_gained <= run.samples[run.settled].elapsed
+  claim 0s <= result.run.time_gained <= run.samples[run.settled].elapsed
   spec is_old = every sample in run.samples { not sample.file.is_active }
-  claim if is_old { result.time_gained == 0s and not result.has_started_early }
+  claim if is_old {
+    result.run.time_gained == 0s and not result.run.start.is_early
+  }
 
   spec is_safe = run.keeps_its_data() and run.stays_behind() and run.exits_after_settling()
-  claim if is_safe and result.pace.furthest > 0 { result.verdict == :complete }
-  claim if is_old and run.exits_after_settling() { result.verdict == :complete }
-  claim if run.keeps_its_name() { not result.is_replaced }
+  claim if is_safe and result.pace.furthest > 0 { result.run.verdict == :complete }
+  claim if is_old and run.exits_after_settling() { result.run.verdict == :complete }
+  claim if run.keeps_its_name() { not result.run.is_replaced }
   claim result.pace.min_gap == run.min_gap and result.pace.max_gap == run.max_gap
   claim every sample in run.samples {
     every cursor in sample.cursors { cursor.position <= result.pace.furthest }
@@ -122,7 +124,7 @@ pub fn replay(run: Run) -> Governor {
     }
 
     invariant if at > settled { state.is_finished() }
-    invariant 0s <= state.time_gained <= min(state.elapsed, samples[settled].elapsed)
+    invariant 0s <= state.run.time_gained <= min(state.elapsed, samples[settled].elapsed)
 
     // No position is forgotten.
     invariant every index in 0..at {
@@ -133,22 +135,21 @@ pub fn replay(run: Run) -> Governor {
 
     // A reader that has been seen with the file is remembered, so a rotation after that is
     // harmless.
-    invariant every index in 0..at { samples[index].cursors.is_empty() or state.has_opened_file }
+    invariant every index in 0..at {
+      samples[index].cursors.is_empty() or state.run.has_opened_file
+    }
 
     // An old recording's reader only starts once it's released.
     invariant if is_old {
-      not (state.has_had_new_data
-          or state.has_started_early
-          or state.has_run_early
-          or state.has_had_risk)
-        and state.time_gained == 0s
+      not (state.has_had_new_data or state.run.start.is_early or state.run.has_had_risk)
+        and state.run.time_gained == 0s
     }
 
-    invariant if is_old and state.has_started { state.is_finished() }
+    invariant if is_old and state.run.start is not :not_yet { state.is_finished() }
 
     // So it has no risks, and its exit is in time.
     invariant if is_old and run.exits_after_settling() and at == samples.size {
-      state.verdict == :complete
+      state.run.verdict == :complete
     }
 
     // The known end covers all the data so far, so a reader inside it is never at risk.
@@ -160,17 +161,17 @@ pub fn replay(run: Run) -> Governor {
       every index in at..samples.size { state.known_end <= samples[index].file.size }
     }
 
-    invariant if is_safe and (state.has_started or state.inactive_since is not none) {
+    invariant if is_safe and (state.run.start is not :not_yet or state.inactive_since is not none) {
       state.known_end > 0
     }
 
     invariant if is_safe and at <= settled and state.pace.cursors.is_empty() {
-      not state.has_opened_file and state.pace.position == 0
+      not state.run.has_opened_file and state.pace.position == 0
     }
 
-    invariant if is_safe and at < samples.size { not state.has_had_risk }
+    invariant if is_safe and at < samples.size { not state.run.has_had_risk }
     invariant if is_safe and at == samples.size and state.pace.furthest > 0 {
-      state.verdict == :complete
+      state.run.verdict == :complete
     }
 
     _ = state.observe(sample)

@@ -23,5 +23,5 @@ test "an ordinary run meets rule 9's conditions, even if the recorder goes back 
   claim run.is_valid() and run.keeps_its_data() and run.keeps_its_name()
   claim run.stays_behind() and run.gets_near(90) and run.exits_after_settling()
   expect report.outcome(replay(run), :exited(0), 90) == :complete
-  expect replay(run).time_gained == 3s
+  expect replay(run).run.time_gained == 3s
 }

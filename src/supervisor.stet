@@ -146,13 +146,13 @@ fn supervise(path: Path, command: Command, settings: Settings, signals: SignalQu
   claim before Supervisor.start_again(_, _, _, _) {
     settings.hold is not none
       and last Supervisor.conclude(judge, _) returned outcome
-      and report.calls_for_rerun(outcome, judge.governor.has_started_early)
+      and report.calls_for_rerun(outcome, judge.governor.run.start.is_early)
   }
 
   claim if succeeds and settings.hold is not none and not Supervisor.give_up called {
     Supervisor.start_again called
       or every Supervisor.conclude(judge, _) returned outcome {
-        not report.calls_for_rerun(outcome, judge.governor.has_started_early)
+        not report.calls_for_rerun(outcome, judge.governor.run.start.is_early)
       }
   }
 
@@ -160,7 +160,7 @@ fn supervise(path: Path, command: Command, settings: Settings, signals: SignalQu
 
   // The last run is never left before its end.
   claim if succeeds and not Supervisor.give_up called {
-    last Supervisor.conclude(judge, _) returned _ and judge.governor.verdict is not none
+    last Supervisor.conclude(judge, _) returned _ and judge.governor.run.verdict is not none
   }
 
   // Rule 13. A run's output is held just if another may follow it. It's only printed if none does,
@@ -174,7 +174,7 @@ fn supervise(path: Path, command: Command, settings: Settings, signals: SignalQu
   claim before Supervisor.print_output(printer, _) {
     last Supervisor.conclude(judge, _) returned outcome
       and (outcome is :complete
-        or (outcome is :reader_failed and not judge.governor.has_started_early))
+        or (outcome is :reader_failed and not judge.governor.run.start.is_early))
       and printer.streams.output == judge.streams.output
       and not (printer.streams.output.is_dropped or printer.streams.output.has_failed)
   }
@@ -206,7 +206,7 @@ fn supervise(path: Path, command: Command, settings: Settings, signals: SignalQu
     supervisor.watch(path, command, settings.interval, signals)
     var outcome = supervisor.conclude(signals)
     if supervisor.stage is :first_run {
-      if report.calls_for_rerun(outcome, supervisor.governor.has_started_early) {
+      if report.calls_for_rerun(outcome, supervisor.governor.run.start.is_early) {
         log(outcome.summary)
         supervisor.start_again(path, command, signals)
         supervisor.watch(path, command, settings.interval, signals)
@@ -236,16 +236,16 @@ fn Supervisor.watch(
   signals: SignalQueue,
 ) {
   // It goes on until the reader has exited, unless that's a first run that's of no more use.
-  claim if succeeds { @governor.verdict is not none or @is_spoiled() }
+  claim if succeeds { @governor.run.verdict is not none or @is_spoiled() }
   claim @stage == old @stage
   claim Reader.start.calls.size <= if (old @reader).has_started() { 0 } else { 1 }
   claim before Supervisor.rest(supervisor, _, _) {
     supervisor.stage is not :first_run
-      or not (supervisor.governor.has_had_risk or supervisor.streams.output.is_dropped)
+      or not (supervisor.governor.run.has_had_risk or supervisor.streams.output.is_dropped)
   }
 
   // What the reader printed just before its exit isn't left in the pipe.
-  claim if succeeds and @governor.verdict is not none {
+  claim if succeeds and @governor.run.verdict is not none {
     after Supervisor.step returned _ { Output.collect_rest returned _ }
   }
 
@@ -264,15 +264,15 @@ fn Supervisor.watch(
     invariant if (old @reader).has_started() { @reader.has_started() }
 
     @step(path, command)
-    if @governor.verdict is not none { @streams.output.collect_rest() }
+    if @governor.run.verdict is not none { @streams.output.collect_rest() }
     @streams.check()
-    if @governor.verdict is not none or @is_spoiled() { return }
+    if @governor.run.verdict is not none or @is_spoiled() { return }
     @rest(@governor.wait(interval), signals)
   }
 }
 
 fn Supervisor.is_spoiled(self) -> Bool {
-  @stage is :first_run and (@governor.has_had_risk or @streams.output.is_dropped)
+  @stage is :first_run and (@governor.run.has_had_risk or @streams.output.is_dropped)
 }
 
 // Waits until the next sample is due. That may be a long time, so it looks meanwhile whether the
@@ -338,7 +338,7 @@ fn Supervisor.step(edit self, path: Path, command: Command) {
   claim before Reader.pause(_) { has_decided(may_run: false) }
 
   // Each decision is carried out, and before anything is logged.
-  claim if succeeds and @governor.verdict is none {
+  claim if succeeds and @governor.run.verdict is none {
     if @governor.may_run() {
       Reader.resume returned _ and Reader.resume_stragglers returned _ and @reader.has_started()
     } else {
@@ -355,7 +355,7 @@ fn Supervisor.step(edit self, path: Path, command: Command) {
   }
 
   events = @governor.observe(@sample(path))
-  if @governor.verdict is none {
+  if @governor.run.verdict is none {
     if @governor.may_run() {
       @reader.resume()
       @reader.resume_stragglers()
@@ -501,7 +501,7 @@ fn Supervisor.give_up(edit self, reason: Str, time_to_clean_up: Duration) -> Out
 fn Supervisor.conclude(self, signals: SignalQueue) -> Outcome {
   // The result is judged by the end that's found. The search can be slow, so it may be left out,
   // but only if every end within the file would give the same outcome.
-  spec is_judged = @governor.verdict is not none and not @streams.output.is_dropped
+  spec is_judged = @governor.run.verdict is not none and not @streams.output.is_dropped
   claim if not is_judged { succeeds and result.exit_code == 3 }
   claim if succeeds and is_judged {
     any Reader.wait returned how {
@@ -513,7 +513,7 @@ fn Supervisor.conclude(self, signals: SignalQueue) -> Outcome {
   }
 
   if @streams.output.is_dropped { return :overflowed }
-  if @governor.verdict is none { return :cut_short }
+  if @governor.run.verdict is none { return :cut_short }
   ending = @reader.wait()
   log(report.ending(ending, @reader.pauses))
 
@@ -530,9 +530,9 @@ fn Supervisor.conclude(self, signals: SignalQueue) -> Outcome {
 }
 
 fn Supervisor.announce(self, outcome: Outcome) {
-  claim has_logged(outcome, @governor.time_gained)
+  claim has_logged(outcome, @governor.run.time_gained)
 
-  log(report.time_gained(@governor.time_gained, outcome))
+  log(report.time_gained(@governor.run.time_gained, outcome))
   log(outcome.summary)
 }
 
