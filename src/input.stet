@@ -3,9 +3,8 @@ import error
 import exec { Stdio }
 import io
 import net { Conn, ConnId }
-import unix { Process, Terminal }
-import ./pace { Descriptor }
-import ./proc
+import unix { Terminal }
+import ./proc { Standard }
 
 const chunk_size = 64 << 10
 
@@ -23,7 +22,7 @@ pub type Input {
   pub readonly has_ended: Bool = false,
   pub readonly has_failed: Bool = false,
   // The reader's end of this is its standard input.
-  pub pipe: ConnId? = none,
+  pub readonly pipe: ConnId? = none,
 }
   claim @sent <= @kept.size
 
@@ -32,11 +31,7 @@ pub fn Input.new() -> Input { Input {} }
 pub fn Input.repeatable() -> Input { Input { source: find_source() } }
 
 fn find_source() -> Source {
-  link: Path = "/proc/self/fd/0"
-  stat = io.stat(link.any_links()) else fail io.error(link, :missing)
-  opening = proc.inspect(Descriptor { pid: Process.pid(), number: 0 }, stat)
-    else fail io.error(link, :missing)
-
+  Standard { link, stat, opening } = proc.standard(0)
   is_null = io.stat("/dev/null") is some(null) and null.is_same_file(stat)
   if is_null or Terminal.is_terminal(:input) or not opening.reads or stat.kind is :folder {
     return :own
@@ -66,6 +61,9 @@ pub fn Input.for_reader(self) -> Stdio {
     :stream(_) => :pipe
   }
 }
+
+// Call this once the reader has been started with `for_reader`.
+pub fn Input.connect(edit self, reader: exec.Child) { @pipe = Exec.stream(reader, :input) }
 
 pub fn Input.rewind(edit self) {
   claim @sent == 0 and @kept == old @kept and @is_second_run

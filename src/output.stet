@@ -2,44 +2,62 @@
 import exec { Stdio }
 import io
 import net { ConnId }
-import unix { Process }
-import ./pace { Descriptor }
-import ./proc
+import ./proc { Standard }
 import ./spool { Spool }
 
 const chunk_size = 64 << 10
 
+// Where the reader prints to.
+pub type Sink =
+  | own            // It's the governor's own standard output, so nothing is held.
+  | pipe(ConnId?)  // This is the governor's end, from the reader's start until it's closed.
+  | spool(Spool)
+
 pub type Output {
-  // The most that may be held. With none, the output goes straight through.
-  pub readonly limit: Size?,
+  pub readonly sink: Sink = :own,
+  // The most that may be held.
+  pub readonly limit: Size = 0,
   pub readonly held: List<u8> = [],
   pub readonly is_dropped: Bool = false,
-  // The reader prints to this file, or else to its end of the pipe.
-  pub readonly spool: Spool? = none,
-  pub pipe: ConnId? = none,
   pub readonly has_failed: Bool = false,
 }
-  claim @held.size <= (@limit else 0)
+  claim @held.size <= @limit
+  claim @sink is not :own or @limit == 0
 
-pub fn Output.new(limit: Size?) -> Output { Output { limit } }
+pub fn Output.new() -> Output { Output {} }
 
 // The reader prints to a file just if it would have without --rerun. A file isn't safe in place of
 // a pipe, since `> /dev/stdout` would empty it.
 pub fn Output.holding(limit: Size) -> Output {
-  claim if succeeds { result.limit == limit }
+  claim if succeeds { result.hold() == limit }
 
-  link: Path = "/proc/self/fd/1"
-  stat = io.stat(link.any_links()) else fail io.error(link, :missing)
-  if stat.kind is not :file { return Output(limit) }
-  opening = proc.inspect(Descriptor { pid: Process.pid(), number: 1 }, stat)
-    else fail io.error(link, :missing)
-  Output { limit, spool: Spool(opening.appends) }
+  Standard { stat, opening, .. } = proc.standard(1)
+  Output {
+    sink: if stat.kind is :file { :spool(Spool(opening.appends)) } else { :pipe(none) },
+    limit,
+  }
+}
+
+// The `--hold` that applies to it, or none if it goes straight through.
+pub spec fn Output.hold(self) -> Size? {
+  if @sink is :own { none } else { @limit }
 }
 
 pub fn Output.for_reader(self) -> Stdio {
-  if @limit is none { return :inherit }
-  if @spool is some(spool) { :conn(spool.stream.id()) } else { :pipe }
+  match @sink {
+    :own => :inherit
+    :pipe(_) => :pipe
+    :spool(spool) => :conn(spool.stream.id())
+  }
 }
+
+// Call this once the reader has been started with `for_reader`.
+pub fn Output.connect(edit self, reader: exec.Child) {
+  if @sink is :pipe(_) { @sink = :pipe(Exec.stream(reader, :output)) }
+}
+
+// Says whether `collect` or `check_spool` has anything to do.
+pub fn Output.needs_carrying(self) -> Bool { @sink is :pipe(some(_)) | :spool(_) }
 
 // What the reader still prints is read and thrown away, so that it can clean up.
 pub fn Output.drop(edit self) {
@@ -49,14 +67,10 @@ pub fn Output.drop(edit self) {
 
 fn Output.add(edit self, chunk: [u8]) {
   // Exactly the limit is fine, and a part is never kept as if it were the whole.
-  claim @is_dropped == ((old @is_dropped) or (old @held).size + chunk.size > (@limit else 0))
+  claim @is_dropped == ((old @is_dropped) or (old @held).size + chunk.size > @limit)
   claim @held == if @is_dropped { [] } else { (old @held) + chunk }
 
-  if @is_dropped or chunk.size > (@limit else 0) - @held.size {
-    @drop()
-  } else {
-    @held.extend(chunk)
-  }
+  if @is_dropped or chunk.size > @limit - @held.size { @drop() } else { @held.extend(chunk) }
 }
 
 // Takes some of what the reader has printed, without waiting, and returns whether there was any.
@@ -68,24 +82,24 @@ pub fn Output.collect(edit self) -> Bool {
       and result == (answer is :ok(count) and count > 0)
   }
 
-  pipe = @pipe else return false
+  :pipe(some(pipe)) = @sink else return false
   var chunk = List<u8>()
   chunk.reserve(chunk_size)
   answer = Net.read_some(pipe, edit chunk, chunk_size)
   @add(chunk)
   if answer is :ok(count) { return count > 0 }
   if answer is :broken { @has_failed = true }
-  @pipe = none
+  @sink = :pipe(none)
   false
 }
 
 // Drops the output if it has outgrown the spool. Nothing tells of that, so call this often.
 pub fn Output.check_spool(edit self) {
-  claim @limit == old @limit
+  claim @hold() == (old self).hold()
 
   {
-    if @spool is some(spool) and spool.has_overflowed(@limit else 0) { @drop() }
-    if @is_dropped and @spool is some(spool) { spool.clear() }
+    if @sink is :spool(spool) and spool.has_overflowed(@limit) { @drop() }
+    if @is_dropped and @sink is :spool(spool) { spool.clear() }
   } catch _ {
     @has_failed = true
   }
@@ -94,16 +108,16 @@ pub fn Output.check_spool(edit self) {
 // Call this once the reader has exited. It doesn't wait for the pipe to close, since the reader may
 // have passed it to a program that lives on.
 pub fn Output.collect_rest(edit self) {
-  claim @limit == old @limit
+  claim @hold() == (old self).hold()
   claim if succeeds { @is_dropped or last Output.collect returned false }
 
   // The spool isn't read any sooner, since the reader may seek in it.
-  claim if succeeds and @spool is not none and not @is_dropped {
-    last Spool.empty returned printed and @held.starts_with((old @held) + printed)
+  claim if succeeds and @sink is :spool(_) and not @is_dropped {
+    last Spool.take_printed returned printed and @held.starts_with((old @held) + printed)
   }
 
   @check_spool()
-  if @spool is some(spool) and not @is_dropped { @add(spool.empty(@limit else 0)) }
+  if @sink is :spool(spool) and not @is_dropped { @add(spool.take_printed(@limit)) }
   while not @is_dropped and @collect() {}
 }
 

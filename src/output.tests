@@ -6,7 +6,7 @@ test "output is printed unchanged if it fits, and otherwise none is kept" (
   chunks: List<List<u8>>,
   limit: Limit,
 ) with Stdout, Console = FakeStdout.new() {
-  var output = Output(limit), whole = List<u8>()
+  var output = Output { sink: :pipe(none), limit }, whole = List<u8>()
   for chunk in chunks {
     output.add(chunk)
     whole.extend(chunk)

@@ -3,7 +3,7 @@
 import file_details
 import io
 import system { Stat }
-import unix { SignalKind }
+import unix { Process, SignalKind }
 import ./pace { Descriptor }
 
 // The flags of open(2), which are the same on x86-64, arm64 and RISC-V.
@@ -26,6 +26,9 @@ pub data Opening {
   writes: Bool,
   appends: Bool,
 }
+
+// One of the governor's own standard streams. `link` opens its file again.
+pub data Standard { link: Path, stat: Stat, opening: Opening }
 
 // A process's place and state. One that has exited has these until it's waited for.
 pub data Status {
@@ -62,6 +65,15 @@ pub fn inspect(descriptor: Descriptor, file: Stat) -> Opening? {
   }
 
   through_live_thread(descriptor.pid, thread => inspect_through(thread, descriptor, file))
+}
+
+// Unlike another process's descriptor, this one can't go away, so it fails if it's missing.
+pub fn standard(number: Int) -> Standard {
+  link: Path = "/proc/self/fd/{number}"
+  stat = io.stat(link.any_links()) else fail io.error(link, :missing)
+  opening =
+    inspect(Descriptor { pid: Process.pid(), number }, stat) else fail io.error(link, :missing)
+  Standard { link, stat, opening }
 }
 
 // /proc/PID shows a process through its main thread, and has no descriptors or mappings once that

@@ -47,14 +47,11 @@ pub fn Reader.start(edit self, command: Command, edit streams: Streams) {
   // It gets the governor's own streams, apart from a terminal's input, and what a second run calls
   // for. No file is opened for it here.
   claim before exec.start(_, given) {
-    given.error is :inherit
-      and if (old streams).output.limit is none {
-        given.output is :inherit
-      } else if (old streams).output.spool is none {
-        given.output is :pipe
-      } else {
-        given.output is :conn(_)
-      }
+    given.error is :inherit and match (old streams).output.sink {
+      :own => given.output is :inherit
+      :pipe(_) => given.output is :pipe
+      :spool(_) => given.output is :conn(_)
+    }
   }
 
   claim before exec.start(_, given) {
@@ -93,8 +90,7 @@ pub fn Reader.start(edit self, command: Command, edit streams: Streams) {
     :failed(reason) => fail error.other("the reader didn't start: {reason}")
   }
 
-  streams.input.pipe = Exec.stream(child, :input)
-  streams.output.pipe = Exec.stream(child, :output)
+  streams.connect(child)
   @child = child
 
   // The governor may have other children, if a shell started them and then turned into it.

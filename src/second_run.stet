@@ -38,7 +38,7 @@ fn Supervisor.start_again(edit self, path: Path, command: Command, signals: Sign
 
   claim before Reader.start(_, _, _) { not (old @reader).has_started() or has_seen_first_run_go() }
   claim before Reader.start(_, _, streams) {
-    streams.output.limit is none
+    streams.output.sink is :own
       and streams.input.is_second_run
       and streams.input.sent == 0
       and not streams.input.has_failed
@@ -115,7 +115,7 @@ fn Supervisor.step_between_runs(edit self) -> Bool {
   }
 
   claim if succeeds and result {
-    @streams.output.limit is none
+    @streams.output.sink is :own
       and @streams.input.is_second_run
       and @streams.input.sent == 0
       and not @streams.input.has_failed

@@ -53,8 +53,8 @@ pub fn Spool.has_overflowed(self, limit: Size) -> Bool {
   Disk.free_space(@file.handle) is :ok(0)
 }
 
-// Returns all that the reader has printed, and fails if that's more than `limit`.
-pub fn Spool.empty(self, limit: Size) -> List<u8> {
+// Takes out all that the reader has printed, and fails if that's more than `limit`.
+pub fn Spool.take_printed(self, limit: Size) -> List<u8> {
   printed = @file.read_all(max_bytes: limit)
   @clear()
   printed

@@ -166,7 +166,7 @@ fn supervise(path: Path, command: Command, settings: Settings, signals: SignalQu
   // Rule 13. A run's output is held just if another may follow it. It's only printed if none does,
   // and all of it has been before the exit code can be 0.
   claim before Reader.start(_, _, streams) {
-    Supervisor.conclude called or streams.output.limit == settings.hold
+    Supervisor.conclude called or streams.output.hold() == settings.hold
   }
 
   claim never uses Stdout except [Supervisor.print_output]
