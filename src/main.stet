@@ -69,7 +69,7 @@ claim never uses Reader.start except [supervisor.Supervisor.step, supervisor.Sup
 claim never uses Reader.resume except [
   supervisor.Supervisor.step,
   supervisor.Supervisor.see_off,
-  Reader.stop,
+  Reader.shut_down,
 ]
 
 claim never uses Reader.resume_stragglers except [
@@ -79,7 +79,8 @@ claim never uses Reader.resume_stragglers except [
 
 claim never uses supervisor.Supervisor.see_off except [supervisor.Supervisor.start_again]
 claim never uses Reader.pause except [supervisor.Supervisor.step, supervisor.Supervisor.suspend]
-claim never uses Reader.signal except [Reader.pause, Reader.resume]
+claim never uses Reader.signal_group except [Reader.pause, Reader.resume]
+claim never uses reader.pause_in_order except [Reader.pause]
 
 fn main() -> u8 {
   // The exit code is the outcome's. Without one, it's only 0 after a request such as --help.

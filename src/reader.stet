@@ -42,7 +42,7 @@ pub fn Reader.is_gone(edit self) -> Bool {
 
 pub fn Reader.start(edit self, command: Command, edit streams: Streams) {
   claim if succeeds { @has_started() }
-  claim Reader.signal never called
+  claim Reader.pause never called and Reader.resume never called
 
   // It gets the governor's own streams, apart from a terminal's input, and what a second run calls
   // for. No file is opened for it here.
@@ -115,25 +115,59 @@ pub fn Reader.cursors(edit self, file: Stat) -> List<Cursor> {
 
 // Call this at each sample, even if the reader is paused already, since someone else may have
 // resumed it, or it may have started a process just as it was paused.
+//
+// A parent that found its child stopped might take that for the child's end, as a shell with job
+// control does. So parents are paused first and resumed last, and the group comes after them all.
 pub fn Reader.pause(edit self) {
-  claim if succeeds and @has_started() { @is_paused and Reader.signal(kind: :stop) returned _ }
-  claim before Reader.signal(_, kind) { kind == :stop }
+  claim if succeeds and @has_started() { @is_paused and has_signaled_all(:stop) }
+  claim after Reader.signal_group returned _ { ProcessControl.signal_exact never called }
+
+  // No other signal is sent.
+  claim Exec.signal never called
+  claim before ProcessControl.signal_group(_, sent) { sent == :stop }
+  claim before ProcessControl.signal_exact(_, _, sent) { sent == :stop }
 
   if not @has_started() { return }
   if not @is_paused { @pauses += 1 }
   @is_paused = true
-  @signal(:stop)
+
+  // Those that are known can't wait for a search, and may start others meanwhile.
+  deadline = Clock.monotonic() + halting_time
+  pause_in_order(@family.latest, deadline)
+  pause_in_order(@family.members(), deadline)
+  @signal_group(:stop)
 }
 
 pub fn Reader.resume(edit self) {
-  claim if succeeds and old @is_paused { Reader.signal(kind: :cont) returned _ }
-  claim before Reader.signal(_, kind) { kind == :cont }
+  claim if succeeds and old @is_paused { has_signaled_all(:cont) }
+  claim after Reader.signal_group returned _ { ProcessControl.signal_exact never called }
+
+  // No other signal is sent.
+  claim Exec.signal never called
+  claim before ProcessControl.signal_group(_, sent) { sent == :cont }
+  claim before ProcessControl.signal_exact(_, _, sent) { sent == :cont }
 
   // If it fails, it's still known to be needed.
   claim @is_paused == fails
 
-  if @is_paused { @signal(:cont) }
+  if not @is_paused { return }
+  members = @family.members()
+  for member in reverse members { send(member, :cont) }
+  @signal_group(:cont)
   @is_paused = false
+}
+
+// The signal has gone to each member that was found, and to the group. A member that this user may
+// not signal was never passed over.
+spec fn has_signaled_all(kind: SignalKind) -> Bool {
+  Family.members returned _
+    and (after Family.members returned members {
+      every member in members {
+        ProcessControl.signal_exact(member.pid, member.start_time, kind) called
+      }
+    })
+    and Reader.signal_group(kind: kind) returned _
+    and ProcessControl.signal_exact never returned :failed(:denied)
 }
 
 // Resumes the members that a pause may have left stopped even after it's over:
@@ -166,46 +200,6 @@ pub fn Reader.resume_stragglers(edit self) {
   @greeted = Set.of(@family.latest)
 }
 
-// A parent that found its child stopped might take that for the child's end, as a shell with job
-// control does. So parents are stopped first and resumed last, and the group comes after them all.
-fn Reader.signal(edit self, kind: SignalKind) {
-  // The signal goes to the group and to each member that's found.
-  claim if succeeds and @has_started() {
-    Reader.signal_group(kind: kind) returned _ and Family.members returned _
-  }
-
-  claim if succeeds {
-    after Family.members returned members {
-      every member in members {
-        ProcessControl.signal_exact(member.pid, member.start_time, kind) called
-      }
-    }
-  }
-
-  claim after Reader.signal_group returned _ { ProcessControl.signal_exact never called }
-
-  // A member that this user may not signal is never passed over.
-  claim if succeeds { ProcessControl.signal_exact never returned :failed(:denied) }
-
-  // No other signal is sent.
-  claim Exec.signal never called
-  claim before ProcessControl.signal_group(_, sent) { sent == kind }
-  claim before ProcessControl.signal_exact(_, _, sent) { sent == kind }
-
-  if not @has_started() { return }
-  if kind is :stop {
-    // Those that are known can't wait for a search, and may start others meanwhile.
-    deadline = Clock.monotonic() + halting_time
-    stop_in_order(@family.latest, deadline)
-    stop_in_order(@family.members(), deadline)
-  } else {
-    members = @family.members()
-    for member in reverse members { send(member, kind) }
-  }
-
-  @signal_group(kind)
-}
-
 // This can't miss a new process, unless it has left the group, as `timeout` does.
 fn Reader.signal_group(self, kind: SignalKind) {
   claim if succeeds and @has_started() {
@@ -226,7 +220,7 @@ fn Reader.signal_group(self, kind: SignalKind) {
 }
 
 // A parent that's waiting for news would still get it if it were slow to stop.
-fn stop_in_order(members: [Member], deadline: MonotonicTime) {
+fn pause_in_order(members: [Member], deadline: MonotonicTime) {
   claim if succeeds {
     every member in members {
       ProcessControl.signal_exact(member.pid, member.start_time, :stop) called
@@ -296,7 +290,7 @@ pub fn Reader.kill(edit self) {
 
 // Ends the reader before its time. It has `grace` to clean up, between SIGTERM and SIGKILL, and can
 // only do that once it's resumed.
-pub fn Reader.stop(edit self, grace: Duration, edit streams: Streams) {
+pub fn Reader.shut_down(edit self, grace: Duration, edit streams: Streams) {
   claim before exec.stop(_, _, _) { Reader.resume called }
   claim if @has_started() { Exec.signal(kind: :kill, group: true) called }
 

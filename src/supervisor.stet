@@ -90,7 +90,7 @@ pub fn run(path: Path, command: Command, settings: Settings) -> Outcome {
 
   // The runtime only lets the governor live for five seconds once it has asked to end by a signal.
   // So by then, a reader that has started has to be gone and its verdict logged.
-  claim before Reader.stop(_, _, _) { not Signals.exit_with_signal called }
+  claim before Reader.shut_down(_, _, _) { not Signals.exit_with_signal called }
   claim before log(_) { not Signals.exit_with_signal called }
 
   sockets.receive_signals(caught_signals, signals => {
@@ -125,7 +125,7 @@ fn supervise(path: Path, command: Command, settings: Settings, signals: SignalQu
 
   claim if succeeds {
     (last Supervisor.conclude returned outcome and result.outcome == outcome)
-      or (result.outcome.exit_code == 3 and Reader.stop called)
+      or (result.outcome.exit_code == 3 and Reader.shut_down called)
   }
 
   // The log ends with the outcome, and the time that the last run has gained.
@@ -493,7 +493,7 @@ fn suspend_self() {
 }
 
 fn Supervisor.give_up(edit self, reason: Str, time_to_clean_up: Duration) -> Outcome {
-  @reader.stop(time_to_clean_up, edit @streams)
+  @reader.shut_down(time_to_clean_up, edit @streams)
   log(reason)
   @stage.if_given_up
 }
