@@ -1,33 +1,5 @@
-// What follows a first run: either its output is printed, or the reader starts again.
+// Sees the first run off, and starts the reader again once the recording is finished.
 part of supervisor
-
-// Whoever reads the output may be slow, so signals are heeded meanwhile.
-fn Supervisor.print_output(edit self, signals: SignalQueue) {
-  claim if succeeds { Output.print(old @streams.output) returned _ }
-  claim Output.print.calls.size <= 1
-
-  @stage = :printing
-  logbook.flush(start_delay)
-  (problem, interruption) = tasks.race(
-    () => {
-      @streams.output.print() catch e { return some(e.reason) }
-      none
-    },
-    () => wait_for_interruption(signals),
-  )
-
-  if interruption is some(signal) { fail Interrupted { signal } }
-  if problem is some(reason) { fail error.other("can't write to standard output: {reason}") }
-}
-
-// Returns none if it's canceled.
-fn wait_for_interruption(signals: SignalQueue) -> SignalKind? {
-  loop {
-    signal = try signals.next()
-    if signal is not :tstp { return signal }
-    suspend_self()
-  }
-}
 
 fn Supervisor.start_again(edit self, path: Path, command: Command, signals: SignalQueue) {
   // Rule 14. The file is looked at after the first run has gone, since that may have changed it.

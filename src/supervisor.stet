@@ -1,5 +1,5 @@
 // The loop that takes samples, and does what the governor decides.
-part second_run
+part interruptions, second_run
 
 import error
 import sockets { SignalQueue }
@@ -31,8 +31,6 @@ const grace = 5s
 const terminal_interval = 250ms
 const terminal_grace = 1s
 
-const caught_signals: List<SignalKind> = [:term, :int, :hup, :quit, :tstp]
-
 pub data Settings {
   min_gap: Size,
   max_gap: Size?,
@@ -40,12 +38,6 @@ pub data Settings {
   settle: Duration,
   // How much of the first run's output may be held. With none, there's no second run.
   hold: Size?,
-}
-
-data Interrupted { signal: SignalKind }
-
-Interrupted is Shown {
-  fn text(self) -> Text { "interrupted by SIG{@signal.name.upper_ascii()}" }
 }
 
 data WaitsForTerminal {}
@@ -293,7 +285,7 @@ fn Supervisor.rest(edit self, wait: Duration, signals: SignalQueue) {
     invariant left.micros() == micros_left(wait)
 
     part = min(left, terminal_interval)
-    if is_ctrl_z(@streams.carry_during(() => signals.next(part))) {
+    if heed(@streams.carry_during(() => signals.next(part))) is :suspend {
       @suspend()
       return
     }
@@ -309,15 +301,6 @@ fn Supervisor.rest(edit self, wait: Duration, signals: SignalQueue) {
 
 spec fn micros_left(wait: Duration) -> Int {
   wait.micros() - terminal_interval.micros() * SignalQueue.next.calls.size
-}
-
-// Fails on any other signal.
-fn is_ctrl_z(received: SignalKind?) -> Bool {
-  match received {
-    none => false
-    some(:tstp) => true
-    some(signal) => fail Interrupted { signal }
-  }
 }
 
 fn Supervisor.step(edit self, path: Path, command: Command) {
@@ -470,28 +453,6 @@ fn Supervisor.log_progress(edit self) {
   }
 }
 
-// Ctrl-Z doesn't reach the reader's process group, which would run on with nothing to hold it back.
-fn Supervisor.suspend(edit self) {
-  claim before suspend_self() { Reader.pause returned _ }
-  claim Reader.resume never called
-
-  @reader.pause()
-  suspended_at = Clock.monotonic()
-  suspend_self()
-
-  // The reader didn't run meanwhile, so this time mustn't count as gained.
-  @started_at += Clock.monotonic() - suspended_at
-}
-
-fn suspend_self() {
-  pid = Process.pid()
-
-  // The first process of a container can't stop itself.
-  if pid > 1 and ProcessControl.signal(pid, :stop) is :failed(reason) {
-    log("can't suspend: {reason}")
-  }
-}
-
 fn Supervisor.give_up(edit self, reason: Str, time_to_clean_up: Duration) -> Outcome {
   @reader.shut_down(time_to_clean_up, edit @streams)
   log(reason)
@@ -519,14 +480,32 @@ fn Supervisor.conclude(self, signals: SignalQueue) -> Outcome {
 
   var data_end = @governor.file.size
   if report.outcome(@governor, ending, data_end) is :stopped_short {
-    data_end = @recording.find_data_end(() => {
-      if is_ctrl_z(signals.next(0s)) { suspend_self() }
-    })
+    data_end = @recording.find_data_end(() => heed_after_exit(signals.next(0s)))
   }
 
   outcome = report.outcome(@governor, ending, data_end)
   if outcome is :stopped_short { log(report.shortfall(@governor, data_end)) }
   outcome
+}
+
+// Prints the held output of a first run that counts. Whoever reads it may be slow, so signals are
+// heeded meanwhile.
+fn Supervisor.print_output(edit self, signals: SignalQueue) {
+  claim if succeeds { Output.print(old @streams.output) returned _ }
+  claim Output.print.calls.size <= 1
+
+  @stage = :printing
+  logbook.flush(start_delay)
+  (problem, interruption) = tasks.race(
+    () => {
+      @streams.output.print() catch e { return some(e.reason) }
+      none
+    },
+    () => wait_for_interruption(signals),
+  )
+
+  if interruption is some(found) { fail found }
+  if problem is some(reason) { fail error.other("can't write to standard output: {reason}") }
 }
 
 fn Supervisor.announce(self, outcome: Outcome) {
