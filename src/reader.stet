@@ -43,6 +43,7 @@ pub fn Reader.is_gone(edit self) -> Bool {
 pub fn Reader.start(edit self, command: Command, edit streams: Streams) {
   claim if succeeds { @has_started() }
   claim Reader.pause never called and Reader.resume never called
+  claim streams.output.hold() == (old streams).output.hold()
 
   // It gets the governor's own streams, apart from a terminal's input, and what a second run calls
   // for. No file is opened for it here.

@@ -254,6 +254,7 @@ fn Supervisor.watch(
     invariant Reader.start.calls.size
       == if @reader.has_started() and not (old @reader).has_started() { 1 } else { 0 }
     invariant if (old @reader).has_started() { @reader.has_started() }
+    invariant @streams.output.hold() == (old @streams.output).hold()
 
     @step(path, command)
     if @governor.run.verdict is not none { @streams.output.collect_rest() }
@@ -279,10 +280,12 @@ fn Supervisor.rest(edit self, wait: Duration, signals: SignalQueue) {
 
   // A reader that's found waiting for the terminal is given up on.
   claim if succeeds { Family.waits_for_terminal never returned true }
+  claim @streams.output.hold() == (old @streams.output).hold()
 
   var left = wait
   while left > 0s {
     invariant left.micros() == micros_left(wait)
+    invariant @streams.output.hold() == (old @streams.output).hold()
 
     part = min(left, terminal_interval)
     if heed(@streams.carry_during(() => signals.next(part))) is :suspend {
@@ -310,6 +313,7 @@ fn Supervisor.step(edit self, path: Path, command: Command) {
   }
 
   claim Supervisor.sample.calls.size <= 1
+  claim @streams.output.hold() == (old @streams.output).hold()
   claim if succeeds {
     any Governor.observe(state, _) returned _ { state == @governor }
   }
