@@ -1,13 +1,9 @@
-import ./pace { Descriptor }
+import ./fake_reader { at }
 
 fn new_governor() -> Governor { Governor(min_gap: 10, settle: 2s) }
 
 fn recording(available: Size) -> FileState { FileState { size: 1000, available, is_active: true } }
 fn closed(available: Size) -> FileState { FileState { size: 1000, available, is_active: false } }
-
-fn at(position: Size) -> List<Cursor> {
-  [Cursor { descriptor: Descriptor { pid: 100, number: 3 }, position }]
-}
 
 // Takes a sample, a second after the previous one.
 fn Governor.next(edit self, file: FileState, cursors: List<Cursor>) -> List<Event> {

@@ -1,6 +1,4 @@
-fn cursor(number: Int, position: Size) -> Cursor {
-  Cursor { descriptor: Descriptor { pid: 100, number }, position }
-}
+import ./fake_reader { cursor }
 
 fn gap_after(samples: [List<Cursor>], max_gap: Size? = none) -> Int {
   var pace = Pace(min_gap: 10, max_gap: max_gap)

@@ -1,13 +1,9 @@
+import ./fake_reader { at }
 import ./governor { FileState, Sample }
-import ./pace { Cursor, Descriptor }
 
 // Takes a sample of a file that has no reserved space, a second after the previous one.
 fn look(edit state: Governor, size: Size, is_active: Bool, position: Size?) {
-  var cursors = List<Cursor>()
-  if position is some(at) {
-    cursors.push(Cursor { descriptor: Descriptor { pid: 100, number: 3 }, position: at })
-  }
-
+  cursors = position.map(at) else []
   file = FileState { size, available: size, is_active }
   _ = state.observe(Sample { elapsed: state.elapsed + 1s, file, cursors })
 }

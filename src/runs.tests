@@ -1,9 +1,8 @@
+import ./fake_reader { cursor }
 import ./governor { FileState }
-import ./pace { Cursor, Descriptor }
 
 fn sample(elapsed: Duration, available: Size, is_active: Bool, positions: [Size]) -> Sample {
-  descriptor = Descriptor { pid: 100, number: 3 }
-  cursors = positions.map(position => Cursor { descriptor, position })
+  cursors = positions.map(position => cursor(3, position))
   Sample { elapsed, file: FileState { size: 1000, available, is_active }, cursors }
 }
 

@@ -2,7 +2,7 @@ import io
 import system { FakeDisk }
 import unix { FakeMachine, FakeProcess }
 import ./fake_proc { new_file }
-import ./pace { Descriptor }
+import ./fake_reader { at }
 
 with Fs, Disk, FileInfo, FileControl = FakeDisk.new(),
   Process = FakeProcess.new(),
@@ -17,19 +17,18 @@ fn open_day() -> Recording {
 }
 
 fn Trail.see(edit self, recording: Recording, position: Size, is_active: Bool = true) -> Bool {
-  cursor = Cursor { descriptor: Descriptor { pid: 100, number: 3 }, position }
-  @follow(recording, is_active, [cursor])
+  @follow(recording, is_active, at(position))
 }
 
-fn change(at: Size) { io.open_to_write("day").write_at(at, "8") }
+fn change(offset: Size) { io.open_to_write("day").write_at(offset, "8") }
 
 test "a change is noticed once, just after the header or just behind the reader" {
-  (at, is_noticed) =
+  (offset, is_noticed) =
     each((65_535, false), (65_536, true), (far - 4096, true), (far - 1, true), (far, false))
   recording = open_day()
   var trail = Trail()
   for position in [10, 100_000, far] { expect not trail.see(recording, position) }
-  change(at)
+  change(offset)
   expect trail.see(recording, far) == is_noticed
   expect not trail.see(recording, far)
 }
