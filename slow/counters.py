@@ -12,7 +12,6 @@ import sys
 sys.path.insert(0, os.path.join(os.path.dirname(os.path.abspath(__file__)), "../test"))
 from station import *
 
-DEFAULTS = ["--min-gap=16M", "--settle=1s"]
 BLOCK = sound(MIB)
 
 # Prints how many MiB of `day` aren't zeros.

@@ -70,7 +70,7 @@ for kind in [Terminal, Pipe]:
 @case
 def a_reader_whose_main_thread_has_ended():
     recorder = start_recorder(100)
-    governor = govern(without_main_thread(checksum(0, 0.0005)), ["--min-gap=16M", "--settle=1s"])
+    governor = govern(without_main_thread(checksum(0, 0.0005)), DEFAULTS)
     recorder.join()
     expect_complete(governor)
 
@@ -78,13 +78,13 @@ def a_reader_whose_main_thread_has_ended():
 def start_day(reader, stdin="/dev/null"):
     """Returns a recorder that takes four seconds, and a governor with the default gap and settling."""
     recorder = start_recorder(120, per_second=30)
-    return recorder, govern(reader, ["--min-gap=16M", "--settle=1s", "--rerun"], stdin=open(stdin))
+    return recorder, govern(reader, [*DEFAULTS, "--rerun"], stdin=open(stdin))
 
 
 def a_reader_that_takes_its_length_from_the_files_size(name, stdin):
     recorder, governor = start_day([*SIZED, name], stdin)
     recorder.join()
-    expect_second_run(governor, "INCOMPLETE", checksum_of_day())
+    expect_second_run(governor, "INCOMPLETE", checksum_of("day"))
 
 
 case(a_reader_that_takes_its_length_from_the_files_size, "day", "/dev/null")
@@ -95,7 +95,7 @@ case(a_reader_that_takes_its_length_from_the_files_size, "-", "day")
 def a_reader_that_stays_behind_runs_once():
     recorder, governor = start_day([sys.executable, "-c", checksum(0, (64 << 10) / (20 * MIB))])
     recorder.join()
-    expect_result(governor, 0, "COMPLETE", checksum_of_day())
+    expect_result(governor, 0, "COMPLETE", checksum_of("day"))
     assert "again" not in log() and "time gained: 0s" not in log()
 
 
@@ -111,7 +111,7 @@ def a_reader_that_closes_the_file_and_sleeps(trap):
         governor.wait(closed_at + 3 - time.monotonic())
     else:
         assert 4.9 < time.monotonic() - stopped_at < 5.5
-    expect_second_run(governor, "INCOMPLETE", checksum_of_day())
+    expect_second_run(governor, "INCOMPLETE", checksum_of("day"))
 
 
 for trap in [":", "trap '' TERM"]:
@@ -123,7 +123,7 @@ def skip_ahead(ceiling):
     recorder = start_recorder(300, per_second=30)
     time.sleep(3)
     skips = checksum(0, (64 << 10) / (40 * MIB), start=60 * MIB)
-    options = ["--min-gap=16M", "--settle=1s", f"--max-gap={ceiling}"]
+    options = [*DEFAULTS, f"--max-gap={ceiling}"]
     governor = govern([sys.executable, "-c", skips], options)
     recorder.join()
     rest = open("day", "rb").read()[60 * MIB :]

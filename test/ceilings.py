@@ -28,12 +28,8 @@ print(total)
 
 def govern_fish(options, reader):
     """Starts on a finished recording, with no --min-gap but what's in `options`."""
-    with create() as day:
-        day.write(FISH.encode())
-    command = [os.environ["PROGRAM"], "--file=day", "--settle=50ms", *options.split(), *reader]
-    with open("log", "w") as errors, open("result", "w") as output:
-        governors.append(subprocess.Popen(command, stdout=output, stderr=errors))
-    return governors[-1]
+    recording(FISH).close()
+    return run_program(["--file=day", "--settle=50ms", *options.split(), *reader])
 
 
 @side_by_side([

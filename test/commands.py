@@ -1,6 +1,6 @@
 #!/usr/bin/env python3
 """Whole commands on a small recording that's finished, each with its exit code, output and log."""
-from second_run import *
+from station import *
 
 ROTATES_AND_REMOVES = "mv day old; echo pink 1 > day; sleep 0.3; rm old"
 
@@ -20,10 +20,8 @@ ROTATES_AND_REMOVES = "mv day old; echo pink 1 > day; sleep 0.3; rm old"
      4, DAY, "replaced"),
 ])
 def a_command(contents, options, reader, code, output, logged):
-    with create() as day:
-        day.write(contents.encode())
-    command = [os.environ["PROGRAM"], *options.split(), "--settle", "50ms", *reader]
-    with open("log", "w") as errors:
-        ended = subprocess.run(command, input="", stdout=subprocess.PIPE, stderr=errors, text=True, timeout=60)
-    assert (ended.returncode, ended.stdout) == (code, output)
-    assert logged in log()
+    recording(contents).close()
+    arguments = [*options.split(), "--settle", "50ms", *reader]
+    governor = run_program(arguments, stdin=subprocess.PIPE, stdout=subprocess.PIPE)
+    assert governor.communicate(timeout=60)[0] == output.encode()
+    assert governor.returncode == code and logged in log()

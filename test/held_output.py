@@ -16,7 +16,7 @@ def with_output_saved(governor):
 
 @side_by_side([(sink, *limit) for sink in SINKS for limit in [("2", "1\n"), ("1", "2\n"), ("0", "2\n")]])
 def exactly_the_limit_is_held(sink, hold, output):
-    recording().close()
+    recording(DAY).close()
     governor = rerun(NUMBERED, ["--hold", hold], **SINKS[sink])
     expect_result(with_output_saved(governor), 0, "COMPLETE", output)
     assert ("--hold" in log()) == (output == "2\n")
@@ -24,7 +24,7 @@ def exactly_the_limit_is_held(sink, hold, output):
 
 @side_by_side([(0, 1), (1, 2)])
 def the_default_limit_is_256_mebibytes(extra, runs):
-    recording().close()
+    recording(DAY).close()
     reader = ["sh", "-c", f"echo run >> runs; head -c {256 * MIB + extra} /dev/zero"]
     governor = rerun(reader, stdout=subprocess.PIPE)
     assert int(subprocess.check_output(["wc", "-c"], stdin=governor.stdout)) == 256 * MIB + extra
@@ -44,7 +44,7 @@ def nothing_is_printed_until_the_run_is_over_and_then_all_of_it_is():
         assert os.path.getsize("result") == 0 and "calibrated" in log()
     hurry_after_release()
     expect_exit(governor, 0, "COMPLETE")
-    assert open("result", "rb").read() == data + checksum_of_day().encode()
+    assert open("result", "rb").read() == data + checksum_of("day").encode()
     assert "again" not in log() and "time gained: 0s" not in log()
 
 
@@ -61,7 +61,7 @@ def a_reader_that_prints_without_a_break_is_still_held_back(sink):
 
 @case
 def the_second_run_prints_straight_through():
-    with recording():
+    with recording(DAY):
         governor = rerun(two_runs("echo partial", "echo whole; sleep 60"), ["--hold=1K"])
         wait_for_first_verdict()
     wait_for(lambda: open("result").read() == "whole\n")
@@ -69,7 +69,7 @@ def the_second_run_prints_straight_through():
 
 @side_by_side([(sink, cause) for sink in SINKS for cause in ["overflow", "interruption"]])
 def a_run_that_is_stopped_can_print_as_it_cleans_up(sink, cause):
-    recording().close()
+    recording(DAY).close()
     first = "trap 'head -c 4M /dev/zero && : > cleaned; exit' TERM; "
     first += "yes" if cause == "overflow" else "echo partial; sh -c ': > ready; exec sleep 60'"
     governor = rerun(two_runs(first, "cat day"), ["--hold=64K"], **SINKS[sink])
@@ -82,26 +82,16 @@ def a_run_that_is_stopped_can_print_as_it_cleans_up(sink, cause):
     assert os.path.exists("cleaned")
 
 
-def full_disk():
-    return os.open("/dev/full", os.O_WRONLY)
-
-
-def closed_pipe():
-    source, sink = os.pipe()
-    os.close(source)
-    return sink
-
-
 @side_by_side([(full_disk, 0), (full_disk, 7), (closed_pipe, 0)])
 def held_output_that_is_lost(open_output, code):
-    recording().close()
+    recording(DAY).close()
     expect_no_second_run(rerun(["sh", "-c", f"cat day; exit {code}"], stdout=open_output()), 3)
     assert "can't write to standard output" in log() and "keep-behind: COMPLETE" not in log()
 
 
 @case
 def a_first_run_can_use_its_output_as_it_could_the_governors():
-    recording().close()
+    recording(DAY).close()
     governor = rerun(["sh", "-c", "echo coho; echo pink > /dev/stdout"], stdout=subprocess.PIPE)
     assert governor.stdout.read() == b"coho\npink\n"
     expect_exit(governor, 0, "COMPLETE")
@@ -113,7 +103,7 @@ def a_first_run_can_use_its_output_as_it_could_the_governors():
 
 @case
 def a_flood_is_thrown_away_though_samples_are_far_apart():
-    recording().close()
+    recording(DAY).close()
     first = "trap '' TERM; ln -s /proc/$$ reader; while head -c 1M /dev/zero; do sleep 0.01; done"
     governor = rerun(two_runs(first, "cat day"), ["--hold=1M", "--interval=3s"])
     wait_for_first_verdict()
@@ -124,14 +114,14 @@ def a_flood_is_thrown_away_though_samples_are_far_apart():
 
 @case
 def held_output_that_only_fits_in_part():
-    recording().close()
+    recording(DAY).close()
     governor = rerun(["head", "-c", "1M", "/dev/zero"], launcher=["prlimit", "--fsize=65536"])
     expect_exit(governor, 3, "INCOMPLETE")
 
 
 @case
 def signals_are_heeded_while_nobody_reads_the_output():
-    recording().close()
+    recording(DAY).close()
 
     # The runtime widens the pipe to a MiB.
     governor = rerun(["head", "-c", "4M", "/dev/zero"], stdout=subprocess.PIPE)
@@ -145,7 +135,7 @@ def signals_are_heeded_while_nobody_reads_the_output():
 
 @side_by_side([(sink,) for sink in SINKS])
 def a_program_that_keeps_the_readers_output_open_delays_nothing(sink):
-    recording().close()
+    recording(DAY).close()
     script = "ln -s /proc/$$ reader; until [ -e go ]; do sleep 0.01; done; cat day"
     governor = rerun(["sh", "-c", script], **SINKS[sink])
     wait_for(lambda: os.path.exists("reader"))

@@ -5,19 +5,13 @@ from station import *
 FIRST = GAP + MIB // 4
 
 
-def recording():
-    day = create()
-    day.write(sound(FIRST))
-    return day
-
-
 def shell(script):
     """Returns a command that runs the script, in which "$@" is the usual reader."""
     return ["sh", "-c", script, "sh", *READER]
 
 
 def hold_and_release(reader):
-    with recording():
+    with recording(sound(FIRST)):
         governor = govern(reader)
         expect_held_behind(FIRST)
     expect_complete(governor)
@@ -78,7 +72,7 @@ def a_reader_is_not_a_writer_however_it_maps_the_file():
 
 @case
 def a_recorder_that_is_the_governors_own_child():
-    recording().close()
+    recording(sound(FIRST)).close()
     recorder = "(: > opened; until [ -e stop ]; do sleep 0.05; done) >> day"
     launcher = f'{recorder} & until [ -e opened ]; do sleep 0.05; done; exec "$@"'
     governor = govern(launcher=["sh", "-c", launcher, "sh"])
@@ -91,7 +85,7 @@ def a_recorder_that_is_the_governors_own_child():
 
 @case
 def a_reader_that_someone_else_resumes_is_paused_again():
-    with recording():
+    with recording(sound(FIRST)):
         governor = govern()
         expect_held_behind(FIRST)
         subprocess.run(["sh", "-c", f"kill -CONT {os.path.basename(os.readlink('reader'))}"])
@@ -101,14 +95,14 @@ def a_reader_that_someone_else_resumes_is_paused_again():
 
 @case
 def a_finished_recording_is_just_read_and_may_then_be_removed():
-    recording().close()
+    recording(sound(FIRST)).close()
     expect_exit(govern(shell("wc -c < day; rm day; sleep 0.3")), 0, "COMPLETE")
     assert open("result").read() == f"{FIRST}\n" and "time gained: 0s" in log()
 
 
 @case
 def a_reader_gets_the_descriptors_that_the_shell_opened_for_it():
-    recording().close()
+    recording(sound(FIRST)).close()
     launcher = ["sh", "-c", 'exec "$@" 3> counts 4< day', "sh"]
     expect_exit(govern(shell("wc -c /dev/fd/4 >&3"), launcher=launcher), 0, "COMPLETE")
     assert open("counts").read() == f"{FIRST} /dev/fd/4\n"
@@ -116,7 +110,7 @@ def a_reader_gets_the_descriptors_that_the_shell_opened_for_it():
 
 @case
 def a_reader_that_fails():
-    recording().close()
+    recording(sound(FIRST)).close()
     expect_exit(govern(shell("exit 7")), 1, "FAILED")
     assert "exited with code 7" in log()
     expect_exit(govern(shell("kill -KILL $$")), 1, "FAILED")
@@ -125,14 +119,14 @@ def a_reader_that_fails():
 
 @case
 def an_early_exit_is_incomplete_even_if_it_succeeds():
-    with recording():
+    with recording(sound(FIRST)):
         expect_exit(govern(["head", "-c", "10", "day"]), 3, "INCOMPLETE")
     assert "time gained: none" in log()
 
 
 @case
 def a_reader_that_is_killed_while_paused_is_incomplete():
-    with recording():
+    with recording(sound(FIRST)):
         governor = govern()
         expect_held_behind(FIRST)
         os.kill(int(os.path.basename(os.readlink("reader"))), 9)
@@ -143,7 +137,7 @@ def a_reader_that_is_killed_while_paused_is_incomplete():
 def a_reader_that_jumps_to_the_end_and_exits_late_is_doubtful():
     jump = "import os, time\nos.lseek(os.open('day', 0), 0, 2)\n"
     linger = "while not os.path.exists('hurry'): time.sleep(0.01)"
-    with recording():
+    with recording(sound(FIRST)):
         governor = govern([sys.executable, "-c", jump + linger])
         wait_for(lambda: f"may have reached the end: it's at byte {FIRST:,}" in log())
     hurry_after_release()
@@ -154,7 +148,7 @@ def a_reader_that_jumps_to_the_end_and_exits_late_is_doubtful():
 def a_reader_with_no_position_is_doubtful():
     script = "import os, time\nos.pread(os.open('day', 0), 1 << 30, 0)\nopen('read', 'w')\n"
     linger = "while not os.path.exists('hurry'): time.sleep(0.01)"
-    with recording():
+    with recording(sound(FIRST)):
         governor = govern([sys.executable, "-c", script + linger])
         wait_for(lambda: os.path.exists("read"))
     hurry_after_release()

@@ -42,7 +42,7 @@ def both_runs_get_the_whole_input(open_input, first):
     for name in ["data", "expected"]:
         open(name, "wb").write(DATA)
     source = open_input()
-    with recording():
+    with recording(DAY):
         governor = rerun(two_runs(first, "cmp - expected && echo same"), stdin=source)
         wait_for_first_verdict()
     expect_second_run(governor, "INCOMPLETE", "same\n")
@@ -51,7 +51,7 @@ def both_runs_get_the_whole_input(open_input, first):
 
 @case
 def the_recording_is_the_input():
-    with recording() as day:
+    with recording(DAY) as day:
         governor = rerun(two_runs("cat", "stat -L -c %s /dev/stdin; cat"), stdin=open("day"))
         wait_for_first_verdict()
         day.write(b"coho 5\n")
@@ -64,7 +64,7 @@ def a_named_pipe_whose_writer_has_gone():
     source = os.open("fifo", os.O_RDONLY | os.O_NONBLOCK)
     os.set_blocking(source, True)
     open("fifo", "w").write("coho\n")
-    with recording():
+    with recording(DAY):
         governor = rerun(["cat"], stdin=source)
         wait_for_first_verdict()
     expect_second_run(governor, "INCOMPLETE", "coho\n")
@@ -74,7 +74,7 @@ def a_named_pipe_whose_writer_has_gone():
 def a_pipe_that_stays_open_delays_nothing_and_is_read_on():
     source, sink = os.pipe()
     os.write(sink, b"chinook\n")
-    with recording():
+    with recording(DAY):
         governor = rerun(two_runs("read kind", "head -n 3"), stdin=source)
         wait_for_first_verdict()
         os.write(sink, b"sockeye\n")
@@ -93,7 +93,7 @@ def number_in(name, label):
 def an_endless_pipe_is_not_read_far_ahead_or_kept_for_the_second_run():
     endless = subprocess.Popen(["yes"], stdout=subprocess.PIPE)
     second = "head -c 300M | wc -c; : > counted; until [ -e go ]; do sleep 0.01; done"
-    with recording():
+    with recording(DAY):
         governor = rerun(two_runs("head -c 10; sleep 1", second), stdin=endless.stdout)
         wait_for_first_verdict()
         time.sleep(0.5)
@@ -108,7 +108,7 @@ def an_endless_pipe_is_not_read_far_ahead_or_kept_for_the_second_run():
 @case
 def input_and_output_flow_at_the_same_time():
     open("data", "wb").write(DATA)
-    recording().close()
+    recording(DAY).close()
     expect_exit(rerun(["cat"], stdin=pipe()), 0, "COMPLETE")
     assert open("result", "rb").read() == DATA
     assert rerun(["cat"], stdin=pipe(), stdout=subprocess.PIPE).communicate(timeout=60)[0] == DATA
@@ -118,7 +118,7 @@ def input_and_output_flow_at_the_same_time():
 def an_input_that_breaks_is_not_taken_to_have_ended():
     with socket.create_server(("127.0.0.1", 0)) as server:
         source, (sink, _) = socket.create_connection(server.getsockname()), server.accept()
-    recording().close()
+    recording(DAY).close()
     governor = rerun(two_runs("cat && : > ended", "cat"), stdin=source)
     wait_for(lambda: os.path.exists("first"))
     sink.setsockopt(socket.SOL_SOCKET, socket.SO_LINGER, struct.pack("ii", 1, 0))
@@ -131,7 +131,7 @@ def an_input_that_breaks_is_not_taken_to_have_ended():
 def no_input_stays_no_input(kind):
     keyboard, terminal = os.openpty()
     os.write(keyboard, b"station 7\n")
-    with recording():
+    with recording(DAY):
         source = terminal if kind == "terminal" else subprocess.DEVNULL
         governor = rerun(["readlink", "/proc/self/fd/0"], stdin=source)
         wait_for_first_verdict()
@@ -140,7 +140,7 @@ def no_input_stays_no_input(kind):
 
 @side_by_side([("cat <&4",), ("cat /dev/fd/4",)])
 def another_descriptor_on_the_recording_is_only_passed_on_if_it_has_not_moved(script):
-    with recording():
+    with recording(DAY):
         launcher = ["sh", "-c", 'exec "$@" 4< day', "sh"]
         governor = rerun(two_runs(script, script), launcher=launcher, stdin=open("day"))
         wait_for_first_verdict()

@@ -16,14 +16,14 @@ REMAKES = "rm day; echo pink 1 > day; sleep 0.3"
     (f"{OPENS}; {REMAKES}; cat <&3; exit 7", 1, "FAILED", DAY),
 ])
 def the_reader_changes_the_name_itself(script, code, verdict, output):
-    recording().close()
+    recording(DAY).close()
     expect_result(govern(["sh", "-c", script]), code, verdict, output)
     assert log().count("replaced") == (code != 0)
 
 
 @case
 def there_is_no_second_run_on_another_file():
-    recording().close()
+    recording(DAY).close()
     expect_no_second_run(rerun(["sh", "-c", f"{OPENS}; {REMAKES}; cat <&3"]), 3)
     expect_in_order("replaced", "DOUBTFUL", "moved or replaced")
 
@@ -34,7 +34,7 @@ def the_recorder_starts_again_in_a_new_file(how, code, *options):
         day.write(sound(GAP + MIB // 4))
         governor = govern(options=options)
         expect_held_behind(GAP + MIB // 4)
-    first_take = checksum_of_day()
+    first_take = checksum_of("day")
     os.remove("day") if how == "remove" else os.rename("day", "old")
     with create() as day:
         day.write(sound(MIB))
@@ -66,7 +66,7 @@ CHANGES = {
 def a_new_file_is_flagged_unless_the_reader_has_a_recording_that_still_exists(change, has_opened, has_link):
     script, is_taken, keeps_a_name = CHANGES[change]
     os.mkdir("site")
-    recording().close()
+    recording(DAY).close()
     (os.link if has_link else os.rename)("day", "site/day")
     opens = "exec 3< site/day" if has_opened else ":"
     governor = govern(["sh", "-c", f"{opens}; sleep 0.5; {script}"], file="site/day")

@@ -10,7 +10,7 @@ STAYS_BEHIND = f"exec 3< day; head -c 1 <&3 > /dev/null; {UNTIL_RELEASE}"
 
 @case
 def an_incomplete_run_is_followed_by_another_once_the_recording_is_finished():
-    with recording() as day:
+    with recording(DAY) as day:
         governor = rerun(two_runs("echo partial", "cat day"))
         wait_for_first_verdict()
         time.sleep(0.5)
@@ -25,7 +25,7 @@ def an_incomplete_run_is_followed_by_another_once_the_recording_is_finished():
     (STAYS_BEHIND + "; exit 7", "FAILED"),
 ])
 def an_early_run_that_ends_badly_after_the_release(first, verdict):
-    with recording():
+    with recording(DAY):
         governor = rerun(two_runs(f"echo partial; {first}", "cat day"))
         wait_for(lambda: os.path.exists("first"))
         time.sleep(0.3)
@@ -34,7 +34,7 @@ def an_early_run_that_ends_badly_after_the_release(first, verdict):
 
 @side_by_side([(0, 0, "COMPLETE"), (7, 1, "FAILED")])
 def a_run_on_a_finished_recording_is_the_only_one(own_code, code, verdict):
-    recording().close()
+    recording(DAY).close()
     governor = rerun(["sh", "-c", f"echo run >> runs; wc -l < runs; cat day; exit {own_code}"])
     expect_result(governor, code, verdict, "1\n" + DAY)
     assert "again" not in log().replace("has to run again", "")
@@ -42,7 +42,7 @@ def a_run_on_a_finished_recording_is_the_only_one(own_code, code, verdict):
 
 @side_by_side([("exit 7", 1, "FAILED"), ("echo coho 5 >> day; sleep 1", 4, "DOUBTFUL")])
 def there_is_never_a_third_run(second, code, verdict):
-    with recording():
+    with recording(DAY):
         governor = rerun(two_runs("echo partial", f"echo once; {second}"))
         wait_for_first_verdict()
     expect_result(governor, code, verdict, "once\n")
@@ -64,7 +64,7 @@ def the_second_run_is_held_by_the_gap_that_the_first_has_taught():
         assert position() < 10 * MIB - GAP
     wait_for(lambda: log().count("released") == 2)
     open("hurry", "w").close()
-    expect_result(governor, 0, "COMPLETE", checksum_of_day())
+    expect_result(governor, 0, "COMPLETE", checksum_of("day"))
 
 
 # A process closes its files just before its exit can be seen. So one that exits with the file open
@@ -78,7 +78,7 @@ def a_recorder_with_only_a_mapping_is_waited_for_though_the_first_run_could_writ
     maps = "import ctypes, os, time\nfile = os.open('day', os.O_RDWR)\n"
     maps += "ctypes.CDLL(None).mmap(None, 4096, 3, 1, file, ctypes.c_long(0))\nos.close(file)\n"
     maps += "open('mapped', 'w')\ntime.sleep(60)"
-    with recording():
+    with recording(DAY):
         recorder = subprocess.Popen([sys.executable, "-c", maps])
         wait_for(lambda: os.path.exists("mapped"))
         first = f"exec 3{mode} day; : > opened; until [ -e go ]; do sleep 0.01; done; sleep 0.3"
@@ -97,7 +97,7 @@ def a_recorder_with_only_a_mapping_is_waited_for_though_the_first_run_could_writ
 
 @side_by_side([(number,) for number in INTERRUPTIONS])
 def an_interruption_between_the_runs(number):
-    with recording():
+    with recording(DAY):
         governor = rerun(two_runs("echo partial", "cat day"))
         wait_for_first_verdict()
         governor.send_signal(number)
@@ -106,7 +106,7 @@ def an_interruption_between_the_runs(number):
 
 @case
 def an_interruption_of_the_first_run():
-    with recording():
+    with recording(DAY):
         governor = rerun(two_runs("echo partial; sleep 60", "cat day"))
         wait_for(lambda: os.path.exists("first"))
         governor.terminate()
@@ -116,14 +116,14 @@ def an_interruption_of_the_first_run():
 @case
 def a_first_run_that_waits_at_the_terminal():
     _keyboard, terminal = os.openpty()
-    recording().close()
+    recording(DAY).close()
     reader = two_runs("read answer < /dev/tty", "cat day")
     expect_no_second_run(rerun(reader, launcher=AT_TERMINAL, stdin=terminal), 3)
 
 
 @case
 def a_suspension_between_the_runs():
-    with recording():
+    with recording(DAY):
         governor = rerun(two_runs("echo partial", "cat day"))
         wait_for_first_verdict()
         governor.send_signal(signal.SIGTSTP)
@@ -134,7 +134,7 @@ def a_suspension_between_the_runs():
 
 @case
 def a_recording_that_is_renamed_between_the_runs():
-    with recording():
+    with recording(DAY):
         governor = rerun(two_runs("echo partial", "cat day"))
         wait_for_first_verdict()
         os.rename("day", "yesterday")
@@ -145,7 +145,7 @@ def a_recording_that_is_renamed_between_the_runs():
 @case
 def a_reader_that_is_removed_between_the_runs():
     os.symlink("/bin/true", "count")
-    with recording():
+    with recording(DAY):
         governor = rerun(["./count"])
         wait_for_first_verdict()
         os.remove("count")
@@ -167,7 +167,7 @@ COMES_BACK = "echo coho 5 >> day; sleep 1"
     (f"{COUNTS}; {COMES_BACK}", "", 4, "DOUBTFUL", "2\n"),
 ])
 def a_recorder_that_comes_back_during_the_first_run(script, text, code, verdict, output):
-    recording().close()
+    recording(DAY).close()
     governor = rerun(["sh", "-c", script], stdin=subprocess.PIPE)
     governor.stdin.write(text.encode())
     governor.stdin.close()
@@ -182,4 +182,4 @@ def a_reader_that_takes_its_length_from_the_files_size(name):
         governor = govern([*SIZED, name], ["--rerun"], stdin=open("day"))
         wait_for_first_verdict()
         day.write(sound(MIB))
-    expect_second_run(governor, "INCOMPLETE", checksum_of_day())
+    expect_second_run(governor, "INCOMPLETE", checksum_of("day"))

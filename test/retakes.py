@@ -39,7 +39,7 @@ def retake(prepare, stretch, is_by_same_writer):
         governor.send_signal(signal.SIGCONT)
     hurry_after_release()
     code = governor.wait(60)
-    is_right = open("result").read().strip() == hashlib.sha256(open("day", "rb").read()).hexdigest()
+    is_right = open("result").read() == checksum_of("day")
     assert code == (0 if is_right else 4)
 
 

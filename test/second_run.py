@@ -1,21 +1,12 @@
 """What the scripts about --rerun share."""
 from station import *
 
-DAY = "chinook 1\nsockeye 2\nchinook 3\ncoho 4\n"
-SMALL = ["--min-gap=4", "--settle=50ms"]
-
 # Prints the checksum of as much as the file had when it was opened. With `-`, that's standard input.
 SIZED = [sys.executable, "-c", """
 import hashlib, os, sys
 file = sys.stdin.buffer if sys.argv[1] == "-" else open(sys.argv[1], "rb")
 print(hashlib.sha256(file.read(os.fstat(file.fileno()).st_size)).hexdigest())
 """]
-
-
-def recording():
-    day = create()
-    day.write(DAY.encode())
-    return day
 
 
 def rerun(reader, options=(), **others):
@@ -27,18 +18,8 @@ def two_runs(first, second):
     return ["sh", "-c", f"if [ -e first ]; then : > second; {second}\nelse : > first; {first}\nfi"]
 
 
-def checksum_of_day():
-    return hashlib.sha256(open("day", "rb").read()).hexdigest() + "\n"
-
-
 def wait_for_first_verdict():
     wait_for(lambda: "the reader will run again" in log())
-
-
-def expect_result(governor, code, last_line, output):
-    expect_exit(governor, code, last_line)
-    assert open("result").read() == output
-    assert log().count("time gained") == 1
 
 
 def expect_second_run(governor, first_verdict, output):

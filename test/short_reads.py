@@ -4,7 +4,6 @@ import re
 from station import *
 
 FIRST, REST = sound(40 * MIB), sound(60 * MIB)
-DEFAULTS = ["--min-gap=16M", "--settle=1s"]
 
 
 def python(script):
@@ -142,13 +141,12 @@ def a_search_for_the_end_that_fails_is_incomplete():
 @case
 def a_reader_that_starts_after_the_finish_may_read_as_little_as_it_likes():
     fish = "fish 1\nfish 2\nfish 3\nfish 4\n"
-    with create() as day:
-        day.write(fish.encode())
+    recording(fish).close()
     for reader, code, outcome, output in [
         (["cat", "day"], 0, "COMPLETE", fish),
         (["sh", "-c", "exec < day; read line; sleep 0.2; echo $line"], 0, "COMPLETE", "fish 1\n"),
         (["echo", "no count"], 0, "COMPLETE", "no count\n"),
         (["sh", "-c", "head -n 1 day; exit 7"], 1, "FAILED", "fish 1\n"),
     ]:
-        expect_exit(govern(reader, ["--min-gap=4", "--settle=50ms"]), code, outcome)
+        expect_exit(govern(reader, SMALL), code, outcome)
         assert open("result").read() == output

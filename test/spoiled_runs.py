@@ -36,7 +36,7 @@ FIRST_RUNS = {
 @side_by_side([(kind,) for kind in FIRST_RUNS])
 def a_spoiled_run_is_stopped(kind):
     first, least_time = FIRST_RUNS[kind]
-    with recording():
+    with recording(DAY):
         governor, spoiled_at = spoil(first)
     expect_second_run(governor, "INCOMPLETE", DAY)
     assert least_time <= time.monotonic() - spoiled_at < (5 if least_time == 0 else 15)
@@ -57,7 +57,7 @@ while not os.path.exists("signals"):
 time.sleep(0.5)
 print("cleaned", file=open("signals", "a"), flush=True)
 """
-    with recording():
+    with recording(DAY):
         reader = [*WRAPPERS[wrapper], sys.executable, "-c", jumps]
         governor = rerun([*two_runs('"$@"', "cat day"), "sh", *reader])
         wait_for_first_verdict()
@@ -67,7 +67,7 @@ print("cleaned", file=open("signals", "a"), flush=True)
 
 @case
 def the_recording_has_to_settle_again_if_the_first_run_writes_as_it_goes():
-    with recording():
+    with recording(DAY):
         governor, _ = spoil(f"trap 'sleep 1; echo coho 5 >> day; exit' TERM; {CHILD}")
     expect_second_run(governor, "INCOMPLETE", DAY + "coho 5\n")
     expect_in_order("released", "being written again", "released", "starting the reader again")
@@ -76,7 +76,7 @@ def the_recording_has_to_settle_again_if_the_first_run_writes_as_it_goes():
 @case
 def what_outlives_the_keeper_of_the_first_run_is_stopped_too():
     first = f"(trap '' TERM; exec setsid {CHILD}) & sleep 1; kill -KILL $PPID"
-    with recording():
+    with recording(DAY):
         governor = rerun(two_runs(first, ALONE))
         wait_for_first_verdict()
     expect_second_run(governor, "INCOMPLETE", DAY)
@@ -84,7 +84,7 @@ def what_outlives_the_keeper_of_the_first_run_is_stopped_too():
 
 @case
 def an_interruption_while_the_first_run_is_being_stopped():
-    with recording():
+    with recording(DAY):
         governor, _ = spoil(f"trap 'sleep 2; exit' TERM; {CHILD}")
     governor.terminate()
     expect_no_second_run(governor, -signal.SIGTERM)
@@ -93,7 +93,7 @@ def an_interruption_while_the_first_run_is_being_stopped():
 
 @case
 def a_suspension_takes_none_of_the_time_to_clean_up():
-    with recording():
+    with recording(DAY):
         governor, _ = spoil(f"trap 'sleep 1; sleep 1; : > cleaned; exit' TERM; {CHILD}")
         governor.send_signal(signal.SIGTSTP)
         wait_for(lambda: state(f"/proc/{governor.pid}") == "T")
@@ -107,7 +107,7 @@ def a_suspension_takes_none_of_the_time_to_clean_up():
 @case
 def a_second_run_that_may_have_reached_the_end_runs_on():
     second = "exec 3< day; cat <&3 > /dev/null; echo coho 5 >> day; sleep 1; echo done"
-    with recording():
+    with recording(DAY):
         governor = rerun(two_runs("exit", second))
         wait_for_first_verdict()
     expect_result(governor, 4, "DOUBTFUL", "done\n")

@@ -91,16 +91,6 @@ def a_log_file_that_has_no_room_for_a_while():
     assert "the gap is now" in log()
 
 
-def closed_pipe():
-    source, sink = os.pipe()
-    os.close(source)
-    return sink
-
-
-def full_disk():
-    return os.open("/dev/full", os.O_WRONLY)
-
-
 @side_by_side([(closed_pipe,), (full_disk,)])
 def a_log_that_is_lost_for_good(open_log):
     with create() as day:
@@ -108,4 +98,4 @@ def a_log_that_is_lost_for_good(open_log):
         governor = govern(BURSTS, stderr=open_log())
         burst_and_expect_held()
     assert governor.wait(60) == 0
-    assert open("result").read().strip() == hashlib.sha256(open("day", "rb").read()).hexdigest()
+    assert open("result").read() == checksum_of("day")

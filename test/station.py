@@ -12,6 +12,12 @@ import time
 MIB = 1 << 20
 GAP = 4 * MIB
 
+DAY = "chinook 1\nsockeye 2\nchinook 3\ncoho 4\n"
+
+# These take the place of `govern`'s options: for a recording as small as DAY, and the program's own.
+SMALL = ["--min-gap=4", "--settle=50ms"]
+DEFAULTS = ["--min-gap=16M", "--settle=1s"]
+
 # A reader that quits at the first end it meets. Until the file `hurry` exists it reads at most
 # 2 MB a second, so the governor would have to stall for two seconds to let it through the gap.
 # Given the argument `burst`, it starts with one read of 1.25 MiB.
@@ -93,13 +99,18 @@ def side_by_side(choices):
     return run
 
 
-def govern(reader=READER, options=(), launcher=(), file="day", **streams):
-    command = [os.environ["PROGRAM"], "--file", file, f"--min-gap={GAP}", "--settle=200ms"]
+def run_program(arguments, launcher=(), **streams):
+    """Starts $PROGRAM with just these arguments. By default it prints to `result` and `log`."""
     with open("log", "w") as errors, open("result", "w") as output:
         streams = {"stdout": output, "stderr": errors, **streams}
-        governor = subprocess.Popen([*launcher, *command, *options, *reader], **streams)
+        governor = subprocess.Popen([*launcher, os.environ["PROGRAM"], *arguments], **streams)
     governors.append(governor)
     return governor
+
+
+def govern(reader=READER, options=(), launcher=(), file="day", **streams):
+    usual = ["--file", file, f"--min-gap={GAP}", "--settle=200ms"]
+    return run_program([*usual, *options, *reader], launcher, **streams)
 
 
 def without_main_thread(program, main_waits=0):
@@ -127,8 +138,30 @@ def create(mode="wb"):
     return open("day", mode, buffering=0)
 
 
+def recording(contents):
+    """Makes `day` with these bytes or this text in it, and leaves it open."""
+    day = create()
+    day.write(contents.encode() if isinstance(contents, str) else contents)
+    return day
+
+
 def sound(size):
     return os.urandom(size).replace(b"\0", b"\1")
+
+
+def checksum_of(name):
+    """Returns what READER prints once it has read all of the file."""
+    return hashlib.sha256(open(name, "rb").read()).hexdigest() + "\n"
+
+
+def full_disk():
+    return os.open("/dev/full", os.O_WRONLY)
+
+
+def closed_pipe():
+    source, sink = os.pipe()
+    os.close(source)
+    return sink
 
 
 def log():
@@ -167,6 +200,12 @@ def expect_exit(governor, code, last_line):
     assert f"keep-behind: {last_line}" in log().splitlines()[-1]
 
 
+def expect_result(governor, code, last_line, output):
+    expect_exit(governor, code, last_line)
+    assert open("result").read() == output
+    assert log().count("time gained") == 1
+
+
 def hurry_after_release():
     wait_for(lambda: "the reader is released" in log())
     open("hurry", "w").close()
@@ -176,7 +215,7 @@ def expect_complete(governor, name="day"):
     hurry_after_release()
     expect_exit(governor, 0, "COMPLETE")
     assert "may have reached the end" not in log()
-    assert open("result").read().strip() == hashlib.sha256(open(name, "rb").read()).hexdigest()
+    assert open("result").read() == checksum_of(name)
 
 
 def expect_in_order(*parts):

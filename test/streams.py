@@ -2,12 +2,9 @@
 """The reader has the governor's standard streams, apart from a terminal's input."""
 from station import *
 
-DAY = "chinook 1\nsockeye 2\nchinook 3\ncoho 4\n"
-
 
 def output_of(reader, **options):
-    with create() as day:
-        day.write(DAY.encode())
+    recording(DAY).close()
     expect_exit(govern(reader, **options), 0, "COMPLETE")
     return open("result").read()
 

@@ -83,8 +83,7 @@ def a_process_that_someone_else_has_stopped_is_left_so(wrapper, name, redirectio
 
 @side_by_side([("STOP",), ("TTIN",)])
 def a_stopped_helper_with_no_terminal_is_left_so(name):
-    with create() as day:
-        day.write(b"chinook 1\nsockeye 2\nchinook 3\ncoho 4\n")
+    recording(DAY).close()
     script = f"sleep 1 & helper=$!; sleep 0.3; kill -{name} $helper; sleep 4; kill -CONT $helper"
     governor = govern(["sh", "-c", script + "; wait; grep -c coho day"], launcher=["setsid"])
     expect_exit(governor, 0, "COMPLETE")
