@@ -69,8 +69,7 @@ def the_ceiling_applies_to_the_second_run_too_and_is_only_logged_once():
 # The reader skips 6 MiB, which is more than the lowest of these ceilings.
 @side_by_side([("8M", 8), ("6M", 6), ("5M", 6), ("24M", 24), ("1G", 24)])
 def a_reader_that_skips_ahead_is_held_at_the_gap_that_is_logged(ceiling, gap):
-    with create() as day:
-        day.write(sound((gap + 7) * MIB))
+    with recording(sound((gap + 7) * MIB)):
         governor = govern(SKIPS, [f"--max-gap={ceiling}"])
         wait_for(lambda: position() >= 7 * MIB and state() == "T")
         assert position() < 7 * MIB + GAP

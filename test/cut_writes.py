@@ -19,8 +19,7 @@ while os.read(day, 4096):
 
 
 def expect_whole_output(program, times, options):
-    with create() as day:
-        day.write(sound(GAP))
+    with recording(sound(GAP)) as day:
         governor = govern([sys.executable, "-c", program, str(times)], options)
         for _ in range(16):
             day.write(sound(4 * BLOCK))

@@ -37,10 +37,7 @@ def nothing_is_printed_until_the_run_is_over_and_then_all_of_it_is():
     data = os.urandom(3 * MIB)
     open("data", "wb").write(data)
     prints = ["sh", "-c", 'cat data; echo calibrated >&2; exec "$@"', "sh", *READER]
-    with create() as day:
-        day.write(sound(GAP + MIB // 4))
-        governor = govern(prints, ["--rerun"])
-        expect_held_behind(GAP + MIB // 4)
+    with held_back(prints, ["--rerun"]) as governor:
         assert os.path.getsize("result") == 0 and "calibrated" in log()
     hurry_after_release()
     expect_exit(governor, 0, "COMPLETE")
@@ -51,10 +48,7 @@ def nothing_is_printed_until_the_run_is_over_and_then_all_of_it_is():
 @side_by_side([(sink,) for sink in SINKS])
 def a_reader_that_prints_without_a_break_is_still_held_back(sink):
     floods = ["sh", "-c", 'yes & "$@" >&2; kill $!', "sh", *READER]
-    with create() as day:
-        day.write(sound(GAP + 4096))
-        governor = govern(floods, ["--rerun", "--hold=4G"], **SINKS[sink])
-        expect_held_behind(GAP + 4096)
+    with held_back(floods, ["--rerun", "--hold=4G"], GAP + 4096, **SINKS[sink]) as governor:
         governor.terminate()
         expect_no_second_run(with_output_saved(governor), -signal.SIGTERM)
 

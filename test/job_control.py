@@ -6,8 +6,7 @@ from station import *
 
 def expect_same_answer(wrapper, options=()):
     """The wrapper runs the usual reader, which is paused a dozen times."""
-    with create() as day:
-        day.write(sound(GAP))
+    with recording(sound(GAP)) as day:
         governor = govern([*wrapper, *READER], options)
         for _ in range(12):
             day.write(sound(16 << 10))

@@ -2,39 +2,30 @@
 """Each kind of reader is held back, or else its result is flagged."""
 from station import *
 
-FIRST = GAP + MIB // 4
-
 
 def shell(script):
     """Returns a command that runs the script, in which "$@" is the usual reader."""
     return ["sh", "-c", script, "sh", *READER]
 
 
-def hold_and_release(reader):
-    with recording(sound(FIRST)):
-        governor = govern(reader)
-        expect_held_behind(FIRST)
-    expect_complete(governor)
-
-
 @case
 def a_reader_in_a_pipeline():
-    hold_and_release(shell('"$@" | cat'))
+    expect_complete(hold_and_close(shell('"$@" | cat')))
 
 
 @case
 def a_reader_that_leaves_its_group_and_outlives_its_parent():
-    hold_and_release(shell('setsid "$@" &'))
+    expect_complete(hold_and_close(shell('setsid "$@" &')))
 
 
 @case
 def a_wrapper_that_stops_itself_when_the_reader_is_paused():
-    hold_and_release([*RELAY, *READER])
+    expect_complete(hold_and_close([*RELAY, *READER]))
 
 
 @case
 def a_reader_that_opens_the_file_for_writing_too():
-    hold_and_release([*READER, "read-write"])
+    expect_complete(hold_and_close([*READER, "read-write"]))
 
 
 def mapper(protection, sharing):
@@ -50,8 +41,7 @@ time.sleep(0.3)
 
 
 def expect_left_alone(reader):
-    with create() as day:
-        day.write(b"fish")
+    recording(b"fish").close()
     expect_exit(govern(reader, ["--interval=1ms", "--settle=20ms"]), 0, "COMPLETE")
     assert "being written again" not in log()
 
@@ -85,9 +75,7 @@ def a_recorder_that_is_the_governors_own_child():
 
 @case
 def a_reader_that_someone_else_resumes_is_paused_again():
-    with recording(sound(FIRST)):
-        governor = govern()
-        expect_held_behind(FIRST)
+    with held_back() as governor:
         subprocess.run(["sh", "-c", f"kill -CONT {os.path.basename(os.readlink('reader'))}"])
         expect_held_behind(FIRST)
     expect_complete(governor)
@@ -126,9 +114,7 @@ def an_early_exit_is_incomplete_even_if_it_succeeds():
 
 @case
 def a_reader_that_is_killed_while_paused_is_incomplete():
-    with recording(sound(FIRST)):
-        governor = govern()
-        expect_held_behind(FIRST)
+    with held_back() as governor:
         os.kill(int(os.path.basename(os.readlink("reader"))), 9)
         expect_exit(governor, 3, "INCOMPLETE")
 

@@ -4,8 +4,6 @@ import mmap
 import signal
 from station import *
 
-FIRST = GAP + MIB // 4
-
 
 def record_in_two_parts(day):
     day.write(sound(FIRST))
@@ -69,8 +67,7 @@ def a_recorder_seen_while_it_fills_its_space_with_zeros():
 
 def replace_yesterday(mode, reserve=lambda day: None):
     """The recorder starts just after the governor, which takes a second or so to find it."""
-    with create() as day:
-        day.write(sound(2 * GAP))
+    recording(sound(2 * GAP)).close()
     governor = govern(options=["--settle=2s"])
     wait_for(lambda: "available" in log())
     with create(mode) as day:
@@ -101,10 +98,7 @@ def expect_recorded_over(governor):
 @case
 def a_recorder_that_starts_again_behind_the_reader():
     for mode in ["r+b", "wb"]:
-        with create() as day:
-            day.write(sound(FIRST))
-            governor = govern(options=["--settle=2s"])
-            expect_held_behind(FIRST)
+        governor = hold_and_close(options=["--settle=2s"])
 
         # The governor misses the instant at which the file is empty.
         governor.send_signal(signal.SIGSTOP)
@@ -119,8 +113,7 @@ def a_recorder_that_starts_again_behind_the_reader():
 
 @case
 def a_recorder_that_starts_once_yesterdays_file_has_settled():
-    with create() as day:
-        day.write(sound(8 * GAP))
+    recording(sound(8 * GAP)).close()
     governor = govern()
     wait_for(lambda: position() > MIB // 4)
     with create("r+b") as day:
@@ -132,8 +125,7 @@ def a_recorder_that_starts_once_yesterdays_file_has_settled():
 
 @case
 def a_recorder_that_updates_its_header_behind_the_reader():
-    with create() as day:
-        day.write(sound(FIRST))
+    with recording(sound(FIRST)) as day:
         governor = govern()
         expect_held_behind(FIRST)
         os.pwrite(day.fileno(), sound(64 << 10), 0)
@@ -159,8 +151,7 @@ def two_writers_and_a_rename():
 
 @case
 def a_recorder_that_closes_the_file_between_blocks():
-    with create() as day:
-        day.write(sound(FIRST))
+    recording(sound(FIRST)).close()
     governor = govern(options=["--settle=4s"])
     for _ in range(2000):
         with create("ab") as day:

@@ -3,8 +3,6 @@
 import itertools
 from station import *
 
-FIRST = GAP + MIB // 4
-
 
 def append_blocks(count):
     for _ in range(count):
@@ -15,8 +13,7 @@ def append_blocks(count):
 
 def hold_reader(obstacle):
     """Returns a governor that has seen no recorder, but only the file grow. That's also named `link`."""
-    with create() as day:
-        day.write(sound(FIRST))
+    recording(sound(FIRST)).close()
     os.link("day", "link")
     governor = govern([*READER, obstacle], ["--settle=1s"])
     wait_for(lambda: append_blocks(1) or position() > 0)
@@ -60,8 +57,7 @@ def any_recorder_that_has_the_file_open_delays_the_release(obstacle, hold):
 
 @side_by_side(KINDS)
 def any_recorder_that_is_back_by_the_exit_makes_the_result_incomplete(obstacle, hold):
-    with create() as day:
-        day.write(sound(2 * GAP))
+    recording(sound(2 * GAP)).close()
     os.link("day", "link")
     opens = {"read-only": "exec 3< day", "read-write": "exec 3<> day", "removed": "rm day"}[obstacle]
     script = f"{opens}; sleep 0.3; : > ready; until [ -e opened ]; do sleep 0.01; done"

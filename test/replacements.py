@@ -30,14 +30,10 @@ def there_is_no_second_run_on_another_file():
 
 @side_by_side([("remove", 4), ("remove", 3, "--rerun"), ("rename", 0)])
 def the_recorder_starts_again_in_a_new_file(how, code, *options):
-    with create() as day:
-        day.write(sound(GAP + MIB // 4))
-        governor = govern(options=options)
-        expect_held_behind(GAP + MIB // 4)
+    governor = hold_and_close(options=options)
     first_take = checksum_of("day")
     os.remove("day") if how == "remove" else os.rename("day", "old")
-    with create() as day:
-        day.write(sound(MIB))
+    with recording(sound(MIB)):
         hurry_after_release()
         assert governor.wait(60) == code
     assert open("result").read() == ("" if options else first_take)

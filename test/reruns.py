@@ -52,8 +52,7 @@ def there_is_never_a_third_run(second, code, verdict):
 def the_second_run_is_held_by_the_gap_that_the_first_has_taught():
     burst = "exec 3< day; dd bs=2M count=1 of=/dev/null <&3; sleep 0.3"
     second = 'until [ -e go ]; do sleep 0.01; done; exec "$@"'
-    with create() as day:
-        day.write(sound(10 * MIB + MIB // 4))
+    with recording(sound(10 * MIB + MIB // 4)):
         governor = govern([*two_runs(burst, second), "sh", *READER], ["--rerun"])
         wait_for_first_verdict()
     wait_for(lambda: os.path.exists("second"))
@@ -177,8 +176,7 @@ def a_recorder_that_comes_back_during_the_first_run(script, text, code, verdict,
 
 @side_by_side([("day",), ("-",)])
 def a_reader_that_takes_its_length_from_the_files_size(name):
-    with create() as day:
-        day.write(sound(GAP + MIB))
+    with recording(sound(GAP + MIB)) as day:
         governor = govern([*SIZED, name], ["--rerun"], stdin=open("day"))
         wait_for_first_verdict()
         day.write(sound(MIB))

@@ -4,8 +4,8 @@ import itertools
 import signal
 from station import *
 
-FIRST = GAP + MIB // 2
-HELD = FIRST - GAP
+TAKE = GAP + MIB // 2
+HELD = TAKE - GAP
 
 
 def in_place(day):
@@ -18,15 +18,14 @@ def emptied(day):
 
 def emptied_and_reserved(day):
     day.truncate(0)
-    day.truncate(2 * FIRST)
+    day.truncate(2 * TAKE)
 
 
 def retake(prepare, stretch, is_by_same_writer):
     print(" ", prepare.__name__, stretch, is_by_same_writer, flush=True)
-    with create() as day:
-        day.write(sound(FIRST))
+    with recording(sound(TAKE)) as day:
         governor = govern()
-        expect_held_behind(FIRST)
+        expect_held_behind(TAKE)
 
         # It all happens between two samples.
         governor.send_signal(signal.SIGSTOP)
@@ -34,8 +33,8 @@ def retake(prepare, stretch, is_by_same_writer):
             prepare(again)
             again.seek(stretch.start)
             again.write(sound(len(stretch)))
-            again.truncate(FIRST)
-            again.seek(FIRST)
+            again.truncate(TAKE)
+            again.seek(TAKE)
         governor.send_signal(signal.SIGCONT)
     hurry_after_release()
     code = governor.wait(60)
@@ -43,8 +42,8 @@ def retake(prepare, stretch, is_by_same_writer):
     assert code == (0 if is_right else 4)
 
 
-START, AROUND, AHEAD = range(0, HELD // 2), range(HELD // 2, FIRST), range(FIRST - MIB // 4, FIRST)
+START, AROUND, AHEAD = range(0, HELD // 2), range(HELD // 2, TAKE), range(TAKE - MIB // 4, TAKE)
 for choices in itertools.product(
-    [in_place, emptied, emptied_and_reserved], [range(FIRST), START, AROUND, AHEAD], [True, False]
+    [in_place, emptied, emptied_and_reserved], [range(TAKE), START, AROUND, AHEAD], [True, False]
 ):
     case(lambda: retake(*choices))

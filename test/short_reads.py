@@ -3,7 +3,7 @@
 import re
 from station import *
 
-FIRST, REST = sound(40 * MIB), sound(60 * MIB)
+MORNING, AFTERNOON = sound(40 * MIB), sound(60 * MIB)
 
 
 def python(script):
@@ -32,11 +32,11 @@ while not os.path.exists('hurry'):
 
 def record(day, reader):
     """Starts the reader between the recording's two parts, and leaves the file open."""
-    day.write(FIRST)
+    day.write(MORNING)
     governor = govern(reader, DEFAULTS)
     wait_for(lambda: os.path.exists("opened"))
     time.sleep(1)
-    day.write(REST)
+    day.write(AFTERNOON)
     return governor
 
 
@@ -93,7 +93,7 @@ def leave_reserve(reserve):
 
 @case
 def nor_need_reserved_space_that_holds_an_old_recording():
-    leave_reserve(lambda day: day.write(REST * 4))
+    leave_reserve(lambda day: day.write(AFTERNOON * 4))
 
 
 @case
@@ -111,8 +111,7 @@ def data_that_went_into_reserved_space_just_before_the_close_has_to_be_read():
 
 @case
 def a_recorder_that_is_only_seen_at_its_header_does_not_excuse_a_short_read():
-    with create() as day:
-        day.write(FIRST + REST)
+    recording(MORNING + AFTERNOON).close()
     governor = govern(LINGERS, DEFAULTS)
     wait_for(lambda: os.path.exists("read"))
     with create("r+b") as day:
@@ -128,7 +127,7 @@ def a_recorder_that_is_only_seen_at_its_header_does_not_excuse_a_short_read():
 def a_search_for_the_end_that_fails_is_incomplete():
     with create() as day:
         day.truncate(1 << 40)
-        day.write(FIRST)
+        day.write(MORNING)
         governor = govern(LINGERS)
         wait_for(lambda: os.path.exists("read"))
         os.pwrite(day.fileno(), b"header", 0)

@@ -4,15 +4,10 @@ import re
 import signal
 from station import *
 
-FIRST = GAP + MIB // 4
-
 
 def interrupt(number):
-    with create() as day:
-        day.write(sound(FIRST))
-        cleans_up = ["sh", "-c", 'trap ": > cleaned; exit 0" TERM; "$@" & wait', "sh", *READER]
-        governor = govern(cleans_up)
-        expect_held_behind(FIRST)
+    cleans_up = ["sh", "-c", 'trap ": > cleaned; exit 0" TERM; "$@" & wait', "sh", *READER]
+    with held_back(cleans_up) as governor:
         governor.send_signal(number)
         assert governor.wait(60) == -number
         wait_for(lambda: state() is None)
@@ -97,8 +92,7 @@ def signals_are_heeded_in_a_long_search_for_the_end_of_the_data():
 
 @case
 def suspending_the_governor_pauses_the_reader():
-    with create() as day:
-        day.write(sound(8 * GAP))
+    with recording(sound(8 * GAP)):
         governor = govern()
         wait_for(lambda: position() > 0)
         governor.send_signal(signal.SIGTSTP)
@@ -112,8 +106,7 @@ def suspending_the_governor_pauses_the_reader():
 @case
 def a_suspension_gains_no_time():
     started_at = time.monotonic()
-    with create() as day:
-        day.write(sound(8 * GAP))
+    with recording(sound(8 * GAP)):
         governor = govern()
         wait_for(lambda: position() > 0)
         governor.send_signal(signal.SIGTSTP)

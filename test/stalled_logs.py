@@ -4,7 +4,7 @@ import itertools
 from logs import Background, Pipe, Socket, Terminal
 from station import *
 
-FIRST = 2 * GAP - MIB // 2
+RECORDED = 2 * GAP - MIB // 2
 
 # Once `go` exists, its first read widens the gap by a MiB, which calls for a line in the log.
 BURSTS = ["sh", "-c", 'until [ -e go ]; do sleep 0.01; done; exec "$@" burst', "sh", *READER]
@@ -14,7 +14,7 @@ def burst_and_expect_held():
     open("go", "w").close()
     wait_for(lambda: position() > 0 or os.path.getsize("result") > 0)
     wait_for(lambda: state() in ["T", None])
-    assert state() == "T" and position() < FIRST, "the reader has run into the end"
+    assert state() == "T" and position() < RECORDED, "the reader has run into the end"
 
 
 def expect_lines(*parts):
@@ -28,8 +28,7 @@ STALLS = [Pipe, Socket, Terminal, Background]
 @side_by_side(itertools.product(STALLS, ["start", "burst"], ["close", "exit"]))
 def a_log_that_stalls_and_flows_again(kind, start, end):
     with kind() as channel:
-        with create() as day:
-            day.write(sound(FIRST))
+        with recording(sound(RECORDED)):
             if start == "start":
                 channel.stall()
             governor = channel.govern(BURSTS)
@@ -62,8 +61,7 @@ def a_log_that_stalls_and_flows_again(kind, start, end):
 
 @side_by_side(itertools.product([Pipe, Terminal], INTERRUPTIONS))
 def an_interruption_while_the_log_is_stalled(kind, number):
-    with kind() as channel, create() as day:
-        day.write(sound(FIRST))
+    with kind() as channel, recording(sound(RECORDED)):
         governor = channel.govern(READER)
         wait_for(lambda: "starting the reader" in log() and position() > 0)
         channel.stall()
@@ -78,8 +76,7 @@ def an_interruption_while_the_log_is_stalled(kind, number):
 
 @case
 def a_log_file_that_has_no_room_for_a_while():
-    with create() as day:
-        day.write(sound(FIRST))
+    with recording(sound(RECORDED)):
         governor = govern(BURSTS)
         wait_for(lambda: "starting the reader" in log())
         limits = resource.prlimit(governor.pid, resource.RLIMIT_FSIZE)
@@ -93,8 +90,7 @@ def a_log_file_that_has_no_room_for_a_while():
 
 @side_by_side([(closed_pipe,), (full_disk,)])
 def a_log_that_is_lost_for_good(open_log):
-    with create() as day:
-        day.write(sound(FIRST))
+    with recording(sound(RECORDED)):
         governor = govern(BURSTS, stderr=open_log())
         burst_and_expect_held()
     assert governor.wait(60) == 0

@@ -1,4 +1,5 @@
 """What the scripts share. Each script plays the recorder, and runs $PROGRAM on a real reader."""
+import contextlib
 import hashlib
 import multiprocessing
 import os
@@ -11,6 +12,9 @@ import time
 
 MIB = 1 << 20
 GAP = 4 * MIB
+
+# With this much recorded, the reader can start, and is soon held.
+FIRST = GAP + MIB // 4
 
 DAY = "chinook 1\nsockeye 2\nchinook 3\ncoho 4\n"
 
@@ -193,6 +197,20 @@ def expect_held_behind(end):
     held_at = position()
     time.sleep(0.3)
     assert position() == held_at < end and state() == "T"
+
+
+@contextlib.contextmanager
+def held_back(reader=READER, options=(), size=FIRST, **others):
+    """Yields the governor once its reader is held behind `size` bytes, and then closes the recording."""
+    with recording(sound(size)):
+        governor = govern(reader, options, **others)
+        expect_held_behind(size)
+        yield governor
+
+
+def hold_and_close(reader=READER, options=(), size=FIRST):
+    with held_back(reader, options, size) as governor:
+        return governor
 
 
 def expect_exit(governor, code, last_line):

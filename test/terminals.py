@@ -58,8 +58,7 @@ def a_reader_that_asks_through_its_output():
 
 @case
 def a_reader_that_asks_and_is_then_paused():
-    with create() as day:
-        day.write(sound(GAP + 1))
+    with recording(sound(GAP + 1)):
         reader = ["sh", "-c", 'exec 3< day; "$@" & trap "" TTIN; sleep 0.1; head -c 9 <&3; wait']
         expect_given_up(govern_at_terminal([*reader, "sh", *ASKS])[0])
 
@@ -92,11 +91,10 @@ def a_stopped_helper_with_no_terminal_is_left_so(name):
 
 @case
 def a_reader_that_only_writes_to_the_terminal_is_held_and_released():
-    with create() as day:
-        day.write(sound(GAP + MIB // 4))
+    with recording(sound(FIRST)):
         writes = ["sh", "-c", 'exec 3<> /dev/tty; echo counting >&3; exec "$@"', "sh"]
         governor, keyboard = govern_at_terminal([*COLLECTS, *writes, *READER])
-        expect_held_behind(GAP + MIB // 4)
+        expect_held_behind(FIRST)
         time.sleep(1)
     expect_complete(governor)
     assert b"counting" in os.read(keyboard, 100)
@@ -104,8 +102,7 @@ def a_reader_that_only_writes_to_the_terminal_is_held_and_released():
 
 @case
 def ctrl_z_and_ctrl_c_reach_the_governor():
-    with create() as day:
-        day.write(sound(8 * GAP))
+    with recording(sound(8 * GAP)):
         governor, keyboard = govern_at_terminal(READER)
         wait_for(lambda: position() > 0)
         os.write(keyboard, b"\x1a")

@@ -4,8 +4,6 @@ import glob
 import itertools
 from station import *
 
-FIRST = GAP + MIB // 4
-
 # Like the usual reader, but each of its threads reads one small block, and hands on to the next.
 HANDS_ON = """
 import _thread, ctypes, hashlib, os, time
@@ -47,8 +45,7 @@ def stopped_threads():
 
 @side_by_side(itertools.product(READERS, WRAPPERS))
 def a_reader_whose_main_thread_ends(reader, wrapper):
-    with create() as day:
-        day.write(sound(FIRST))
+    with recording(sound(FIRST)):
         governor = govern([*WRAPPERS[wrapper], *READERS[reader]])
         wait_for(lambda: stopped_threads() or governor.poll() is not None)
         time.sleep(0.3)
@@ -90,8 +87,7 @@ ctypes.CDLL(None).mmap(None, 4096, mmap.PROT_READ, mmap.MAP_SHARED, file, ctypes
 os.close(file)
 time.sleep(0.5)
 """
-    with create() as day:
-        day.write(b"fish")
+    recording(b"fish").close()
     expect_exit(govern(without_main_thread(maps)), 0, "COMPLETE")
     assert "being written again" not in log()
 

@@ -72,8 +72,7 @@ def record_for_a_while(day):
 
 @case
 def a_hole_is_waited_for_though_the_recorder_goes_on_in_order_beyond_it():
-    with create() as day:
-        day.write(sound(BLOCK))
+    with recording(sound(BLOCK)) as day:
         day.seek(2 * BLOCK)
         governor = govern()
         record_for_a_while(day)

@@ -3,7 +3,7 @@
 import itertools
 from station import *
 
-FIRST = GAP + MIB // 8
+RECORDED = GAP + MIB // 8
 
 WRAPPERS = {
     "relay": RELAY,
@@ -13,27 +13,22 @@ WRAPPERS = {
 }
 
 
-def hold_and_release(outer, inner):
+def a_reader_in_two_wrappers(outer, inner):
     print(" ", outer, inner, flush=True)
-    with create() as day:
-        day.write(sound(FIRST))
-        governor = govern([*WRAPPERS[outer], *WRAPPERS[inner], *READER])
-        expect_held_behind(FIRST)
-    expect_complete(governor)
+    expect_complete(hold_and_close([*WRAPPERS[outer], *WRAPPERS[inner], *READER], size=RECORDED))
 
 
 for names in itertools.product(WRAPPERS, repeat=2):
-    case(lambda: hold_and_release(*names))
+    case(lambda: a_reader_in_two_wrappers(*names))
 
 
 @case
 def a_reader_that_is_held_by_a_second_governor_stays_held():
-    with create() as day, open("other", "wb", 0) as other:
-        day.write(sound(FIRST))
+    with recording(sound(RECORDED)), open("other", "wb", 0) as other:
         other.write(sound(2 * GAP))
         inner = [os.environ["PROGRAM"], "--file=day", f"--min-gap={GAP}", "--settle=200ms"]
         governor = govern([*inner, *READER], file="other")
-        expect_held_behind(FIRST)
+        expect_held_behind(RECORDED)
     wait_for(lambda: log().count("the reader is released") == 2)
     open("hurry", "w").close()
 
