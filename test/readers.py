@@ -1,5 +1,6 @@
 #!/usr/bin/env python3
 """Each kind of reader is held back, or else its result is flagged."""
+import mmap
 from station import *
 
 
@@ -28,18 +29,6 @@ def a_reader_that_opens_the_file_for_writing_too():
     expect_complete(hold_and_close([*READER, "read-write"]))
 
 
-def mapper(protection, sharing):
-    """Returns a reader that opens the file for writing, and keeps only a mapping, as C code does."""
-    return [sys.executable, "-c", f"""
-import ctypes, mmap, os, time
-file = os.open("day", os.O_RDWR)
-address = ctypes.CDLL(None).mmap(None, 4096, mmap.{protection}, mmap.{sharing}, file, ctypes.c_long(0))
-assert address != -1
-os.close(file)
-time.sleep(0.3)
-"""]
-
-
 def expect_left_alone(reader):
     recording(b"fish").close()
     expect_exit(govern(reader, ["--interval=1ms", "--settle=20ms"]), 0, "COMPLETE")
@@ -55,9 +44,10 @@ def a_reader_is_not_a_writer_however_briefly_it_has_the_file():
 
 @case
 def a_reader_is_not_a_writer_however_it_maps_the_file():
-    for protection in ["PROT_READ", "PROT_WRITE"]:
-        for sharing in ["MAP_SHARED", "MAP_PRIVATE"]:
-            expect_left_alone(mapper(protection, sharing))
+    for protection in [mmap.PROT_READ, mmap.PROT_WRITE]:
+        for sharing in [mmap.MAP_SHARED, mmap.MAP_PRIVATE]:
+            maps = keeps_only_a_mapping("day", protection, sharing)
+            expect_left_alone([sys.executable, "-c", maps + "time.sleep(0.3)"])
 
 
 @case
@@ -121,10 +111,8 @@ def a_reader_that_is_killed_while_paused_is_incomplete():
 
 @case
 def a_reader_that_jumps_to_the_end_and_exits_late_is_doubtful():
-    jump = "import os, time\nos.lseek(os.open('day', 0), 0, 2)\n"
-    linger = "while not os.path.exists('hurry'): time.sleep(0.01)"
     with recording(sound(FIRST)):
-        governor = govern([sys.executable, "-c", jump + linger])
+        governor = govern(lingers_after("os.lseek(file, 0, os.SEEK_END)"))
         wait_for(lambda: f"may have reached the end: it's at byte {FIRST:,}" in log())
     hurry_after_release()
     expect_exit(governor, 4, "DOUBTFUL")
@@ -132,10 +120,8 @@ def a_reader_that_jumps_to_the_end_and_exits_late_is_doubtful():
 
 @case
 def a_reader_with_no_position_is_doubtful():
-    script = "import os, time\nos.pread(os.open('day', 0), 1 << 30, 0)\nopen('read', 'w')\n"
-    linger = "while not os.path.exists('hurry'): time.sleep(0.01)"
     with recording(sound(FIRST)):
-        governor = govern([sys.executable, "-c", script + linger])
+        governor = govern(lingers_after("os.pread(file, 1 << 30, 0)"))
         wait_for(lambda: os.path.exists("read"))
     hurry_after_release()
     expect_exit(governor, 4, "DOUBTFUL")

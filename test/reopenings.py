@@ -33,15 +33,17 @@ def a_recorder_that_opens_the_file_for_each_block_and_waits_before_the_last(obst
     expect_complete(governor, "link")
 
 
-MAPS = "ctypes.CDLL(None).mmap(None, 4096, 3, 1, file, ctypes.c_long(0)); os.close(file)"
-HOLDS = {"descriptor": "", "mapping": MAPS}
+HOLDS = {
+    "descriptor": "import os\nfile = os.open('link', os.O_RDWR)\n",
+    "mapping": keeps_only_a_mapping("link"),
+}
+
 KINDS = list(itertools.product(["read-only", "read-write", "removed"], HOLDS))
 
 
 def start_idle_recorder(hold):
     """Returns a process that makes `opened`, and keeps the file open until its input is closed."""
-    script = f"import ctypes, os\nfile = os.open('link', os.O_RDWR)\n{HOLDS[hold]}\n"
-    script += "open('opened', 'w')\nos.read(0, 1)"
+    script = HOLDS[hold] + "open('opened', 'w')\nos.read(0, 1)"
     return subprocess.Popen([sys.executable, "-c", script], stdin=subprocess.PIPE)
 
 

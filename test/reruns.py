@@ -74,9 +74,7 @@ def the_second_run_is_held_by_the_gap_that_the_first_has_taught():
     (">>", "exit", "INCOMPLETE: the reader exited"),
 ])
 def a_recorder_with_only_a_mapping_is_waited_for_though_the_first_run_could_write(mode, end, verdict):
-    maps = "import ctypes, os, time\nfile = os.open('day', os.O_RDWR)\n"
-    maps += "ctypes.CDLL(None).mmap(None, 4096, 3, 1, file, ctypes.c_long(0))\nos.close(file)\n"
-    maps += "open('mapped', 'w')\ntime.sleep(60)"
+    maps = keeps_only_a_mapping() + "open('mapped', 'w')\ntime.sleep(60)"
     with recording(DAY):
         recorder = subprocess.Popen([sys.executable, "-c", maps])
         wait_for(lambda: os.path.exists("mapped"))

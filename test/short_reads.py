@@ -22,12 +22,7 @@ sys.exit({code})
 """)
 
 
-LINGERS = python("""
-os.read(file, 4096)
-open('read', 'w')
-while not os.path.exists('hurry'):
-    time.sleep(0.01)
-""")
+LINGERS = lingers_after("os.read(file, 4096)")
 
 
 def record(day, reader):

@@ -73,12 +73,10 @@ def a_signal_before_the_reader_has_started():
 
 @case
 def signals_are_heeded_in_a_long_search_for_the_end_of_the_data():
-    lingers = "import os, time\nos.read(os.open('day', 0), 9)\nopen('read', 'w')\n"
-    lingers += "while not os.path.exists('hurry'): time.sleep(0.01)"
     with create() as day:
         day.truncate(1 << 40)
         day.write(sound(FIRST))
-        governor = govern([sys.executable, "-c", lingers])
+        governor = govern(lingers_after("os.read(file, 9)"))
         wait_for(lambda: os.path.exists("read"))
         os.pwrite(day.fileno(), b"header", 0)
     hurry_after_release()

@@ -1,6 +1,7 @@
 """What the scripts share. Each script plays the recorder, and runs $PROGRAM on a real reader."""
 import contextlib
 import hashlib
+import mmap
 import multiprocessing
 import os
 import resource
@@ -115,6 +116,28 @@ def run_program(arguments, launcher=(), **streams):
 def govern(reader=READER, options=(), launcher=(), file="day", **streams):
     usual = ["--file", file, f"--min-gap={GAP}", "--settle=200ms"]
     return run_program([*usual, *options, *reader], launcher, **streams)
+
+
+def keeps_only_a_mapping(name="day", protection=mmap.PROT_READ | mmap.PROT_WRITE, sharing=mmap.MAP_SHARED):
+    """Returns Python that opens the file for writing, and keeps only a mapping, as C code does."""
+    return f"""
+import ctypes, os, time
+file = os.open({name!r}, os.O_RDWR)
+assert ctypes.CDLL(None).mmap(None, 4096, {protection}, {sharing}, file, ctypes.c_long(0)) != -1
+os.close(file)
+"""
+
+
+def lingers_after(statement):
+    """Returns a reader that does this to `file`, makes `read`, and stays until `hurry` exists."""
+    return [sys.executable, "-c", f"""
+import os, time
+file = os.open("day", os.O_RDONLY)
+{statement}
+open("read", "w").close()
+while not os.path.exists("hurry"):
+    time.sleep(0.01)
+"""]
 
 
 def without_main_thread(program, main_waits=0):

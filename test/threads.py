@@ -2,6 +2,7 @@
 """A process is followed for as long as any of its threads lives."""
 import glob
 import itertools
+import mmap
 from station import *
 
 # Like the usual reader, but each of its threads reads one small block, and hands on to the next.
@@ -80,13 +81,7 @@ while not os.path.exists("stop"):
 
 @case
 def a_reader_whose_main_thread_has_ended_is_not_a_writer_by_its_mapping():
-    maps = """
-import ctypes, mmap, os, time
-file = os.open("day", os.O_RDWR)
-ctypes.CDLL(None).mmap(None, 4096, mmap.PROT_READ, mmap.MAP_SHARED, file, ctypes.c_long(0))
-os.close(file)
-time.sleep(0.5)
-"""
+    maps = keeps_only_a_mapping(protection=mmap.PROT_READ) + "time.sleep(0.5)"
     recording(b"fish").close()
     expect_exit(govern(without_main_thread(maps)), 0, "COMPLETE")
     assert "being written again" not in log()
