@@ -21,8 +21,13 @@ def emptied_and_reserved(day):
     day.truncate(2 * TAKE)
 
 
-def retake(prepare, stretch, is_by_same_writer):
-    print(" ", prepare.__name__, stretch, is_by_same_writer, flush=True)
+START, AROUND, AHEAD = range(0, HELD // 2), range(HELD // 2, TAKE), range(TAKE - MIB // 4, TAKE)
+
+
+@one_by_one(itertools.product(
+    [in_place, emptied, emptied_and_reserved], [range(TAKE), START, AROUND, AHEAD], [True, False]
+))
+def a_stretch_that_is_recorded_again(prepare, stretch, is_by_same_writer):
     with recording(sound(TAKE)) as day:
         governor = govern()
         expect_held_behind(TAKE)
@@ -40,10 +45,3 @@ def retake(prepare, stretch, is_by_same_writer):
     code = governor.wait(60)
     is_right = open("result").read() == checksum_of("day")
     assert code == (0 if is_right else 4)
-
-
-START, AROUND, AHEAD = range(0, HELD // 2), range(HELD // 2, TAKE), range(TAKE - MIB // 4, TAKE)
-for choices in itertools.product(
-    [in_place, emptied, emptied_and_reserved], [range(TAKE), START, AROUND, AHEAD], [True, False]
-):
-    case(lambda: retake(*choices))

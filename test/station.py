@@ -71,7 +71,7 @@ governors = []
 
 def case(function, *arguments):
     """Runs the function at once, in a folder of its own."""
-    print(function.__name__, *arguments, flush=True)
+    print(*(getattr(each, "__name__", each) for each in [function, *arguments]), flush=True)
     top = os.getcwd()
     os.chdir(tempfile.mkdtemp(dir=top))
     try:
@@ -85,6 +85,16 @@ def case(function, *arguments):
             governor.kill()
             governor.wait()
         os.chdir(top)
+
+
+def one_by_one(choices):
+    """Runs a case with each choice of arguments, in turn."""
+
+    def run(function):
+        for each in choices:
+            case(function, *each)
+
+    return run
 
 
 def side_by_side(choices):

@@ -13,13 +13,9 @@ WRAPPERS = {
 }
 
 
+@one_by_one(itertools.product(WRAPPERS, repeat=2))
 def a_reader_in_two_wrappers(outer, inner):
-    print(" ", outer, inner, flush=True)
     expect_complete(hold_and_close([*WRAPPERS[outer], *WRAPPERS[inner], *READER], size=RECORDED))
-
-
-for names in itertools.product(WRAPPERS, repeat=2):
-    case(lambda: a_reader_in_two_wrappers(*names))
 
 
 @case
