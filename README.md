@@ -1,8 +1,15 @@
 # Keep the Reader Behind
 
-`keep-behind` runs a program on a file that's still being written, and pauses it whenever it gets
-near the end, so that it doesn't mistake the current end for the real one. Once the writers have
-closed the file, the program runs freely. It's for Linux, and changes none of your files.
+A program that starts on a recording that's still being written will quit when it catches up with the
+recorder, and its result will cover only a part. `keep-behind` lets it start early all the same. It runs
+the program, and pauses it whenever it gets near the end of the file. Once the recorder has closed the
+file, the program runs freely. It's for Linux, and changes none of your files.
+
+This page calls your program the *reader*, and `keep-behind` the *governor*. The *gap* is how far behind
+the recorder the reader is kept.
+
+## Running it
+Build it with Stet, from this folder:
 
     stet build -o tmp/keep-behind
 
@@ -13,10 +20,20 @@ recorder, and a checksum for the analysis:
     sleep 1
     tmp/keep-behind --file tmp/day.raw md5sum tmp/day.raw
 
-The reader's output is its own. The log goes to standard error, and shows the gap as it grows, any
-moment when the reader may have reached the end, and the time gained. That's how long the reader ran
-before the recording was finished. If the log is held up, as by Ctrl-S or a full pipe, the reader is
-governed as usual. The lines come out when it flows again, and the governor waits for that to exit.
+After about six seconds, that prints the checksum of the whole recording. The log's last line gives the
+result, and so does the exit code:
+
+    keep-behind: COMPLETE: the reader stayed behind until the recording was finished
+
+Run it as the file's owner and the recorder's user, or as root. The file has to be on a local disk.
+**A wrong result can still pass as COMPLETE,** so read [the limits](#limits) before you rely on one.
+
+The reader gets the governor's standard output and error, its standard input unless that's a terminal,
+and any other descriptors that it was started with. The log goes to standard error, and shows the gap as
+it grows, any moment when the reader may have reached the end, and the time gained. That's how long the
+reader ran before the recording was finished. If the log is held up, as by Ctrl-S or a full pipe, the
+reader is governed as usual. The lines come out when it flows again, and the governor waits for that to
+exit.
 
 | Option | Default | |
 |-|-|-|
@@ -35,9 +52,18 @@ governed as usual. The lines come out when it flows again, and the governor wait
 | 3 | INCOMPLETE: the reader exited before the recording was finished, or had to be stopped. With `--rerun`, also that held output was lost, or the second run never started |
 | 4 | DOUBTFUL: it exited afterward, but may have reached the end before, or stopped short, or the file was replaced |
 
-**A pause can cut short a write to a pipe,** a socket or a terminal. Most programs then write the rest.
-One that doesn't check how much was taken, as with Python's `os.write`, loses it, and that isn't flagged.
-This happens with or without `--rerun`. Send such a reader's output to a file, with `> out`.
+## How it works
+Each sample reads the writers' and the reader's positions from /proc. The available data ends at the
+slowest writer, less any zeros just before it, so reserved space doesn't count. The gap is four
+times the reader's largest advance between two samples, unless `--max-gap` narrows it. A reader that's
+within the gap gets SIGSTOP, along with all that it started, and SIGCONT when the recorder has moved on.
+Parents are stopped first and resumed last, so a script with job control doesn't find its step stopped.
+
+A reader that ran at all before the recording was finished also has to get to the end. The furthest
+that it was seen has to be within the gap of the end of the finished recording's data. That's the gap
+at its exit, and exactly a gap short is within it. Otherwise its result is DOUBTFUL, and the log says
+that it stopped short, with both byte positions. A reader that first starts after the recording is
+finished may read as little as it likes.
 
 ## Putting a ceiling on the gap
 One large advance, such as a seek past the start, makes the gap four times that for the rest of the day.
@@ -75,10 +101,6 @@ Two things are kept in memory:
   is opened again instead, and takes no memory. So use `< day` and not `cat day |`, which would give
   both runs the same part of the recording.
 
-Any other descriptor, such as `3< list` or `<(command)`, reaches the second run as the first left it.
-So the second only gets what the first hasn't read of it, and that isn't flagged. But if the first has
-moved one on the recording itself, there's no second run, and the result is INCOMPLETE.
-
 ## Unwritten space
 A recorder may reserve space behind its own position, as by seeking to the file's last byte, and fill it
 later by mmap or pwrite. Until then that's zeros, and looks just like a silence. So there's one rule:
@@ -87,7 +109,33 @@ left it blank.** If the blank gets filled in, or the file has holes, the reader 
 is finished. So a silence that's written out only delays the reader briefly. One that's skipped by a seek
 gains no more time that day, and nor does any silence on a disk that compresses.
 
-These are the rule's limits. In each case unwritten space can be read as data, and pass as COMPLETE:
+## Limits
+### A wrong result can pass
+Each of these can end in COMPLETE, with code 0.
+
+**The reader may stop early, or meet the end unseen.**
+- A recorder that closes the file for longer than `--settle` is taken to have finished.
+- A reader that stops within the gap of the end isn't noticed. The gap can be as wide as the recording:
+  one that reads the first quarter in a single call, and stops there, can pass.
+- A command that reads the file twice is judged by the pass that gets furthest. So in
+  `sh -c 'count day; md5sum day'`, a count that stops short can pass. Give each its own governor.
+- The samples can't see a reader that visits the end and comes back between two of them.
+- In a file that ends in zeros, data that lies beyond a MiB of zeros isn't looked for, unless a writer
+  was seen there. A reader that leaves it unread passes.
+
+**The reader's own input or output may be spoiled.**
+- A pause can cut short a write to a pipe, a socket or a terminal, with or without `--rerun`. Most
+  programs then write the rest. One that doesn't check how much was taken, as with Python's `os.write`,
+  loses it. Send such a reader's output to a file, with `> out`.
+- At a terminal, the reader's standard input is empty. So a question there gets an empty answer, and the
+  reader may go on with that. Give it the answer by a pipe or a file.
+- With `--rerun`, a descriptor such as `3< list` or `<(command)` reaches the second run as the first left
+  it. So the second only gets what the first hasn't read of it.
+- The reader doesn't get variables whose names begin with `STET_`.
+- A script with job control can find its step stopped, and go on without it, if the script itself takes
+  over a second to stop, or someone else resumes it during a pause.
+
+**Unwritten space may be read as data.**
 - It's only looked for in spots. A run of zeros can be missed if it's shorter than 64 KiB, or than a
   five-hundredth of the recording so far. The first 64 KiB are a header, and aren't looked at.
 - Space that holds anything but zeros, such as padding or an old recording, counts once the recorder's
@@ -97,76 +145,85 @@ These are the rule's limits. In each case unwritten space can be read as data, a
   64 KiB, or if several samples find as much allocated beyond the recorder's position and not yet filled.
   That takes space that's allocated in advance, or a recorder that's nearly always in mid-write.
 
-## How it works
-Each sample reads the writers' and the reader's positions from /proc. The available data ends at the
-slowest writer, less any zeros just before it, so reserved space doesn't count. The gap is four
-times the reader's largest advance between two samples, unless `--max-gap` narrows it. A reader that's
-within the gap gets SIGSTOP, along with all that it started, and SIGCONT when the recorder has moved on.
-Parents are stopped first and resumed last, so a script with job control doesn't find its step stopped.
-It still can if the script itself takes over a second to stop, or someone else resumes it during a pause.
+**The recording may change unnoticed.**
+- If the recorder starts again behind the reader, the result is flagged, but only by a spot check. That's
+  of the 4 KiB after the first 64 KiB, and the last 4 KiB that were read, so a change anywhere else isn't
+  noticed.
+- A new take that fits in the first 64 KiB can pass unnoticed, since a header of that size may be updated
+  freely.
+- If the governor has seen yesterday's file closed, it takes all of it for data, even once the recorder
+  starts on it. So a reader that gets ahead of the recorder is only caught by the spot check. Remove the
+  old file, or start the recorder first.
+- If the recorder writes over yesterday's file and doesn't cut it short, a last write can be missed. That's
+  one that's still under way when the recorder is last seen, or leaves the file's time as it was. A reader
+  that stops before that write passes.
+- A file that has the recording's name only between two samples isn't noticed.
+- If the reader opens the file for writing too, or the file's name is removed, only a search of /proc can
+  show whether a recorder is left. That can't see another user's recorder, unless it's run as root.
 
-A reader that ran at all before the recording was finished also has to get to the end. The furthest
-that it was seen has to be within the gap of the end of the finished recording's data. That's the gap
-at its exit, and exactly a gap short is within it. Otherwise its result is DOUBTFUL, and the log says
-that it stopped short, with both byte positions. A reader that first starts after the recording is
-finished may read as little as it likes.
-
+### A run can be flagged, even if its result is whole
 - A reader that asks for the file's size when it opens it, and reads just that much, can't usefully
   start early. If it's flagged, `--rerun` gives the whole result in a second run.
-- A reader that stops within the gap of the end isn't noticed. The gap can be as wide as the recording:
-  one that reads the first quarter in a single call, and stops there, can pass.
-- A reader that starts early and means to read only a part is flagged too. So is one that suddenly
-  reads all the rest and exits between two samples.
-- If the recorder leaves reserved space behind and the reader doesn't read it, the governor may have
-  to, to find the data's end. That delays the exit by a second or two for each GiB.
-- Run it as the file's owner and the recorder's user, or as root. The file has to be on a local disk.
+- A reader that starts early and means to read only a part is flagged. So is one that suddenly reads all
+  the rest and exits between two samples.
+- A reader that reads by mmap or pread has no position, and can't be held back. If it starts early, it's
+  flagged unless its position is seen near the end all the same.
 - A burst far beyond any before it can still cross the gap, and under a low `--max-gap`, so can one
   that's just beyond. The result is then flagged.
-- If the recorder starts again behind the reader, the result is flagged. That's a spot check of the
-  4 KiB after the first 64 KiB, and the last 4 KiB that were read, so a change anywhere else isn't
-  noticed. A header of up to 64 KiB may be updated freely, but updating a larger one can be flagged.
+- If the terminal stops the governor's whole job, as when another command in its background pipeline
+  asks a question, the reader can run on unheld. It's flagged if it meets the end.
+- Updating a header of more than 64 KiB behind the reader can be flagged.
+- If the recorder writes over yesterday's file and doesn't cut it short, the old bytes that are left may
+  count as data. They always do if the governor has seen that file closed. A reader that leaves them
+  unread is then flagged.
 - If another file takes the recording's name while the reader runs, the log says "replaced", and a result
   that would be COMPLETE is DOUBTFUL, even if the reader did it. `--rerun` then refuses a second run, with
   code 3. Just removing the file changes nothing. Nor does replacing a recording that still has another
-  name, once the reader has been seen to have it open. A file that has the name only between two samples
-  isn't noticed.
-- If the recorder writes over yesterday's file and doesn't cut it short, the old bytes that are left may
-  count as data. A reader that leaves them unread is then flagged, though its result may be whole. When
-  they don't count, a last write can be missed too, if it's still under way when the recorder is last
-  seen or leaves the file's time as it was. A reader that stops before that write passes.
-- If the governor has seen yesterday's file closed, it takes all of it for data, even once the recorder
-  starts on it. So a shorter recording is flagged if the reader stops at its end, and a reader that gets
-  ahead of the recorder is only caught by the spot check. Remove the old file, or start the recorder first.
-- In a file that ends in zeros, data that lies beyond a MiB of zeros isn't looked for, unless a writer
-  was seen there. A reader that leaves it unread passes.
-- On a machine with thousands of open files, a recorder that starts after the governor takes a while to
-  be found: about three seconds for each thousand. No time is gained until then.
-- If the reader opens the file for writing too, or the file's name is removed, only a search of /proc can
-  show that the recorder has gone. That delays the release by a few tenths of a second, or longer among
-  tens of thousands of open files. It can't see another user's recorder, unless it's run as root.
-- A recorder that writes by mmap or pwrite doesn't move its position, so the reader usually waits until
-  it's finished.
-- A reader that reads by mmap or pread has none either, and can't be held back. If it starts
-  early, it's flagged unless its position is seen near the end all the same.
-- Nor can samples see a reader that visits the end and comes back between two of them.
-- A command that reads the file twice is judged by the pass that gets furthest. So in
-  `sh -c 'count day; md5sum day'`, a count that stops short can pass. Give each its own governor.
-- The reader can't ask for anything at the terminal, such as a password. If it tries, the governor
-  stops it within three seconds, logs that it was waiting for the terminal, and exits with code 3.
-  One that only polls the terminal, with its echo still on, isn't found until you type a line.
+  name, once the reader has been seen to have it open.
+- If the first run has moved a descriptor on the recording itself, as after `3< day`, there's no second
+  run, and the result is INCOMPLETE.
+- The reader can't ask for anything at the terminal itself, as one does for a password through /dev/tty.
+  If it tries, the governor stops it within three seconds, logs that it was waiting for the terminal, and
+  exits with code 3. One that only polls the terminal, with its echo still on, isn't found until you type
+  a line.
 - At a terminal, a process that someone else stops can be taken to be waiting for it, which ends the
   run in the same way. That's one that's set-user-ID, or has /dev/tty open and a parent that heard of
   the stop.
+
+### A run can wait for good, or gain little time
+- Two governors whose readers open the file to read and write wait for each other for good. An idle
+  viewer that has it open for writing holds the reader too.
+- A helper that the reader leaves running keeps the verdict back, until it has exited too.
+- A reader that notes its progress in the recording crawls, since the file has to settle again after
+  each change.
+- A recorder that writes by mmap or pwrite doesn't move its position, so the reader usually waits until
+  it's finished.
+- After a long run of zeros, or with a recorder that reserves space and reopens the file for each block,
+  little time may be gained.
+- On a machine with thousands of open files, a recorder that starts after the governor takes a while to
+  be found: about three seconds for each thousand. No time is gained until then.
+- If the reader opens the file for writing too, or the file's name is removed, the search of /proc delays
+  the release by a few tenths of a second, or longer among tens of thousands of open files.
+- If the recorder leaves reserved space behind and the reader doesn't read it, the governor may have
+  to, to find the data's end. That delays the exit by a second or two for each GiB.
+
+### Shells and signals have some surprises
+- `--rerun` eats the list of a `while read` loop, since it reads ahead on standard input. Give the governor
+  `< /dev/null` there.
+- A reader in its own session is left paused if the governor's helper process, which ps shows as
+  `stet-exec`, is killed.
 - If the governor was started with SIGQUIT ignored, as after a script's `&`, SIGQUIT still interrupts
   it. But it then sometimes exits with code 131, when it should end by the signal. A shell reports 131
   for both.
 
-## What's proved
+## What's proved and what's only tested
+The compiler proves the statements in the next three lists. The last list has what's only tested.
+
 Here the recording is *finished* once the samples have shown it closed and unchanged for `--settle`, and
 the kernel or a search has found no writer at the end of that time. **That it really is closed is only
 tested.**
 
-**The decisions,** for any samples:
+**These hold of the governor's decisions,** for any samples:
 - The gap is four times the largest advance between two samples, or `--min-gap` if that's more. It
   never shrinks during a run, or between the runs.
 - With `--max-gap`, the gap stops growing at the ceiling, unless an advance of either run is larger. The
@@ -204,7 +261,7 @@ tested.**
 - The time gained is the sum of the times between samples for which the reader was let run on an
   unfinished recording. It's never more than the recording took to finish.
 
-**What's done with them:**
+**These hold of what it does with its decisions:**
 - A sample looks at the file's size, then its writers, then the reader's positions, then whether
   the reader has exited, and then the file's name. The size is read again if no writer is left.
   If only an earlier search says that the file is closed, an exit doesn't pass without a fresh look.
@@ -228,7 +285,7 @@ tested.**
 - The governor itself changes no file, apart from making and emptying one for held output. The limits in
   package.stet check at run time that it changes nothing outside /dev/shm.
 
-**With `--rerun`:**
+**These hold with `--rerun`:**
 - The reader is started again just if the first run is INCOMPLETE or DOUBTFUL, or started early and
   FAILED, unless the governor gives up. It's never started a third time.
 - The second run only starts after the first was found to have gone, and a later sample showed that the
@@ -243,8 +300,8 @@ tested.**
 - What's said above of a good reader is about the judging of a first or only run. Its result is still
   INCOMPLETE if it prints more than `--hold`, or its output can't be written.
 
-**Where the proofs stop.** They're about what the samples show, and not what happens between them.
-If a call to the system fails, the governor gives up in place of the above. These are only tested:
+**The rest is only tested.** The proofs are about what the samples show, and not what happens between
+them. If a call to the system fails, the governor gives up in place of the above. Only tests cover these:
 - Finding the writers and the reader's processes, telling them apart, and reading their positions and
   states, through whichever threads they have left. That includes telling that no writer is left, and
   how old that knowledge is.
@@ -267,4 +324,5 @@ If a call to the system fails, the governor gives up in place of the above. Thes
   progress comes once a minute.
 
 The tests in src/ use a fake /proc and modeled readers. The scripts in test/ use real processes, and
-need Python 3 and util-linux. Those in slow/ need an idle machine, so they're run by hand.
+need Python 3 and util-linux. Those in slow/ need an idle machine, so they're run by hand. To check
+a change, run `stet prove --thorough`, and then `stet test --thorough --scripts`.
