@@ -310,7 +310,7 @@ them. If a call to the system fails, the governor gives up in place of the above
 - Noticing that the reader is waiting for the terminal, and how soon.
 - That a file in /dev/shm is kept near `--hold`, and only dropped if it's over that or out of room.
 - That a blank which is filled in, or a file with holes, keeps the reader waiting.
-- That space which is taken to be reserved really is. NOTES.md has the cases where it may not be.
+- That space which is taken to be reserved really is. The limits have the cases where it may not be.
 - Noticing that data was recorded over, or that another file has the recording's name.
 - That a `--max-gap` below `--min-gap` is refused.
 - That parents are stopped first and resumed last.
