@@ -31,7 +31,7 @@ pub fn Input.new() -> Input { Input {} }
 pub fn Input.repeatable() -> Input { Input { source: find_source() } }
 
 fn find_source() -> Source {
-  Standard { link, stat, opening } = proc.standard(0)
+  Standard { link, stat, opening } = proc.standard_input()
   is_null = io.stat("/dev/null") is some(null) and null.is_same_file(stat)
   if is_null or Terminal.is_terminal(:input) or not opening.reads or stat.kind is :folder {
     return :own

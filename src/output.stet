@@ -31,7 +31,7 @@ pub fn Output.new() -> Output { Output {} }
 pub fn Output.holding(limit: Size) -> Output {
   claim if succeeds { result.hold() == limit }
 
-  Standard { stat, opening, .. } = proc.standard(1)
+  Standard { stat, opening, .. } = proc.standard_output()
   Output {
     sink: if stat.kind is :file { :spool(Spool(opening.appends)) } else { :pipe(none) },
     limit,

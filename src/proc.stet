@@ -67,9 +67,11 @@ pub fn inspect(descriptor: Descriptor, file: Stat) -> Opening? {
   through_live_thread(descriptor.pid, thread => inspect_through(thread, descriptor, file))
 }
 
+pub fn standard_input() -> Standard { standard(0, "/proc/self/fd/0") }
+pub fn standard_output() -> Standard { standard(1, "/proc/self/fd/1") }
+
 // Unlike another process's descriptor, this one can't go away, so it fails if it's missing.
-pub fn standard(number: Int) -> Standard {
-  link: Path = "/proc/self/fd/{number}"
+fn standard(number: Int, link: Path) -> Standard {
   stat = io.stat(link.any_links()) else fail io.error(link, :missing)
   opening =
     inspect(Descriptor { pid: Process.pid(), number }, stat) else fail io.error(link, :missing)
